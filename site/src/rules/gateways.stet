@@ -1,0 +1,42 @@
+// A gateway is an outside firm that processes payments.
+import json { Json }
+import ./methods { ByMethod, Method }
+
+// The upper limits are far beyond any real sale, and keep every sum of money within an Int.
+pub type PerMinute = Int where 0 <= it <= 10_000_000, "Enter a whole number from 0 to 1,00,00,000."
+pub type Hundredths = Decimal(2)
+pub type Rate = Hundredths where 0 <= it <= 100, "Enter a percentage from 0 to 100."
+pub type FlatFee = Hundredths where 0 <= it <= 10_000, "Enter an amount from 0 to 10,000."
+pub type Name = Text where not it.is_empty(), "Enter a name."
+
+// What a gateway offers for one payment type. Rates are percentages, and the flat fee is in rupees.
+pub data Terms { success_rate: Rate, fee_rate: Rate, flat_fee: FlatFee }
+
+// The one capacity is shared by all payment types. A type that has no terms isn't supported.
+pub data Gateway { key name: Name, capacity: PerMinute, terms: ByMethod<Terms?> }
+pub Gateway is Json
+
+pub fn Gateway.supports(self, method: Method) -> Bool { @terms.at(method) is not none }
+
+// How many of the payments that a gateway receives go through, to the nearest whole payment.
+pub fn Terms.completed(self, received: Int) -> Int {
+  proved require received >= 0
+  claim 0 <= result <= received
+  claim -5000 < result * 10_000 - received * @success_rate.units <= 5000
+
+  (received * @success_rate.units + 5000) / 10_000
+}
+
+// The fees on some completed payments, to the nearest paisa. A failed payment costs nothing.
+pub fn Terms.cost(self, completed: Int, average_rupees: Int) -> Int {
+  completed * @flat_fee.units + (completed * average_rupees * @fee_rate.units + 50) / 100
+}
+
+test "a fee is a percentage of the payment plus a flat amount" {
+  terms = Terms { success_rate: 92.5, fee_rate: 1.75, flat_fee: 0.5 }
+  expect terms.completed(1000) == 925
+  expect terms.completed(20) == 19
+  expect terms.cost(10, 2000) == 35_500
+  expect terms.cost(1, 1) == 52
+  expect terms.cost(0, 2000) == 0
+}
