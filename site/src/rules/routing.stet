@@ -1,0 +1,142 @@
+// Routes a minute's payments in rounds. In the first round each gateway is sent its own share. What
+// it can't take spills, by the same weights, to those that still have room. That may fill them in
+// turn, so the rounds go on until all is placed or there's nowhere left to send it.
+import ./apportion { apportion }
+import ./methods { Counts, Method, by_method, minus, no_payments, none_negative, plus, total }
+
+// A gateway as routing sees it.
+pub data Lane { capacity: Int, weights: Counts, received: Counts = no_payments }
+
+// What one gateway was sent in one round, and how much of that it took.
+pub data Offer { sent: Counts, taken: Counts }
+
+// A round has an offer for each gateway.
+pub type Round = List<Offer>
+
+pub data Routing { lanes: List<Lane>, turned_away: Counts, first_round: Round, spills: List<Round> }
+
+pub fn Offer.refused(self) -> Int { total(@sent) - total(@taken) }
+
+pub fn Lane.room(self) -> Int { @capacity - total(@received) }
+
+pub spec fn Lane.is_sound(self) -> Bool {
+  none_negative(@weights)
+    and none_negative(@received)
+    and total(@received) <= @capacity
+    and every method: Method { @weights.at(method) > 0 or @received.at(method) == 0 }
+}
+
+// The payments of one type that have been placed or are still waiting.
+pub spec fn accounted(lanes: [Lane], waiting: Counts, method: Method) -> Int {
+  lanes.sum(lane => lane.received.at(method)) + waiting.at(method)
+}
+
+// The lanes are the same ones as before, and each is within its limits.
+pub spec fn are_filled_from(lanes: [Lane], before: [Lane]) -> Bool {
+  lanes.size == before.size and every i, lane in lanes {
+    lane.is_sound() and lane.capacity == before[i].capacity and lane.weights == before[i].weights
+  }
+}
+
+pub fn route(offered: Counts, empty_lanes: [Lane]) -> Routing {
+  proved require none_negative(offered)
+  proved require every lane in empty_lanes { lane.is_sound() and lane.received == no_payments }
+  claim terminates
+  claim are_filled_from(result.lanes, empty_lanes) and none_negative(result.turned_away)
+  claim every method: Method {
+    accounted(result.lanes, result.turned_away, method) == offered.at(method)
+  }
+
+  claim every lane in result.lanes { not lane.can_take(result.turned_away) }
+
+  var lanes: List<Lane> = empty_lanes, waiting = offered, spills = List<Round>()
+  first_round = play_round(edit lanes, edit waiting, is_spill: false)
+  while lanes.any(lane => lane.can_take(waiting)) {
+    invariant are_filled_from(lanes, empty_lanes) and none_negative(waiting)
+    invariant every method: Method { accounted(lanes, waiting, method) == offered.at(method) }
+
+    decreases total(waiting)
+
+    spills.push(play_round(edit lanes, edit waiting, is_spill: true))
+  }
+
+  Routing { lanes, turned_away: waiting, first_round, spills }
+}
+
+pub fn Lane.can_take(self, waiting: Counts) -> Bool {
+  @room() > 0 and Method.all.any(method => waiting.at(method) > 0 and @weights.at(method) > 0)
+}
+
+fn play_round(edit lanes: List<Lane>, edit waiting: Counts, is_spill: Bool) -> Round {
+  proved require none_negative(waiting) and every lane in lanes { lane.is_sound() }
+  claim are_filled_from(lanes, old lanes) and none_negative(waiting)
+  claim every method: Method {
+    accounted(lanes, waiting, method) == accounted(old lanes, old waiting, method)
+  }
+
+  claim if is_spill and (old lanes).any(lane => lane.can_take(old waiting)) {
+    total(waiting) < total(old waiting)
+  }
+
+  var round = List<Offer>()
+  portions = divide(waiting, lanes, is_spill)
+  for i, sent in portions {
+    invariant are_filled_from(lanes, old lanes)
+    invariant every later in i..lanes.size { lanes[later] == (old lanes)[later] }
+    invariant every method: Method {
+      accounted(lanes, waiting, method) == accounted(old lanes, old waiting, method)
+    }
+
+    invariant every method: Method {
+      waiting.at(method) >= (old waiting).at(method) - portions[..i].sum(part => part.at(method))
+    }
+
+    invariant total(waiting) <= total(old waiting)
+    invariant every done in 0..i {
+      if total(portions[done]) > 0 and (old lanes)[done].room() > 0 {
+        total(waiting) < total(old waiting)
+      }
+    }
+
+    taken = admit(sent, lanes[i].room())
+    lanes[i].received = plus(lanes[i].received, taken)
+    waiting = minus(waiting, taken)
+    round.push(Offer { sent, taken })
+  }
+
+  round
+}
+
+// What each lane is sent. A spill passes over the lanes that are full.
+fn divide(waiting: Counts, lanes: [Lane], is_spill: Bool) -> List<Counts> {
+  proved require none_negative(waiting) and every lane in lanes { lane.is_sound() }
+  claim result.size == lanes.size
+  claim every method: Method { result.sum(sent => sent.at(method)) <= waiting.at(method) }
+  claim every i, sent in result {
+    none_negative(sent)
+      and every method: Method { lanes[i].weights.at(method) > 0 or sent.at(method) == 0 }
+  }
+
+  claim if is_spill and lanes.any(lane => lane.can_take(waiting)) {
+    any i, sent in result { total(sent) > 0 and lanes[i].room() > 0 }
+  }
+
+  parts = by_method(method => {
+    weights =
+      lanes.map(lane => if is_spill and lane.room() == 0 { 0 } else { lane.weights.at(method) })
+    apportion(waiting.at(method), weights)
+  })
+
+  List.filled_by(lanes.size, i => by_method(method => parts.at(method)[i]))
+}
+
+// A gateway that's sent too much takes the same fraction of each type, so no type goes first.
+fn admit(sent: Counts, room: Int) -> Counts {
+  proved require none_negative(sent) and room >= 0
+  claim total(result) == min(total(sent), room)
+  claim every method: Method { 0 <= result.at(method) <= sent.at(method) }
+
+  if total(sent) <= room { return sent }
+  parts = apportion(room, [sent.card, sent.bank, sent.wallet])
+  Counts { card: parts[0], bank: parts[1], wallet: parts[2] }
+}
