@@ -1,0 +1,113 @@
+// How one payment type is shared out. A list of shares has one for each gateway, in the same order.
+import json { Json }
+import ./apportion { apportion }
+import ./gateways { Gateway }
+import ./methods { ByMethod, Method }
+
+pub type Percent = Int where 0 <= it <= 100, "Enter a whole number from 0 to 100."
+
+// A lock holds a share still while others are changed. It has no say in routing.
+pub data Share { percent: Percent = 0, is_locked: Bool = false }
+pub Share is Json
+
+pub type Shares = ByMethod<List<Share>>
+
+pub fn total_percent(shares: [Share]) -> Int { shares.sum(share => Int(share.percent)) }
+
+// Shares fit if they add up to 100 among the gateways that support the type, should there be any.
+pub fn fits(shares: [Share], gateways: [Gateway], method: Method) -> Bool {
+  shares.size == gateways.size
+    and (every i, gateway in gateways { gateway.supports(method) or shares[i] == Share {} })
+    and (total_percent(shares) == 100 or not gateways.any(gateway => gateway.supports(method)))
+}
+
+pub fn all_fit(shares: Shares, gateways: [Gateway]) -> Bool {
+  fits(shares.card, gateways, :card)
+    and fits(shares.bank, gateways, :bank)
+    and fits(shares.wallet, gateways, :wallet)
+}
+
+pub spec fn keeps_locks(after: [Share], before: [Share]) -> Bool {
+  after.size == before.size and every i, share in before {
+    after[i].is_locked == share.is_locked and (not share.is_locked or after[i] == share)
+  }
+}
+
+// Which of the shares may be changed.
+pub fn free_shares(shares: [Share], gateways: [Gateway], method: Method) -> List<Bool> {
+  require shares.size == gateways.size
+
+  List.filled_by(shares.size, i => gateways[i].supports(method) and not shares[i].is_locked)
+}
+
+// Sets one share, as far as the locks allow. The other free shares make up the difference.
+pub fn with_share(
+  shares: [Share],
+  gateways: [Gateway],
+  method: Method,
+  at: Size,
+  wanted: Percent,
+) -> List<Share> {
+  require at < shares.size
+  proved require fits(shares, gateways, method)
+  claim fits(result, gateways, method) and keeps_locks(result, shares)
+
+  var others = free_shares(shares, gateways, method)
+  is_free = replace(edit others[at], false)
+  if not is_free or not others.has(true) { return shares }
+
+  available = shares[at].percent + percents_of(shares, others).sum()
+  percent = min(wanted, available)
+  var changed = hand_out(available - percent, shares, others)
+  changed[at].percent = percent
+  changed
+}
+
+// Makes the shares fit again after the gateways have changed. Whatever has lost its gateway goes to
+// the free shares. Locked shares take it only if there are no others.
+pub fn refit(shares: [Share], gateways: [Gateway], method: Method) -> List<Share> {
+  proved require shares.size == gateways.size and total_percent(shares) <= 100
+  claim fits(result, gateways, method)
+
+  kept = List.filled_by(shares.size, i => if gateways[i].supports(method) {
+    shares[i]
+  } else {
+    Share {}
+  })
+
+  free = free_shares(kept, gateways, method)
+  takers = if free.has(true) { free } else { gateways.map(gateway => gateway.supports(method)) }
+  if not takers.has(true) { return kept }
+
+  hand_out(100 - total_percent(kept) + percents_of(kept, takers).sum(), kept, takers)
+}
+
+// The percentage of each chosen share, with zero for the rest.
+fn percents_of(shares: [Share], chosen: [Bool]) -> List<Int> {
+  proved require chosen.size == shares.size
+
+  List.filled_by(shares.size, i => if chosen[i] { Int(shares[i].percent) } else { 0 })
+}
+
+// Scales the takers' shares to add up to `amount`. If they're all zero, they get equal parts.
+fn hand_out(amount: Int, shares: [Share], takers: [Bool]) -> List<Share> {
+  proved require 0 <= amount <= 100 and takers.size == shares.size and takers.has(true)
+  claim total_percent(result) == total_percent(shares) - percents_of(shares, takers).sum() + amount
+  claim result.size == shares.size
+  claim every i, share in shares {
+    result[i].is_locked == share.is_locked and (takers[i] or result[i] == share)
+  }
+
+  held = percents_of(shares, takers)
+  weights = if held.sum() > 0 {
+    copy held
+  } else {
+    takers.map(takes => if takes { 1 } else { 0 })
+  }
+
+  parts = apportion(amount, weights)
+  List.filled_by(shares.size, i => Share {
+    ..shares[i],
+    percent: shares[i].percent - held[i] + parts[i],
+  })
+}
