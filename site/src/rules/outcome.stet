@@ -1,0 +1,173 @@
+// What becomes of a minute's payments, with every gateway up or with one down. All the figures on
+// the page come from `play`, so the rules of the specification are claimed there.
+import ./gateways { Gateway }
+import ./methods { ByMethod, Counts, Method, by_method, total }
+import ./routing { Lane, Round, route }
+import ./shares { Shares, all_fit }
+import ./traffic { Surge, Traffic }
+
+// What one gateway did with the payments of one type. The cost is in paise.
+pub data Tally { completed: Int = 0, failed: Int = 0, cost: Int = 0 }
+
+pub fn Tally.received(self) -> Int { @completed + @failed }
+
+// What one gateway did with each type.
+pub type Work = ByMethod<Tally>
+
+pub fn all_types(work: Work) -> Tally {
+  Tally {
+    completed: work.card.completed + work.bank.completed + work.wallet.completed,
+    failed: work.card.failed + work.bank.failed + work.wallet.failed,
+    cost: work.card.cost + work.bank.cost + work.wallet.cost,
+  }
+}
+
+pub data Outcome {
+  down: Size?,
+  offered: Counts,
+  work: List<Work>,
+  turned_away: Counts,
+  first_round: Round,
+  spills: List<Round>,
+}
+
+pub data Totals { completed: Int, failed: Int, turned_away: Int, cost: Int }
+
+pub fn Outcome.totals(self) -> Totals {
+  Totals {
+    completed: @work.sum(work => all_types(work).completed),
+    failed: @work.sum(work => all_types(work).failed),
+    turned_away: total(@turned_away),
+    cost: @work.sum(work => all_types(work).cost),
+  }
+}
+
+pub fn play(
+  traffic: Traffic,
+  surge: Surge,
+  gateways: [Gateway],
+  shares: Shares,
+  down: Size?,
+) -> Outcome {
+  proved require all_fit(shares, gateways)
+  claim result.work.size == gateways.size and result.down == down
+  claim every method: Method {
+    result.offered.at(method) == traffic.at(method).offered(surge)
+  }
+
+  // Every offered payment is counted once, as completed, failed or turned away.
+  claim every method: Method {
+    handled(result.work, method) + result.turned_away.at(method) == result.offered.at(method)
+  }
+
+  claim result.totals().completed + result.totals().failed + result.totals().turned_away
+    == total(result.offered)
+  claim every method: Method {
+    result.turned_away.at(method) >= 0 and every work in result.work {
+      work.at(method).completed >= 0 and work.at(method).failed >= 0
+    }
+  }
+
+  // No gateway receives a type that it doesn't support, or more than its capacity.
+  claim every i, gateway in gateways {
+    every method: Method {
+      gateway.supports(method) or result.work[i].at(method).received() == 0
+    }
+  }
+
+  claim every i, gateway in gateways { all_types(result.work[i]).received() <= gateway.capacity }
+
+  // A gateway that's down receives nothing, whatever its shares and locks.
+  claim every i, work in result.work { down != i or all_types(work).received() == 0 }
+
+  // No customer is turned away while a working gateway that has a share of their type has room.
+  claim every i, gateway in gateways {
+    every method: Method {
+      if result.turned_away.at(method) > 0 and down != i and shares.at(method)[i].percent > 0 {
+        all_types(result.work[i]).received() == gateway.capacity
+      }
+    }
+  }
+
+  // Nor is a gateway used for a type of which it was given no share.
+  claim every i, work in result.work {
+    every method: Method {
+      shares.at(method)[i].percent > 0 or work.at(method).received() == 0
+    }
+  }
+
+  offered = by_method(method => traffic.at(method).offered(surge))
+  lanes = List.filled_by(gateways.size, i => Lane {
+    capacity: if down == i { 0 } else { gateways[i].capacity },
+    weights: by_method(method => Int(shares.at(method)[i].percent)),
+  })
+
+  routing = route(offered, lanes)
+  work =
+    List.filled_by(gateways.size, i => process(gateways[i], routing.lanes[i].received, traffic))
+  proof totals_agree(work)
+
+  Outcome {
+    down,
+    offered,
+    work,
+    turned_away: routing.turned_away,
+    first_round: routing.first_round,
+    spills: routing.spills,
+  }
+}
+
+// The payments of one type that completed or failed.
+pub spec fn handled(works: [Work], method: Method) -> Int {
+  works.sum(work => work.at(method).completed + work.at(method).failed)
+}
+
+// Adding up the work by result or by payment type comes to the same.
+proof fn totals_agree(works: [Work]) {
+  claim works.sum(work => work.card.completed + work.bank.completed + work.wallet.completed)
+      + works.sum(work => work.card.failed + work.bank.failed + work.wallet.failed)
+    == handled(works, :card) + handled(works, :bank) + handled(works, :wallet)
+
+  if works.size > 0 { totals_agree(works[..works.size - 1]) }
+}
+
+fn process(gateway: Gateway, received: Counts, traffic: Traffic) -> Work {
+  proved require every method: Method {
+    received.at(method) >= 0 and (gateway.supports(method) or received.at(method) == 0)
+  }
+
+  claim every method: Method {
+    result.at(method).received() == received.at(method)
+      and result.at(method).completed >= 0
+      and result.at(method).failed >= 0
+  }
+
+  by_method(method => {
+    terms = gateway.terms.at(method) else return Tally {}
+    completed = terms.completed(received.at(method))
+    Tally {
+      completed,
+      failed: received.at(method) - completed,
+      cost: terms.cost(completed, traffic.at(method).average_rupees),
+    }
+  })
+}
+
+// How much of a gateway's load came to it from the others.
+pub fn Outcome.spilled_in(self, gateway: Size) -> Int {
+  @spills.sum(round => total(round[gateway].taken))
+}
+
+// How much was sent its way that it couldn't take.
+pub fn Outcome.refused(self, gateway: Size) -> Int {
+  @first_round[gateway].refused() + @spills.sum(round => round[gateway].refused())
+}
+
+// A gateway is swamped if it's up, and was sent more than it could take.
+pub fn Outcome.is_swamped(self, gateway: Size) -> Bool {
+  @down != gateway and @refused(gateway) > 0
+}
+
+pub fn Outcome.swamped_count(self) -> Int {
+  List.filled_by(@work.size, i => @is_swamped(i)).count(is_swamped => is_swamped)
+}
