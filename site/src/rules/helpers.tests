@@ -1,7 +1,8 @@
 // Small gateways and shares for the tests to build on.
 import ./gateways { Gateway, PerMinute, Terms }
 import ./methods { Method, by_method }
-import ./shares { Share }
+import ./shares { Share, Shares }
+import ./traffic { Demand, Traffic }
 
 pub const perfect = Terms { success_rate: 100, fee_rate: 0, flat_fee: 0 }
 
@@ -20,4 +21,14 @@ pub fn gateway(
 
 pub fn shares_of(percents: [Int], locked: List<Int> = []) -> List<Share> {
   List.filled_by(percents.size, i => Share { percent: percents[i], is_locked: locked.has(i) })
+}
+
+pub fn card_shares(percents: [Int], locked: List<Int> = []) -> Shares {
+  unused = List.filled(percents.size, Share {})
+  Shares { card: shares_of(percents, locked), bank: unused, wallet: unused }
+}
+
+pub fn card_traffic(per_minute: PerMinute) -> Traffic {
+  idle = Demand { per_minute: 0, average_rupees: 100 }
+  Traffic { card: Demand { ..idle, per_minute }, bank: idle, wallet: idle }
 }

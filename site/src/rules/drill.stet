@@ -1,0 +1,48 @@
+// A drill plays a split in normal running, and then with each gateway knocked out in turn.
+import ./gateways { Gateway }
+import ./methods { total }
+import ./outcome { Outcome, play }
+import ./shares { Shares, all_fit }
+import ./traffic { Surge, Traffic, max_surge, min_surge, surge_step }
+
+pub data Drill { normal: Outcome, outages: List<Outcome> }
+
+pub fn run_drill(traffic: Traffic, surge: Surge, gateways: [Gateway], shares: Shares) -> Drill {
+  require all_fit(shares, gateways)
+  claim result.normal.down is none and result.outages.size == gateways.size
+  claim every i, outage in result.outages { outage.down == i }
+
+  Drill {
+    normal: play(traffic, surge, gateways, shares, none),
+    outages: List.filled_by(gateways.size, i => play(traffic, surge, gateways, shares, i)),
+  }
+}
+
+pub fn Drill.scenario(self, down: Size?) -> read Outcome {
+  if down is some(at) { @outages[at] } else { @normal }
+}
+
+// The payments that are turned away, added up over all the scenarios.
+pub fn Drill.turned_away(self) -> Int {
+  total(@normal.turned_away) + @outages.sum(outage => total(outage.turned_away))
+}
+
+// Normal running counts too, since losing a gateway that often fails can be an improvement.
+pub fn Drill.fewest_completed(self) -> Int {
+  var fewest = @normal.totals().completed
+  for outage in @outages { fewest = min(fewest, outage.totals().completed) }
+
+  fewest
+}
+
+// Raises the traffic a step at a time, and gives the last level before any scenario turns a payment
+// away. It's none if even the lightest traffic is too much.
+pub fn headroom(traffic: Traffic, gateways: [Gateway], shares: Shares) -> Surge? {
+  var held: Surge? = none
+  for surge in min_surge..=max_surge by surge_step {
+    if run_drill(traffic, surge, gateways, shares).turned_away() > 0 { break }
+    held = surge
+  }
+
+  held
+}

@@ -1,0 +1,40 @@
+// A plan is all that the page saves: the traffic, the gateways and the splits.
+import json { Json }
+import ./gateways { Gateway, Name }
+import ./shares { Shares, all_fit }
+import ./traffic { Traffic }
+
+// Every outage of every split is worked out as someone types, and these limits keep that quick.
+pub const max_gateways = 10
+pub const max_splits = 12
+
+// Changes are made to a split's draft, so that they can be compared with what's saved.
+pub data Split { key name: Name, saved: Shares, draft: Shares }
+
+pub fn Split.is_edited(self) -> Bool { @draft != @saved }
+
+pub fn Split.fits(self, gateways: [Gateway]) -> Bool {
+  all_fit(@saved, gateways) and all_fit(@draft, gateways)
+}
+
+pub type Plan {
+  pub traffic: Traffic,
+  pub readonly gateways: List<Gateway>,
+  pub readonly splits: List<Split>,
+}
+  claim 1 <= @gateways.size <= max_gateways and 1 <= @splits.size <= max_splits
+  claim every split in @splits { split.fits(@gateways) }
+
+pub Plan is Json
+
+pub fn Plan.of(traffic: Traffic, gateways: [Gateway], splits: [Split]) -> Plan? {
+  if not (1 <= gateways.size <= max_gateways and 1 <= splits.size <= max_splits) { return none }
+  if not splits.all(split => split.fits(gateways)) { return none }
+  Plan { traffic, gateways, splits }
+}
+
+pub fn Plan.find_split(self, name: Str) -> Size? { @splits.find_where(split => split.name == name) }
+
+pub fn Plan.find_gateway(self, name: Str) -> Size? {
+  @gateways.find_where(gateway => gateway.name == name)
+}
