@@ -1,0 +1,46 @@
+// A plan that's small enough to work out by hand, for the page tests.
+import json
+import test_tabs { BrowserTab, open_blank_tab }
+import ./rules/gateways { Terms }
+import ./rules/helpers { gateway, shares_of }
+import ./rules/plan { Plan, Split }
+import ./rules/shares { Shares }
+import ./rules/traffic { Demand, Traffic }
+
+// A completed payment costs ₹10 by card, ₹2 by bank and ₹1 by wallet at Asha. It costs ₹6 by card
+// and ₹2 by bank at Bela, and always ₹3 at Chand.
+pub fn small_plan() -> Plan {
+  traffic = Traffic {
+    card: Demand { per_minute: 1000, average_rupees: 500 },
+    bank: Demand { per_minute: 400, average_rupees: 100 },
+    wallet: Demand { per_minute: 100, average_rupees: 50 },
+  }
+
+  asha = Terms { success_rate: 90, fee_rate: 2, flat_fee: 0 }
+  bela = Terms { success_rate: 80, fee_rate: 1, flat_fee: 1 }
+  chand = Terms { success_rate: 50, fee_rate: 0, flat_fee: 3 }
+  gateways = [
+    gateway("Asha", 2000, [:card, :bank, :wallet], terms: asha),
+    gateway("Bela", 850, [:card, :bank], terms: bela),
+    gateway("Chand", 700, [:card, :wallet], terms: chand),
+  ]
+  splits = [
+    split("Mixed", [50, 30, 20], [50, 50, 0], [100, 0, 0]),
+    split("Safe", [80, 8, 12], [50, 50, 0], [50, 0, 50]),
+  ]
+  Plan.of(traffic, gateways, splits) else panic("the test's shares don't fit")
+}
+
+fn split(name: Str, card: [Int], bank: [Int], wallet: [Int]) -> Split {
+  shares = Shares { card: shares_of(card), bank: shares_of(bank), wallet: shares_of(wallet) }
+  Split { name, saved: shares, draft: shares }
+}
+
+pub fn open_plan(plan: Plan) -> BrowserTab {
+  tab = open_blank_tab()
+  tab.store(:local, "plan", json.encode(plan))
+  tab.visit("/")
+  tab
+}
+
+pub fn open_small() -> BrowserTab { open_plan(small_plan()) }

@@ -1,0 +1,20 @@
+.name { display: block; min-width: 6rem; max-width: 13rem; white-space: normal; overflow-wrap: anywhere; }
+.name.draft { font-style: italic; font-weight: 500; color: var(--primary-text); }
+
+.result {
+  display: grid;
+  gap: 0;
+  justify-content: end;
+  justify-items: end;
+  align-content: center;
+  width: calc(100% + 0.5rem);
+  min-height: 4rem;
+  padding: 0.25rem 0.5rem;
+  border-radius: var(--radius);
+  line-height: 1.3;
+  font-variant-numeric: tabular-nums;
+}
+.result:hover { background: var(--accent); }
+.result span { color: var(--muted-foreground); }
+.result.losing { background: var(--destructive-soft); }
+.result small { color: var(--destructive); font-weight: 600; }
