@@ -1,5 +1,6 @@
 import icons { Icon }
 import ./views/compare_table { CompareTable }
+import ./views/workbench { Workbench }
 
 view Page() {
   <div class="app">
@@ -13,6 +14,7 @@ view Page() {
       </hgroup>
     </header>
     <main>
+      <Workbench/>
       <CompareTable/>
     </main>
   </div>

@@ -1,6 +1,6 @@
 // A plan that's small enough to work out by hand, for the page tests.
 import json
-import test_tabs { BrowserTab, open_blank_tab }
+import test_tabs { BrowserTab, css, open_blank_tab }
 import ./rules/gateways { Terms }
 import ./rules/helpers { gateway, shares_of }
 import ./rules/plan { Plan, Split }
@@ -44,3 +44,5 @@ pub fn open_plan(plan: Plan) -> BrowserTab {
 }
 
 pub fn open_small() -> BrowserTab { open_plan(small_plan()) }
+
+pub fn choose(tab: BrowserTab, scenario: Str) { tab.click(css(".scenario b", text: scenario)) }

@@ -21,3 +21,5 @@ pub live outcome = @results.scenario(@down)
 pub fn show_split(name: Str) { @split_name = name }
 
 pub fn show_scenario(down: Size?) { @down_name = down.map(at => Text(@plan.gateways[at].name)) }
+
+pub fn set_surge(surge: Surge) { @surge = surge }

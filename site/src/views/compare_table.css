@@ -18,3 +18,4 @@
 .result span { color: var(--muted-foreground); }
 .result.losing { background: var(--destructive-soft); }
 .result small { color: var(--destructive); font-weight: 600; }
+.result[aria-current="true"] { box-shadow: inset 0 0 0 2px var(--ring); }

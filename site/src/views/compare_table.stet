@@ -56,11 +56,13 @@ fn columns_for(gateways: [Gateway]) -> List<Column> {
 
 view Result(entry: Entry, position: Int) {
   totals = entry.totals.get(position) else return
+  down = scenarios(workspace.plan.gateways)[position]
 
   <button
     class="plain result"
     class.losing={totals.turned_away > 0}
-    on.click={inspect(entry.split, position)}
+    aria-current={entry.split == workspace.split.name and down == workspace.down}
+    on.click={inspect(entry, down)}
   >
     <b>{format.count(totals.completed)}</b>
     <span>{format.money(totals.cost)}</span>
@@ -70,9 +72,10 @@ view Result(entry: Entry, position: Int) {
   </button>
 }
 
-fn inspect(split: Str, position: Int) {
-  workspace.show_split(split)
-  workspace.show_scenario(scenarios(workspace.plan.gateways)[position])
+fn inspect(entry: Entry, down: Size?) {
+  workspace.show_split(entry.split)
+  workspace.show_scenario(down)
+  Window.scroll_to("splits")
 }
 
 view Headroom(level: Int) {

@@ -1,0 +1,109 @@
+// Puts the result of a drill, and the course of an outage, into sentences.
+import ./format { count, names }
+import ./rules/drill { Drill }
+import ./rules/gateways { Gateway }
+import ./rules/methods { Method, total }
+import ./rules/outcome { Outcome, all_types }
+import ./rules/routing { Round }
+
+pub type Health = clear | swamped | losing
+
+pub fn health(outcome: Outcome) -> Health {
+  if total(outcome.turned_away) > 0 { return :losing }
+  if outcome.swamped_count() > 0 { :swamped } else { :clear }
+}
+
+pub data Verdict { health: Health, text: Text }
+
+pub fn verdict(gateways: [Gateway], drill: Drill) -> Verdict {
+  if health(drill.normal) == :losing {
+    return Verdict { health: :losing, text: "Turns payments away even with every gateway up" }
+  }
+
+  fatal = names_where(gateways, i => health(drill.outages[i]) == :losing)
+  if fatal.size == 1 {
+    return Verdict { health: :losing, text: "Turns payments away if {fatal[0]} goes down" }
+  }
+
+  if fatal.size > 1 {
+    return Verdict {
+      health: :losing,
+      text: "Turns payments away in {fatal.size} of {gateways.size} outages",
+    }
+  }
+
+  if health(drill.normal) == :swamped or drill.outages.any(outage => health(outage) == :swamped) {
+    return Verdict {
+      health: :swamped,
+      text: "Survives every outage, but only by filling a gateway",
+    }
+  }
+
+  Verdict { health: :clear, text: "Survives every outage, and swamps no gateway" }
+}
+
+// A sentence or two for each round of routing.
+pub fn steps(gateways: [Gateway], outcome: Outcome) -> List<Text> {
+  var told: List<Text> = [opening(gateways, outcome)]
+  for round in outcome.spills { told.push(spill(gateways, round)) }
+
+  told
+}
+
+fn opening(gateways: [Gateway], outcome: Outcome) -> Text {
+  var sentences = List<Text>()
+  if outcome.down is some(at) {
+    sentences.push(match outcome.first_round[at].refused() {
+      0 => "{gateways[at].name} is down, but had no traffic to lose."
+      lost => "{gateways[at].name} is down, so its share of {count(lost)} has to go elsewhere."
+    })
+  }
+
+  for i, offer in outcome.first_round {
+    if outcome.down != i and offer.refused() > 0 {
+      sentences.push(
+        "{gateways[i].name}’s own share is {count(offer.refused())} over its capacity."
+      )
+    }
+  }
+
+  if sentences.is_empty() { "Every gateway has room for its share." } else { sentences.join(" ") }
+}
+
+fn spill(gateways: [Gateway], round: Round) -> Text {
+  amount = count(round.sum(offer => total(offer.sent)))
+  takers = names(names_where(gateways, i => total(round[i].sent) > 0))
+  swamped = names(names_where(gateways, i => round[i].refused() > 0))
+  ending = match round.sum(offer => offer.refused()) {
+    0 => "It all fits."
+    left => "That swamps {swamped}, leaving {count(left)}."
+  }
+
+  "An overflow of {amount} spills to {takers}. {ending}"
+}
+
+// Why payments of one type were turned away, and what would help.
+pub fn advice(gateways: [Gateway], outcome: Outcome, method: Method) -> Text {
+  working = names_where(gateways, i => outcome.down != i and gateways[i].supports(method))
+  if working.is_empty() { return "No working gateway supports this type." }
+
+  idle = names_where(gateways, i => {
+    has_room = all_types(outcome.work[i]).received() < gateways[i].capacity
+    outcome.down != i and gateways[i].supports(method) and has_room
+  })
+
+  if idle.is_empty() {
+    return "Every working gateway that supports this type is full."
+  }
+
+  "There’s room at {names(idle)}, but a {method.name} share of 0% draws no overflow."
+}
+
+fn names_where(gateways: [Gateway], is_wanted: fn(Size) -> Bool) -> List<Text> {
+  var found = List<Text>()
+  for i, gateway in gateways {
+    if is_wanted(i) { found.push(gateway.name) }
+  }
+
+  found
+}

@@ -1,0 +1,46 @@
+// One split at a time, with its drill.
+import widgets/tabs
+import ../format
+import ../rules/methods { total }
+import ../rules/traffic { max_surge, min_surge, surge_step }
+import ../workspace
+import ./drill_panel { DrillPanel }
+
+pub view Workbench() {
+  live names = workspace.plan.splits.map(split => Text(split.name))
+
+  <div class="bar">
+    <tabs.Tabs
+      id="splits"
+      aria-label="Splits"
+      items={@names}
+      selected={Text(workspace.split.name)}
+      on.select={workspace.show_split(value)}
+    >
+      view label(name) { {name} }
+    </tabs.Tabs>
+    <SurgeSlider/>
+  </div>
+  <tabs.Panel id="splits" class="bench">
+    <DrillPanel/>
+  </tabs.Panel>
+}
+
+view SurgeSlider() {
+  <div class="surge">
+    <label for="surge">"Traffic"</label>
+    <input
+      id="surge"
+      type="range"
+      min={min_surge}
+      max={max_surge}
+      step={surge_step}
+      value={workspace.surge}
+      on.input={workspace.set_surge(value)}
+    />
+    <output for="surge">
+      <b>"{workspace.surge}% of forecast"</b>
+      " · {format.count(total(workspace.outcome.offered))} a minute"
+    </output>
+  </div>
+}
