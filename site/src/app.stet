@@ -1,4 +1,5 @@
 import icons { Icon }
+import widgets/tooltips
 import ./views/compare_table { CompareTable }
 import ./views/workbench { Workbench }
 
@@ -17,5 +18,6 @@ view Page() {
       <Workbench/>
       <CompareTable/>
     </main>
+    <tooltips.Tooltips/>
   </div>
 }

@@ -5,6 +5,7 @@ import ../format
 import ../rules/methods { Method }
 import ../story { Health }
 import ../workspace
+import ./flow { Flow }
 
 pub view DrillPanel() {
   verdict = story.verdict(workspace.plan.gateways, workspace.results)
@@ -20,6 +21,7 @@ pub view DrillPanel() {
         <Scenario down={down}/>
       }
     </div>
+    <Flow/>
     <Story/>
   </section>
 }

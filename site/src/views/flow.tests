@@ -1,0 +1,60 @@
+import test_tabs { BrowserTab, css }
+import ../page_helpers { choose, open_plan, open_small, small_plan }
+
+with test_tabs
+
+test "the diagram's figures account for every payment" {
+  tab = open_small()
+  expect tab.texts(css(".sources dt")) == ["Card", "Bank", "Wallet"]
+  expect tab.texts(css(".sources dd")) == ["1,000", "400", "100"]
+  expect tab.texts(css(".load .amount")) == ["0 of 2,000", "850 of 850", "490 of 700"]
+  expect tab.texts(css(".load .badge")) == ["Down", "Swamped", "70%"]
+  expect tab.texts(css(".nowhere span")) == ["160"]
+  expect tab.texts(css(".fates dt")) == ["Completed", "Failed", "Turned away"]
+  expect tab.texts(css(".fates dd")) == ["925", "415", "160"]
+  expect tab.texts(css(".fees")) == ["Fees ₹3,727 a minute, or ₹4.03 a completed payment"]
+  choose(tab, "Normal running")
+  expect tab.texts(css(".load .amount")) == ["800 of 2,000", "500 of 850", "200 of 700"]
+  expect tab.texts(css(".fates dd")) == ["1,220", "280", "0"]
+}
+
+// Reads each ribbon back from its outline, and checks which of the four rows it ends in. The
+// busiest row of the drill has 1,214 payments, and is 44 pixels thick.
+fn expect_ribbons(tab: BrowserTab, side: Str, amounts: [Int]) {
+  expect tab.count(css("{side} path")) == amounts.size
+  for i, amount in amounts {
+    outline = tab.attribute(css("{side} path:nth-of-type({i + 1})"), "d") else panic("no outline")
+    numbers = outline.words().list().map(word => word.to_float() else 0.0)
+    (top, bottom) = (numbers[7], numbers[9])
+    expect (bottom - top - F64(amount) * 44.0 / 1214.0).abs() <= 0.1
+    expect F64(i % 4) * 62.0 < top and bottom < F64(i % 4 + 1) * 62.0
+  }
+}
+
+test "each ribbon is as thick as its traffic, and meets its own gateway" {
+  tab = open_small()
+  expect_ribbons(tab, ".inflow", [0, 510, 490, 0, 0, 340, 0, 60, 0, 0, 0, 100])
+  expect_ribbons(tab, ".outflow", [0, 680, 245, 0, 0, 170, 245, 0, 0, 0, 0, 160])
+}
+
+test "a gauge shows a gateway's own share, and then the overflow that it took" {
+  tab = open_small()
+  gauge = ".load:nth-of-type(2) .gauge"
+  expect tab.name_of(css(gauge)) == "510 card, 340 bank and 0 wallet, of which 350 came as overflow"
+  whole = tab.bounding_box(css(gauge)).width
+  for (part, amount) in [
+    ("i:nth-of-type(1)", 300.0), ("i:nth-of-type(2)", 200.0), (".spilled.tone-card", 210.0),
+    (".spilled.tone-bank", 140.0),
+  ] {
+    expect (tab.bounding_box(css("{gauge} {part}")).width / whole * 850.0).round() == amount
+  }
+}
+
+test "a plan with no traffic draws zeros" {
+  var plan = small_plan()
+  for method in Method.all { plan.traffic.at(method).per_minute = 0 }
+
+  tab = open_plan(plan)
+  expect tab.texts(css(".fates dd")) == ["0", "0", "0"]
+  expect tab.texts(css(".fees")) == ["Fees ₹0.00 a minute"]
+}
