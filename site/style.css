@@ -33,6 +33,9 @@ html, body { background: light-dark(#f4f3f9, #111016); }
 .masthead hgroup { display: flex; flex: 1; flex-flow: row wrap; align-items: baseline; gap: 0 1rem; }
 .masthead h1 { margin: 0; font-size: 1.25rem; }
 .masthead p { margin: 0; color: #cbc7ee; }
+.commands { display: flex; gap: 0.25rem; }
+.commands > button { color: white; }
+.commands > button:is(:hover, [aria-expanded="true"]) { background: rgb(255 255 255 / 15%); }
 
 main { display: grid; grid-template-columns: minmax(0, 1fr); gap: 1.25rem; padding: 1rem var(--gutter) 3rem; }
 

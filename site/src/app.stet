@@ -1,23 +1,32 @@
-import icons { Icon }
+import widgets/shortcuts { Command }
 import widgets/tooltips
 import ./views/compare_table { CompareTable }
+import ./views/masthead { Masthead }
 import ./views/workbench { Workbench }
+import ./workspace
+
+type Shortcut = undo | redo
 
 view Page() {
-  <div class="app">
-    <header class="masthead">
-      <Icon name={icons.split}/>
-      <hgroup>
-        <h1>"Failover Shares"</h1>
-        <p>
-          "Share out the sale’s payments, then knock out each gateway to see if the rest can cope."
-        </p>
-      </hgroup>
-    </header>
+  var listener = shortcuts.Listener()
+  live commands = [
+    Command { id: Shortcut.undo, label: "Undo", keys: "mod+z" },
+    Command { id: Shortcut.redo, label: "Redo", keys: "mod+shift+z" },
+  ]
+
+  <div on.keydown={if @listener.press(event, @commands) is some(shortcut) { run(shortcut) }}>
+    <Masthead/>
     <main>
       <Workbench/>
       <CompareTable/>
     </main>
     <tooltips.Tooltips/>
   </div>
+}
+
+fn run(shortcut: Shortcut) {
+  match shortcut {
+    :undo => workspace.step_back()
+    :redo => workspace.step_forward()
+  }
 }

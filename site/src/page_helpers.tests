@@ -46,3 +46,7 @@ pub fn open_plan(plan: Plan) -> BrowserTab {
 pub fn open_small() -> BrowserTab { open_plan(small_plan()) }
 
 pub fn choose(tab: BrowserTab, scenario: Str) { tab.click(css(".scenario b", text: scenario)) }
+
+pub fn card_percents(tab: BrowserTab) -> Text {
+  ["Asha", "Bela", "Chand"].map(name => tab.value("{name}’s card share in percent")).join(" ")
+}

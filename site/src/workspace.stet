@@ -1,25 +1,109 @@
-// The saved plan, and the part of it that's being looked at.
+// The saved plan, its history, and the part of it that's being looked at.
 import storage
+import extra/undo
 import ./rules/drill { run_drill }
 import ./rules/example { example_plan }
+import ./rules/methods { Method }
+import ./rules/plan { Plan }
+import ./rules/shares { Percent, Shares, with_share }
 import ./rules/traffic { Surge }
 
-live store = storage.slot("plan", example_plan())
+// A run of moves of one slider. Each is worked out from the shares that the run began with, so
+// rounding can't creep into the others, and the whole run is one step to undo.
+data Slide { method: Method, gateway: Size, start: Shares }
+
+live store = storage.slot("plan", example_plan(), on.outside_change: forget_history())
 pub live plan = @store.value
+var history = undo.History<Plan>.new(max_steps: 200)
+var slide: Slide? = none
+pub live can_undo = @history.can_undo()
+pub live can_redo = @history.can_redo()
 
 // Choices are kept by name, so that they stay right when something else is removed.
 var split_name = ""
 var down_name: Text? = @plan.gateways[0].name
+var wants_saved = false
 pub var surge: Surge = 100
 
 pub live split_at = @plan.find_split(@split_name) else 0
 pub live split = @plan.splits[@split_at]
+pub live shows_draft = @split.is_edited() and not @wants_saved
+pub live hides_draft = @split.is_edited() and @wants_saved
+pub live shown = if @wants_saved { @split.saved } else { @split.draft }
 pub live down = if @down_name is some(name) { @plan.find_gateway(name) } else { none }
-pub live results = run_drill(@plan.traffic, @surge, @plan.gateways, @split.draft)
+pub live results = run_drill(@plan.traffic, @surge, @plan.gateways, @shown)
 pub live outcome = @results.scenario(@down)
 
-pub fn show_split(name: Str) { @split_name = name }
+pub fn show_split(name: Str, as_saved: Bool = false) {
+  @split_name = name
+  @wants_saved = as_saved
+  @slide = none
+}
 
 pub fn show_scenario(down: Size?) { @down_name = down.map(at => Text(@plan.gateways[at].name)) }
 
 pub fn set_surge(surge: Surge) { @surge = surge }
+
+// Changes the plan as one step that can be undone.
+pub fn change(make_change: fn(edit Plan)) {
+  var changed = copy @plan
+  make_change(edit changed)
+  if changed == @plan { return }
+
+  show_split(@split.name)
+  @history.record(@plan)
+  @store.set(changed)
+}
+
+pub fn set_share(method: Method, gateway: Size, percent: Percent) {
+  if @slide is some(slide) and slide.method == method and slide.gateway == gateway {
+    var changed = copy @plan
+    changed.set_draft(@split_at, moved(slide, percent))
+    @store.set(changed)
+    return
+  }
+
+  begun = Slide { method, gateway, start: @split.draft }
+  change(it => it.set_draft(@split_at, moved(begun, percent)))
+  if @split.draft != begun.start { @slide = begun }
+}
+
+fn moved(slide: Slide, percent: Percent) -> Shares {
+  var draft = slide.start
+  method = slide.method
+  draft.at(method) =
+    with_share(slide.start.at(method), @plan.gateways, method, slide.gateway, percent)
+  draft
+}
+
+pub fn toggle_lock(method: Method, gateway: Size) {
+  var draft = copy @split.draft
+  edit share = draft.at(method)[gateway]
+  share.is_locked = not share.is_locked
+  change(it => it.set_draft(@split_at, draft))
+}
+
+pub fn step_back() {
+  var current = copy @plan
+  if @history.undo(edit current) { restore(current) }
+}
+
+pub fn step_forward() {
+  var current = copy @plan
+  if @history.redo(edit current) { restore(current) }
+}
+
+// A step that was made to one split opens that split, so that its effect can be seen.
+fn restore(wanted: Plan) {
+  affected = wanted.splits.last_where(
+    each => wanted.gateways == @plan.gateways and not @plan.splits.has(each)
+  )
+  show_split(affected?.name else @split.name)
+  @store.set(wanted)
+}
+
+// Once another tab has changed the plan, Undo here would erase that tab's work.
+fn forget_history() {
+  @history.clear()
+  @slide = none
+}

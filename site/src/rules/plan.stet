@@ -38,3 +38,14 @@ pub fn Plan.find_split(self, name: Str) -> Size? { @splits.find_where(split => s
 pub fn Plan.find_gateway(self, name: Str) -> Size? {
   @gateways.find_where(gateway => gateway.name == name)
 }
+
+pub fn Plan.set_draft(edit self, at: Size, shares: Shares) {
+  require at < @splits.size and all_fit(shares, @gateways)
+  claim every i, split in old @splits { @splits[i].saved == split.saved }
+
+  @splits[at].draft = shares
+}
+
+pub fn Plan.save_draft(edit self, at: Size) { @splits[at].saved = @splits[at].draft }
+
+pub fn Plan.discard_draft(edit self, at: Size) { @splits[at].draft = @splits[at].saved }

@@ -48,8 +48,7 @@ pub fn with_share(
   at: Size,
   wanted: Percent,
 ) -> List<Share> {
-  require at < shares.size
-  proved require fits(shares, gateways, method)
+  require at < shares.size and fits(shares, gateways, method)
   claim fits(result, gateways, method) and keeps_locks(result, shares)
 
   var others = free_shares(shares, gateways, method)

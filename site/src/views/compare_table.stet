@@ -57,11 +57,12 @@ fn columns_for(gateways: [Gateway]) -> List<Column> {
 view Result(entry: Entry, position: Int) {
   totals = entry.totals.get(position) else return
   down = scenarios(workspace.plan.gateways)[position]
+  is_open = entry.split == workspace.split.name and entry.is_draft == workspace.shows_draft
 
   <button
     class="plain result"
     class.losing={totals.turned_away > 0}
-    aria-current={entry.split == workspace.split.name and down == workspace.down}
+    aria-current={is_open and down == workspace.down}
     on.click={inspect(entry, down)}
   >
     <b>{format.count(totals.completed)}</b>
@@ -73,7 +74,7 @@ view Result(entry: Entry, position: Int) {
 }
 
 fn inspect(entry: Entry, down: Size?) {
-  workspace.show_split(entry.split)
+  workspace.show_split(entry.split, as_saved: not entry.is_draft)
   workspace.show_scenario(down)
   Window.scroll_to("splits")
 }

@@ -1,10 +1,11 @@
-// One split at a time, with its drill.
+// One split at a time, with its shares beside its drill.
 import widgets/tabs
 import ../format
 import ../rules/methods { total }
 import ../rules/traffic { max_surge, min_surge, surge_step }
 import ../workspace
 import ./drill_panel { DrillPanel }
+import ./share_editor { ShareEditor }
 
 pub view Workbench() {
   live names = workspace.plan.splits.map(split => Text(split.name))
@@ -17,11 +18,19 @@ pub view Workbench() {
       selected={Text(workspace.split.name)}
       on.select={workspace.show_split(value)}
     >
-      view label(name) { {name} }
+      view label(name) {
+        <span class="tab-label">
+          {name}
+          if workspace.plan.splits.any(split => split.name == name and split.is_edited()) {
+            <span class="unsaved" role="img" aria-label="has unsaved changes"></span>
+          }
+        </span>
+      }
     </tabs.Tabs>
     <SurgeSlider/>
   </div>
   <tabs.Panel id="splits" class="bench">
+    <ShareEditor/>
     <DrillPanel/>
   </tabs.Panel>
 }

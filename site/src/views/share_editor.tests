@@ -1,0 +1,115 @@
+import test_tabs { css, open_tab, role }
+import ../page_helpers { card_percents, choose, open_small }
+
+with test_tabs
+
+test "a slider moves the other shares, the drill and a new row of the table" {
+  tab = open_small()
+  choose(tab, "Normal running")
+  tab.type("Asha’s card share", "75")
+  expect card_percents(tab) == "75 15 10"
+  expect tab.texts(css(".load .amount")) == ["1,050 of 2,000", "350 of 850", "100 of 700"]
+  expect tab.texts(css("#compare .name")) == ["Mixed", "Mixed (unsaved)", "Safe"]
+  completed = tab.texts(css(".result b"))
+  expect completed[0] == "1,220" and completed[4] == "1,275"
+}
+
+test "a gateway has no slider for a type that it doesn't support" {
+  expect open_small().texts(css(".method.tone-bank .share > span")) == ["Asha", "Bela"]
+}
+
+test "a slider that's dragged to the end and back leaves the others as they were" {
+  tab = open_small()
+  for percent in ["51", "99", "100", "3", "50"] { tab.type("Asha’s card share", percent) }
+
+  expect card_percents(tab) == "50 30 20" and tab.is_disabled("Discard")
+}
+
+test "a lock holds its share, and limits the others" {
+  tab = open_small()
+  tab.click("Lock Bela’s card share")
+  tab.type("Asha’s card share", "90")
+  tab.type("Asha’s card share", "95")
+  expect card_percents(tab) == "70 30 0" and tab.value("Asha’s card share") == "70"
+  expect tab.is_disabled("Bela’s card share")
+  tab.click("Lock Chand’s card share")
+  expect tab.is_disabled("Asha’s card share")
+  expect tab.is_visible("Unlock another share to move the one that’s left.")
+}
+
+test "a gateway that's down receives nothing, though its share is locked" {
+  tab = open_small()
+  tab.click("Lock Bela’s card share")
+  choose(tab, "Bela down")
+  expect tab.texts(css(".load .amount")) == ["1,214 of 2,000", "0 of 850", "286 of 700"]
+}
+
+test "a share can be typed, but only as a whole percentage" {
+  tab = open_small()
+  for typed in ["101", "-1", "half", "", "2.5"] {
+    tab.type("Asha’s card share in percent", typed)
+    tab.press("enter")
+    expect tab.value("Asha’s card share") == "50" and tab.is_disabled("Undo")
+  }
+
+  tab.type("Asha’s card share in percent", "0")
+  tab.press("enter")
+  expect card_percents(tab) == "0 60 40"
+}
+
+test "a share that's just been typed is saved by one click" {
+  tab = open_small()
+  tab.type("Asha’s card share in percent", "75")
+  tab.point_at("Save", 10.0, 10.0)
+  tab.pointer_down()
+  tab.pointer_up()
+  expect tab.texts(css(".result b"))[0] == "1,275"
+}
+
+test "changes outlast a look at another split and a reload, until they're saved or discarded" {
+  tab = open_small()
+  tab.type("Asha’s card share in percent", "75")
+  tab.click(role(:tab, "Safe"))
+  expect card_percents(tab) == "80 8 12"
+  tab.reload()
+  expect card_percents(tab) == "75 15 10"
+  tab.click("Save")
+  expect tab.texts(css("#compare .name")) == ["Mixed", "Safe"]
+  tab.type("Asha’s card share", "10")
+  tab.click("Discard")
+  expect card_percents(tab) == "75 15 10" and tab.texts(css(".result b"))[0] == "1,275"
+}
+
+test "a saved row of the table opens the split as it was saved, and keeps its changes" {
+  tab = open_small()
+  tab.type("Asha’s card share", "75")
+  tab.click(css(".result b", text: "1,220"))
+  expect card_percents(tab) == "50 30 20" and tab.is_disabled("Asha’s card share")
+  expect tab.texts(css(".fates dd"))[0] == "1,220"
+  tab.click("Back to my changes")
+  expect card_percents(tab) == "75 15 10"
+  expect tab.texts(css(".result[aria-current=true] b")) == ["1,275"]
+}
+
+test "Undo takes back a whole drag, in the split where it was made" {
+  tab = open_small()
+  for percent in ["60", "70", "75"] { tab.type("Asha’s card share", percent) }
+
+  tab.click(role(:tab, "Safe"))
+  tab.click("Undo")
+  expect card_percents(tab) == "50 30 20" and tab.is_disabled("Undo")
+  tab.press("ctrl+shift+z")
+  expect card_percents(tab) == "75 15 10"
+  tab.press("ctrl+z")
+  expect card_percents(tab) == "50 30 20"
+}
+
+test "two browser tabs keep each other's changes, even in the middle of a drag" {
+  first = open_small()
+  second = open_tab("/")
+  first.type("Asha’s card share", "60")
+  second.type("Chand’s card share", "0")
+  expect first.is_disabled("Undo")
+  first.type("Asha’s card share", "90")
+  expect card_percents(first) == "90 10 0" and card_percents(second) == "90 10 0"
+}

@@ -1,0 +1,7 @@
+.save-bar {
+  display: flex;
+  flex-wrap: wrap;
+  align-items: center;
+  gap: 0.5rem;
+  outline: none;
+}
