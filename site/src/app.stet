@@ -1,4 +1,5 @@
 import widgets/shortcuts { Command }
+import widgets/toasts
 import widgets/tooltips
 import ./views/compare_table { CompareTable }
 import ./views/masthead { Masthead }
@@ -20,6 +21,7 @@ view Page() {
       <Workbench/>
       <CompareTable/>
     </main>
+    <toasts.ToastList/>
     <tooltips.Tooltips/>
   </div>
 }

@@ -1,6 +1,7 @@
 // The plan that a first visit shows. Its gateways and figures are made up.
-import ./gateways { FlatFee, Gateway, Name, PerMinute, Rate, Terms }
+import ./gateways { FlatFee, Gateway, PerMinute, Rate, Terms }
 import ./methods { ByMethod }
+import ./names { Name }
 import ./plan { Plan, Split }
 import ./shares { Percent, Share, Shares }
 import ./traffic { Demand, Traffic }

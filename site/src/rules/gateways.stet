@@ -1,13 +1,13 @@
 // A gateway is an outside firm that processes payments.
 import json { Json }
 import ./methods { ByMethod, Method }
+import ./names { Name }
 
 // The upper limits are far beyond any real sale, and keep every sum of money within an Int.
 pub type PerMinute = Int where 0 <= it <= 10_000_000, "Enter a whole number from 0 to 1,00,00,000."
 pub type Hundredths = Decimal(2)
 pub type Rate = Hundredths where 0 <= it <= 100, "Enter a percentage from 0 to 100."
 pub type FlatFee = Hundredths where 0 <= it <= 10_000, "Enter an amount from 0 to 10,000."
-pub type Name = Text where not it.is_empty(), "Enter a name."
 
 // What a gateway offers for one payment type. Rates are percentages, and the flat fee is in rupees.
 pub data Terms { success_rate: Rate, fee_rate: Rate, flat_fee: FlatFee }

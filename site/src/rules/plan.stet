@@ -1,6 +1,7 @@
 // A plan is all that the page saves: the traffic, the gateways and the splits.
 import json { Json }
-import ./gateways { Gateway, Name }
+import ./gateways { Gateway }
+import ./names { Name, are_distinct }
 import ./shares { Shares, all_fit }
 import ./traffic { Traffic }
 
@@ -24,12 +25,17 @@ pub type Plan {
 }
   claim 1 <= @gateways.size <= max_gateways and 1 <= @splits.size <= max_splits
   claim every split in @splits { split.fits(@gateways) }
+  claim are_distinct(@gateways, it => it.name) and are_distinct(@splits, it => it.name)
 
 pub Plan is Json
 
 pub fn Plan.of(traffic: Traffic, gateways: [Gateway], splits: [Split]) -> Plan? {
   if not (1 <= gateways.size <= max_gateways and 1 <= splits.size <= max_splits) { return none }
   if not splits.all(split => split.fits(gateways)) { return none }
+  if not (are_distinct(gateways, it => it.name) and are_distinct(splits, it => it.name)) {
+    return none
+  }
+
   Plan { traffic, gateways, splits }
 }
 
@@ -49,3 +55,26 @@ pub fn Plan.set_draft(edit self, at: Size, shares: Shares) {
 pub fn Plan.save_draft(edit self, at: Size) { @splits[at].saved = @splits[at].draft }
 
 pub fn Plan.discard_draft(edit self, at: Size) { @splits[at].draft = @splits[at].saved }
+
+// The draft becomes a new split, and the split that it came from goes back to what was saved.
+pub fn Plan.save_draft_as(edit self, at: Size, name: Name) {
+  require at < @splits.size < max_splits and @splits.all(split => split.name != name)
+  claim @splits.size == old @splits.size + 1
+  claim @splits[@splits.size - 1].saved == (old @splits)[at].draft
+  claim every i, split in old @splits { @splits[i].saved == split.saved }
+
+  @splits.push(Split { name, saved: @splits[at].draft, draft: @splits[at].draft })
+  @discard_draft(at)
+}
+
+pub fn Plan.rename_split(edit self, at: Size, name: Name) {
+  require every i, split in @splits { i == at or split.name != name }
+
+  @splits[at].name = name
+}
+
+pub fn Plan.remove_split(edit self, at: Size) {
+  require @splits.size > 1
+
+  _ = @splits.remove(at)
+}

@@ -4,12 +4,13 @@ import ../format
 import ../rules/methods { Method }
 import ../rules/shares { Share, free_shares }
 import ../workspace
-import ./split_actions { SaveBar }
+import ./split_actions { SaveBar, SplitMenu }
 
 pub view ShareEditor() {
   <section class="panel editor" aria-labelledby="shares-title">
     <header>
       <h2 id="shares-title">"Shares"</h2>
+      <SplitMenu/>
     </header>
     for method in Method.all { <MethodShares method={method}/> }
     <SaveBar/>

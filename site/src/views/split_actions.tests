@@ -1,0 +1,63 @@
+import test_tabs { BrowserTab, css, role }
+import ../page_helpers { card_percents, open_small }
+
+with test_tabs
+
+fn save_new(tab: BrowserTab, name: Str) {
+  tab.click("Save as new…")
+  tab.type("Name", name)
+  tab.click("Save split")
+}
+
+test "saving as a new split leaves the first as it was saved" {
+  tab = open_small()
+  tab.type("Asha’s card share", "75")
+  save_new(tab, " Mostly Asha ")
+  expect tab.texts(css("#compare .name")) == ["Mixed", "Safe", "Mostly Asha"]
+  expect card_percents(tab) == "75 15 10" and tab.is_disabled("Discard")
+  tab.click(role(:tab, "Mixed"))
+  expect card_percents(tab) == "50 30 20"
+}
+
+test "a blank or used name is refused, and canceling keeps the changes" {
+  tab = open_small()
+  tab.type("Asha’s card share", "75")
+  save_new(tab, "  ")
+  expect tab.is_visible("Enter a name.")
+  tab.type("Name", "safe")
+  tab.press("enter")
+  expect tab.is_visible("“Safe” is already in use.")
+  tab.press("escape")
+  expect tab.texts(css("#compare .name")) == ["Mixed", "Mixed (unsaved)", "Safe"]
+}
+
+test "a split stays open when it's renamed, and when that's undone" {
+  tab = open_small()
+  tab.click(role(:tab, "Safe"))
+  tab.click("More for this split")
+  tab.click("Rename…")
+  tab.type("Name", "SAFE")
+  tab.click("Rename")
+  expect tab.texts(role(:tab)) == ["Mixed", "SAFE"] and card_percents(tab) == "80 8 12"
+  tab.click("Undo")
+  expect tab.texts(role(:tab)) == ["Mixed", "Safe"] and card_percents(tab) == "80 8 12"
+}
+
+test "a deleted split can be brought back, and the last one can't be deleted" {
+  tab = open_small()
+  tab.click("More for this split")
+  tab.click("Delete")
+  expect tab.texts(css("#compare .name")) == ["Safe"]
+  tab.click("More for this split")
+  expect tab.is_disabled("Delete")
+  tab.press("escape")
+  tab.click("Undo")
+  expect tab.texts(role(:tab)) == ["Mixed", "Safe"] and card_percents(tab) == "50 30 20"
+}
+
+test "a full plan takes no more splits" {
+  tab = open_small()
+  for number in 3..=max_splits { save_new(tab, "Split {number}") }
+
+  expect tab.is_disabled("Save as new…")
+}
