@@ -95,10 +95,13 @@ pub fn step_forward() {
 
 // A step that was made to one split opens that split, so that its effect can be seen.
 fn restore(wanted: Plan) {
-  affected = wanted.splits.last_where(
-    each => wanted.gateways == @plan.gateways and not @plan.splits.has(each)
-  )
-  show_split(affected?.name else @split.name)
+  if wanted.gateways == @plan.gateways
+      and wanted.splits.find_where(each => not @plan.splits.has(each)) is some(at) {
+    show_split(wanted.splits[at].name)
+  } else {
+    show_split(@split.name)
+  }
+
   @store.set(wanted)
 }
 

@@ -4,6 +4,7 @@ import ./gateways { Gateway }
 import ./names { Name, are_distinct }
 import ./shares { Shares, all_fit }
 import ./traffic { Traffic }
+import ./lineup
 
 // Every outage of every split is worked out as someone types, and these limits keep that quick.
 pub const max_gateways = 10
@@ -77,4 +78,22 @@ pub fn Plan.remove_split(edit self, at: Size) {
   require @splits.size > 1
 
   _ = @splits.remove(at)
+}
+
+pub fn Plan.can_have(self, change: lineup.GatewayChange) -> Bool {
+  changed = change.applied_to(@gateways)
+  1 <= changed.size <= max_gateways and are_distinct(changed, it => it.name)
+}
+
+pub fn Plan.change_gateways(edit self, change: lineup.GatewayChange) {
+  require @can_have(change)
+
+  before = copy @gateways
+  @splits = @splits.map(split => Split {
+    name: split.name,
+    saved: change.adapt(split.saved, before),
+    draft: change.adapt(split.draft, before),
+  })
+
+  @gateways = change.applied_to(before)
 }
