@@ -2,6 +2,7 @@ import widgets/shortcuts { Command }
 import widgets/toasts
 import widgets/tooltips
 import ./views/compare_table { CompareTable }
+import ./views/gateway_table { GatewayTable }
 import ./views/masthead { Masthead }
 import ./views/workbench { Workbench }
 import ./workspace
@@ -20,6 +21,7 @@ view Page() {
     <main>
       <Workbench/>
       <CompareTable/>
+      <GatewayTable/>
     </main>
     <toasts.ToastList/>
     <tooltips.Tooltips/>

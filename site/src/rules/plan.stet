@@ -4,7 +4,7 @@ import ./gateways { Gateway }
 import ./names { Name, are_distinct }
 import ./shares { Shares, all_fit }
 import ./traffic { Traffic }
-import ./lineup
+import ./lineup { GatewayChange }
 
 // Every outage of every split is worked out as someone types, and these limits keep that quick.
 pub const max_gateways = 10
@@ -80,12 +80,12 @@ pub fn Plan.remove_split(edit self, at: Size) {
   _ = @splits.remove(at)
 }
 
-pub fn Plan.can_have(self, change: lineup.GatewayChange) -> Bool {
+pub fn Plan.can_have(self, change: GatewayChange) -> Bool {
   changed = change.applied_to(@gateways)
   1 <= changed.size <= max_gateways and are_distinct(changed, it => it.name)
 }
 
-pub fn Plan.change_gateways(edit self, change: lineup.GatewayChange) {
+pub fn Plan.change_gateways(edit self, change: GatewayChange) {
   require @can_have(change)
 
   before = copy @gateways

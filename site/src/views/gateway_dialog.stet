@@ -1,0 +1,144 @@
+// The form that adds, changes or removes a gateway.
+import unicode
+import widgets/dialog
+import widgets/toasts
+import ../rules/gateways { FlatFee, Gateway, PerMinute, Rate, Terms }
+import ../rules/methods { Method, by_method }
+import ../rules/names { name_problem }
+import ../workspace
+
+// One payment type's terms, as far as they've been typed.
+data TermsForm {
+  is_supported: Bool = false,
+  success_rate: Rate? = none,
+  fee_rate: Rate? = 0,
+  flat_fee: FlatFee? = 0,
+}
+
+fn form_for(at: Size?, method: Method) -> TermsForm {
+  position = at else return TermsForm {}
+  terms = workspace.plan.gateways[position].terms.at(method) else return TermsForm {}
+  TermsForm {
+    is_supported: true,
+    success_rate: terms.success_rate,
+    fee_rate: terms.fee_rate,
+    flat_fee: terms.flat_fee,
+  }
+}
+
+fn TermsForm.terms(self) -> Terms? {
+  if not @is_supported { return none }
+  Terms { success_rate: try @success_rate, fee_rate: try @fee_rate, flat_fee: try @flat_fee }
+}
+
+// `at` is the gateway's position, or none for a new one.
+pub view GatewayDialog(at: Size?, on.close) {
+  live old_name = at.map(i => Text(workspace.plan.gateways[i].name))
+  var name: Text = @old_name else ""
+  var capacity: PerMinute? = at.map(i => workspace.plan.gateways[i].capacity)
+  var forms = Method.all.map(method => form_for(at, method))
+  var problem: Text? = none
+
+  fn find_problem() -> Text? {
+    taken = workspace.plan.gateways.map(it => Text(it.name)).filter(other => other != @old_name)
+    if name_problem(@name, taken) is some(problem) { return problem }
+    if not @forms.any(form => form.is_supported) { return "Tick at least one payment type." }
+    if @capacity is none or @forms.any(form => form.is_supported and form.terms() is none) {
+      return "Fill in the capacity, and the terms of each type that’s ticked."
+    }
+
+    none
+  }
+
+  fn submit() {
+    @problem = find_problem()
+    if @problem is none and @capacity is some(capacity) {
+      terms = by_method(method => @forms[Int(method)].terms())
+      on.close()
+      save(at, Gateway { name: unicode.trim(@name), capacity, terms })
+    }
+  }
+
+  title = if @old_name is some(known) { "Change {known}" } else { "New gateway" }
+
+  // An AlertDialog ignores a click outside, which would lose a half-filled form.
+  <dialog.AlertDialog class="gateway-dialog" aria-label={title} on.close={on.close()}>
+    <form on.submit={submit()}>
+      <h2>{title}</h2>
+      <div class="pair">
+        <label>"Name" <input autofocus maxlength="24" value={edit @name}/></label>
+        <label>"Capacity a minute" <input inputmode="numeric" value={edit @capacity}/></label>
+      </div>
+      <div class="terms-grid">
+        <small>"Supports"</small>
+        <small>"Success %"</small>
+        <small>"Fee %"</small>
+        <small>"Flat fee ₹"</small>
+        for method in Method.all {
+          <TermsFields method={method} form={edit @forms[Int(method)]}/>
+        }
+      </div>
+      <p class="footnote">
+        "Both fees are paid on each completed payment. A type that you tick starts with a share of 0%, unless no other gateway supports it."
+      </p>
+      if @problem is some(problem) { <p class="danger" role="alert">{problem}</p> }
+      <footer>
+        if at is some(position) and workspace.plan.gateways.size > 1 {
+          <button
+            type="button"
+            class="ghost danger remove"
+            on.click={
+              on.close()
+              remove(position)
+            }
+          >
+            "Remove"
+          </button>
+        }
+        <button type="button" on.click={on.close()}>"Cancel"</button>
+        <button class="primary">"Save gateway"</button>
+      </footer>
+    </form>
+  </dialog.AlertDialog>
+}
+
+view TermsFields(method: Method, edit form: TermsForm) {
+  is_off = not @form.is_supported
+
+  <label>
+    <input type="checkbox" aria-label="Supports {method.name}" checked={edit @form.is_supported}/>
+    {method.label}
+  </label>
+  <input
+    inputmode="decimal"
+    aria-label="{method.label} success rate"
+    disabled={is_off}
+    value={edit @form.success_rate}
+  />
+  <input
+    inputmode="decimal"
+    aria-label="{method.label} fee rate"
+    disabled={is_off}
+    value={edit @form.fee_rate}
+  />
+  <input
+    inputmode="decimal"
+    aria-label="{method.label} flat fee"
+    disabled={is_off}
+    value={edit @form.flat_fee}
+  />
+}
+
+fn save(at: Size?, gateway: Gateway) {
+  // The outage that's open is kept by name, so it's chosen again in case the name changes.
+  down = workspace.down
+  workspace.change(
+    it => it.change_gateways(if at is some(i) { :update(i, gateway) } else { :add(gateway) })
+  )
+  workspace.show_scenario(down)
+}
+
+fn remove(at: Size) {
+  toasts.show("Removed {workspace.plan.gateways[at].name} from every split. Undo brings it back.")
+  workspace.change(it => it.change_gateways(:remove(at)))
+}
