@@ -54,3 +54,10 @@ main { display: grid; grid-template-columns: minmax(0, 1fr); gap: 1.25rem; paddi
 .panel h3 { margin: 0; font-size: 0.95rem; }
 
 .footnote { margin: 0; color: var(--muted-foreground); font-size: 0.8rem; }
+
+/* A narrow panel beside a wide one, where there is room. */
+.bench { display: grid; grid-template-columns: minmax(0, 1fr); gap: 1.25rem; margin: 0; padding: 0; }
+
+@media (min-width: 68rem) {
+  .bench { grid-template-columns: 23rem minmax(0, 1fr); }
+}

@@ -2,6 +2,7 @@ import widgets/shortcuts { Command }
 import widgets/toasts
 import widgets/tooltips
 import ./views/compare_table { CompareTable }
+import ./views/forecast { Forecast }
 import ./views/gateway_table { GatewayTable }
 import ./views/masthead { Masthead }
 import ./views/workbench { Workbench }
@@ -21,7 +22,10 @@ view Page() {
     <main>
       <Workbench/>
       <CompareTable/>
-      <GatewayTable/>
+      <div class="bench">
+        <Forecast/>
+        <GatewayTable/>
+      </div>
     </main>
     <toasts.ToastList/>
     <tooltips.Tooltips/>

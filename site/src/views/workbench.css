@@ -9,9 +9,3 @@
 .surge input { flex: 1; width: 10rem; }
 .surge output { min-width: 17rem; color: var(--muted-foreground); font-variant-numeric: tabular-nums; }
 .surge b { color: var(--foreground); }
-
-.bench { display: grid; grid-template-columns: minmax(0, 1fr); gap: 1.25rem; margin: 0; padding: 0; }
-
-@media (min-width: 68rem) {
-  .bench { grid-template-columns: 23rem minmax(0, 1fr); }
-}
