@@ -5,6 +5,7 @@ import ../rules/methods { Method }
 import ../rules/shares { Share, free_shares }
 import ../workspace
 import ./split_actions { SaveBar, SplitMenu }
+import ./suggest { Suggest }
 
 pub view ShareEditor() {
   <section class="panel editor" aria-labelledby="shares-title">
@@ -14,6 +15,7 @@ pub view ShareEditor() {
     </header>
     for method in Method.all { <MethodShares method={method}/> }
     <SaveBar/>
+    <Suggest/>
   </section>
 }
 

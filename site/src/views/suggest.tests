@@ -1,0 +1,57 @@
+import test_tabs { css, open_tab, role, wait }
+import ../page_helpers { card_percents, open_small }
+
+with test_tabs
+
+test "a suggestion mends a split, keeps its locks and is left unsaved" {
+  tab = open_small()
+  tab.click("Lock Asha’s card share")
+  goal = each("Lower fees", "Complete more")
+  tab.click(goal)
+  wait(1s)
+  expect tab.is_visible("These shares survive every outage. Save or discard them.")
+  expect tab.has_text(css(".verdict"), "Survives every outage")
+  expect tab.value("Asha’s card share") == "50"
+  tab.click(goal)
+  wait(1s)
+  expect tab.is_visible("No better shares were found.")
+  tab.click("Discard")
+  expect card_percents(tab) == "50 30 20"
+}
+
+test "each goal pulls its own way" {
+  tab = open_small()
+  tab.type("Traffic", "50")
+
+  // Asha completes the most, and Chand charges the least. One point keeps a standby in use.
+  tab.click("Complete more")
+  wait(1s)
+  expect tab.value("Chand’s card share") == "0"
+  tab.click("Lower fees")
+  wait(1s)
+  expect card_percents(tab) == "0 1 99"
+}
+
+test "a suggestion says so when payments are still turned away" {
+  tab = open_small()
+  tab.type("Traffic", "200")
+  tab.click("Lower fees")
+  wait(1s)
+  expect tab.is_visible("These are the best shares found, but they still turn payments away.")
+}
+
+test "a search doesn't overwrite what was done while it ran" {
+  tab = open_small()
+  tab.click("Lower fees")
+  expect tab.is_visible("Searching…")
+  if each(true, false) {
+    tab.click(role(:tab, "Safe"))
+  } else {
+    tab.type("Asha’s card share", "75")
+  }
+
+  shares = card_percents(tab)
+  wait(1s)
+  expect card_percents(tab) == shares
+  expect tab.is_visible("Something changed during the search, so its result wasn’t used.")
+}
