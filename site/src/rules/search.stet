@@ -40,7 +40,7 @@ pub fn Search.improve(self, shares: Shares, method: Method, stride: Percent) -> 
   claim all_fit(result, @gateways)
   claim every each: Method { keeps_locks(result.at(each), shares.at(each)) }
 
-  var best = shares, best_score = @score(shares)
+  var best = copy shares, best_score = @score(shares)
   for from in 0..@gateways.size {
     invariant all_fit(best, @gateways)
     invariant every each: Method { keeps_locks(best.at(each), shares.at(each)) }

@@ -75,6 +75,7 @@ pub view GatewayDialog(at: Size?, on.close) {
         <small>"Fee %"</small>
         <small>"Flat fee ₹"</small>
         for method in Method.all {
+          // allow(old-index): There is one form for each payment type, and they never move.
           <TermsFields method={method} form={edit @forms[Int(method)]}/>
         }
       </div>
