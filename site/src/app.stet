@@ -2,6 +2,7 @@ import widgets/shortcuts { Command }
 import widgets/toasts
 import widgets/tooltips
 import ./views/compare_table { CompareTable }
+import ./views/files { StorageNote }
 import ./views/forecast { Forecast }
 import ./views/gateway_table { GatewayTable }
 import ./views/masthead { Masthead }
@@ -20,12 +21,18 @@ view Page() {
   <div on.keydown={if @listener.press(event, @commands) is some(shortcut) { run(shortcut) }}>
     <Masthead/>
     <main>
+      if workspace.is_unreadable {
+        <p class="alert warning">
+          "The plan in this browser couldn’t be read, so this is the example."
+        </p>
+      }
       <Workbench/>
       <CompareTable/>
       <div class="bench">
         <Forecast/>
         <GatewayTable/>
       </div>
+      <StorageNote/>
     </main>
     <toasts.ToastList/>
     <tooltips.Tooltips/>

@@ -1,5 +1,7 @@
 // The rows of the table that compares the splits.
+import csv
 import fields
+import ./format { hundredths }
 import ./rules/drill { headroom, run_drill }
 import ./rules/gateways { Gateway }
 import ./rules/outcome { Totals }
@@ -47,4 +49,34 @@ fn entry_for(plan: Plan, surge: Surge, split: Split, at: Size, is_draft: Bool) -
 
   totals = scenarios(plan.gateways).map(down => results.scenario(down).totals())
   Entry { split: split.name, is_draft, summary, totals }
+}
+
+// The table with exact figures, as a line for each scenario of each split.
+pub fn to_csv(entries: [Entry], gateways: [Gateway], surge: Surge) -> Text {
+  var writer = csv.Writer.for_people(',')
+  writer.write_row([
+    "Split",
+    "Scenario",
+    "Traffic (% of forecast)",
+    "Completed",
+    "Failed",
+    "Turned away",
+    "Fees (INR)",
+  ])
+  for entry in entries {
+    for i, down in scenarios(gateways) {
+      totals = entry.totals[i]
+      writer.write_row([
+        entry.summary.label,
+        scenario_name(gateways, down),
+        "{surge}",
+        "{totals.completed}",
+        "{totals.failed}",
+        "{totals.turned_away}",
+        hundredths(totals.cost),
+      ])
+    }
+  }
+
+  writer.take_text()
 }

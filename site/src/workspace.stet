@@ -14,6 +14,7 @@ data Slide { method: Method, gateway: Size, start: Shares }
 
 live store = storage.slot("plan", example_plan(), on.outside_change: forget_history())
 pub live plan = @store.value
+pub live is_unreadable = @store.is_unreadable
 var history = undo.History<Plan>.new(max_steps: 200)
 var slide: Slide? = none
 pub live can_undo = @history.can_undo()

@@ -1,6 +1,8 @@
 // Cost and completed payments for every split, in normal running and in each outage.
+import browser
+import icons { Icon }
 import extra/data_table { Column, column }
-import ../comparison { Entry, compare, scenario_name, scenarios }
+import ../comparison { Entry, compare, scenario_name, scenarios, to_csv }
 import ../format
 import ../rules/gateways { Gateway }
 import ../rules/traffic { max_surge, min_surge }
@@ -20,6 +22,7 @@ pub view CompareTable() {
           "Payments completed and fees paid each minute, at {workspace.surge}% of forecast. Pick a cell to see what happened."
         </p>
       </hgroup>
+      <button on.click={download(@entries)}><Icon name={icons.download}/>"Download CSV"</button>
     </header>
     <data_table.Table table={@table} label="Splits compared" cards={false} class="pin-first">
       view cell(summary, field) {
@@ -40,6 +43,11 @@ pub view CompareTable() {
       " is how far traffic can rise, as a share of the forecast, before any scenario turns a payment away."
     </p>
   </section>
+}
+
+fn download(entries: [Entry]) {
+  text = to_csv(entries, workspace.plan.gateways, workspace.surge)
+  Files.download(File([text], "failover-results.csv"))
 }
 
 // A scenario's column is named by its position.

@@ -28,3 +28,12 @@ test "a row keeps its figures when the table is sorted" {
   expect tab.texts(css("#compare .name")) == ["Safe", "Mixed"]
   expect tab.texts(css(".result b"))[..2] == ["1,254", "990"]
 }
+
+test "the table downloads with exact figures" {
+  tab = open_small()
+  tab.click("Download CSV")
+  lines = tab.downloads()[0].text().lines().map(line => Text(line.trim()))
+  expect lines.size == 9
+  expect lines[0].ends_with("Completed,Failed,Turned away,Fees (INR)")
+  expect lines[2] == "Mixed,Asha down,100,925,415,160,3727.00"
+}

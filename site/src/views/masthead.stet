@@ -1,6 +1,7 @@
 // The page's title, and the commands that apply to the whole plan.
 import icons { Icon }
 import ../workspace
+import ./files { FileButtons }
 
 pub view Masthead() {
   <header class="masthead">
@@ -30,6 +31,7 @@ pub view Masthead() {
       >
         <Icon name={icons.redo_2}/>
       </button>
+      <FileButtons/>
     </div>
   </header>
 }

@@ -1,0 +1,66 @@
+// Getting a plan into and out of this browser.
+import browser
+import icons { Icon }
+import json
+import uploads
+import widgets/toasts
+import ../rules/example { example_plan }
+import ../rules/plan { Plan }
+import ../workspace
+
+pub view FileButtons() {
+  <uploads.FileButton
+    class="ghost icon"
+    aria-label="Open a plan"
+    data-tip="Open a plan"
+    accept=".json"
+    multiple={false}
+    on.files={for file in value { open(file) }}
+  >
+    <Icon name={icons.folder_open}/>
+  </uploads.FileButton>
+  <button
+    class="ghost icon"
+    aria-label="Download this plan"
+    data-tip="Download this plan"
+    on.click={download()}
+  >
+    <Icon name={icons.download}/>
+  </button>
+}
+
+pub view StorageNote() {
+  <p class="footnote">
+    "Your plan is kept in this browser, and is sent nowhere. The example’s gateways and figures are made up. "
+    <button class="link" on.click={replace_plan(example_plan(), "the example")}>
+      "Go back to the example"
+    </button>
+  </p>
+}
+
+fn download() {
+  Files.download(File([json.pretty(json.encode(workspace.plan))], "failover-plan.json"))
+}
+
+action open(file: File) {
+  queue if running
+
+  name = Files.name(file)
+  text = await Files.read_text(file) else return refuse(name, "it isn’t text")
+  opened = json.decode<Plan>(text) catch problem { return refuse(name, "{problem}") }
+  replace_plan(opened, name)
+}
+
+fn refuse(name: Str, reason: Str) {
+  toasts.show(
+    "{name} isn’t a plan, so nothing has changed ({reason}).",
+    kind: :error,
+    duration: 12s,
+  )
+}
+
+fn replace_plan(opened: Plan, source: Str) {
+  if opened == workspace.plan { return toasts.show("That’s the plan that you have open.") }
+  workspace.change(it => it = copy opened)
+  toasts.show("Opened {source}. Undo brings back the plan that you had.")
+}

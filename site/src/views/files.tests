@@ -1,0 +1,58 @@
+import test_tabs { BrowserTab, css, open_tab }
+import ../page_helpers { card_percents, open_small, small_plan }
+
+with test_tabs
+
+fn choose_file(tab: BrowserTab, contents: [u8]) {
+  tab.add_file("plan.json", "application/json", contents)
+  tab.type("Open a plan", "plan.json")
+}
+
+test "a downloaded plan opens in another browser, where that can be undone" {
+  mine = open_small()
+  mine.type("Asha’s card share", "75")
+  mine.click("Download this plan")
+  theirs = open_tab("/", browser: "colleague")
+  choose_file(theirs, mine.downloads()[0].body)
+  expect card_percents(theirs) == "75 15 10"
+  expect theirs.texts(css(".result")) == mine.texts(css(".result"))
+  theirs.click("Undo")
+  expect theirs.texts(css("#compare .name"))[0] == "Last Diwali"
+}
+
+test "a file that breaks a plan's rules changes nothing" {
+  (good, bad) = each(
+    (`"percent":30`, `"percent":31`),
+    (`"capacity":850`, `"capacity":-1`),
+    (`"name":"Bela"`, `"name":"Asha"`),
+    (`"wallet":{"success_rate":50`, `"bank":{"success_rate":50`),
+    (`"splits":`, `"splits":[],"other":`),
+    (`"traffic"`, `traffic`),
+  )
+  tab = open_tab("/")
+  choose_file(tab, json.encode(small_plan()).replace(good, bad))
+  expect tab.has_text(css(".toast"), "plan.json isn’t a plan") and tab.is_disabled("Undo")
+}
+
+test "the example can be brought back" {
+  tab = open_small()
+  tab.click("Go back to the example")
+  expect tab.texts(css("#compare .name")) == ["Last Diwali", "Low fees", "Spread wide"]
+  tab.click("Undo")
+  expect tab.texts(css("#compare .name")) == ["Mixed", "Safe"]
+}
+
+test "a saved plan that can't be read is reported, and set aside at the next change" {
+  tab = open_tab("/")
+  tab.store(:local, "plan", "damaged")
+  expect tab.has_text(css(".alert"), "couldn’t be read")
+  tab.type("Kaveri’s card share", "10")
+  expect tab.stored(:local, "plan.unread") == "damaged" and tab.count(css(".alert")) == 0
+}
+
+test "the page goes on working when the browser's storage is full" {
+  tab = open_small()
+  tab.set_storage_full(true)
+  tab.type("Asha’s card share", "75")
+  expect card_percents(tab) == "75 15 10"
+}
