@@ -33,9 +33,16 @@ html, body { background: light-dark(#f4f3f9, #111016); }
 .masthead hgroup { display: flex; flex: 1; flex-flow: row wrap; align-items: baseline; gap: 0 1rem; }
 .masthead h1 { margin: 0; font-size: 1.25rem; }
 .masthead p { margin: 0; color: #cbc7ee; }
+.masthead nav { display: flex; gap: 1.25rem; margin-inline-end: 0.75rem; }
+.masthead a { color: var(--marigold); font-weight: 600; text-decoration: none; }
+.masthead a:hover { text-decoration: underline; }
 .commands { display: flex; gap: 0.25rem; }
 .commands > button { color: white; }
 .commands > button:is(:hover, [aria-expanded="true"]) { background: rgb(255 255 255 / 15%); }
+
+@media (max-width: 60rem) {
+  .masthead nav { display: none; }
+}
 
 main { display: grid; grid-template-columns: minmax(0, 1fr); gap: 1.25rem; padding: 1rem var(--gutter) 3rem; }
 

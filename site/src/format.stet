@@ -21,7 +21,8 @@ pub fn money(paise: Int) -> Text {
   if paise < 1000 * 100 { return "₹{hundredths(paise)}" }
   if rounded(paise, 100) < lakh { return "₹{count(rounded(paise, 100))}" }
   if rounded(paise, lakh) < 100 * 100 { return "₹{hundredths(rounded(paise, lakh))} lakh" }
-  "₹{hundredths(rounded(paise, crore))} crore"
+  lakhs = rounded(paise, crore)
+  "₹{count(lakhs / 100)}.{(lakhs % 100).zero_pad(2)} crore"
 }
 
 // A whole percentage, which is 0% or 100% only if that's exactly so.

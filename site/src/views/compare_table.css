@@ -1,4 +1,4 @@
-.name { display: block; min-width: 6rem; max-width: 13rem; white-space: normal; overflow-wrap: anywhere; }
+.name { display: block; width: max-content; max-width: min(13rem, 24vw); white-space: normal; overflow-wrap: anywhere; }
 .name.draft { font-style: italic; font-weight: 500; color: var(--primary-text); }
 
 .result {
@@ -12,6 +12,7 @@
   padding: 0.25rem 0.5rem;
   border-radius: var(--radius);
   line-height: 1.3;
+  white-space: nowrap;
   font-variant-numeric: tabular-nums;
 }
 .result:hover { background: var(--accent); }

@@ -84,7 +84,7 @@ view Result(entry: Entry, position: Int) {
 fn inspect(entry: Entry, down: Size?) {
   workspace.show_split(entry.split, as_saved: not entry.is_draft)
   workspace.show_scenario(down)
-  Window.scroll_to("splits")
+  Window.scroll_to("drill")
 }
 
 view Headroom(level: Int) {

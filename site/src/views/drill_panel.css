@@ -2,6 +2,9 @@
 .health-swamped { --ink: var(--warning); --mark: var(--warning-mark); --soft: var(--warning-soft); }
 .health-losing { --ink: var(--destructive); --mark: var(--destructive); --soft: var(--destructive-soft); }
 
+/* When the table scrolls up to here, the tabs above stay in sight. */
+#drill { scroll-margin-top: 4.5rem; }
+
 .verdict { display: flex; align-items: center; gap: 0.5rem; }
 .verdict :global(svg) { flex: none; width: 1.4rem; height: 1.4rem; color: var(--mark); }
 

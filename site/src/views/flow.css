@@ -1,6 +1,6 @@
 .diagram {
   display: grid;
-  grid-template-columns: 6rem minmax(2rem, 1fr) minmax(0, 21rem) minmax(2rem, 0.8fr) 7.25rem;
+  grid-template-columns: 6rem minmax(2rem, 1fr) minmax(0, 22rem) minmax(2rem, 0.8fr) 7.25rem;
   grid-template-rows: var(--height);
 }
 
@@ -44,7 +44,7 @@ path.flowing { stroke: var(--tone); stroke-width: 0.6; vector-effect: non-scalin
   border-radius: 6px;
   white-space: nowrap;
 }
-.loads b { overflow: hidden; text-overflow: ellipsis; }
+.loads b { max-height: 2.2em; overflow: hidden; line-height: 1.1; white-space: normal; }
 .amount, .nowhere span { grid-column: 3; justify-self: end; font-variant-numeric: tabular-nums; }
 .amount { color: var(--muted-foreground); }
 

@@ -12,6 +12,10 @@ pub view Masthead() {
         "Share out the sale’s payments, then knock out each gateway to see if the rest can cope."
       </p>
     </hgroup>
+    <nav aria-label="On this page">
+      <a href="#compare">"Compare splits"</a>
+      <a href="#forecast">"Forecast and gateways"</a>
+    </nav>
     <div class="commands">
       <button
         class="ghost icon"

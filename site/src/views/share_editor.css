@@ -1,12 +1,12 @@
 .editor { display: flex; flex-direction: column; gap: 0.8rem; }
 
-.method { display: grid; gap: 3px; }
+.method { display: grid; gap: 5px; }
 h3 { display: flex; align-items: center; gap: 0.45rem; }
 h3::before { content: ""; width: 0.7rem; height: 0.7rem; border-radius: 3px; background: var(--tone); }
 h3 small { color: var(--muted-foreground); font-weight: 400; }
 
-.share { display: grid; grid-template-columns: 5rem minmax(0, 1fr) 2.75rem auto auto; align-items: center; gap: 0.35rem; }
-.share > span { overflow: hidden; text-overflow: ellipsis; white-space: nowrap; }
+.share { display: grid; grid-template-columns: 5.5rem minmax(0, 1fr) 2.75rem auto auto; align-items: center; gap: 0.35rem; }
+.share > span { line-height: 1.1; overflow-wrap: anywhere; }
 .share.unused > span, .share button { color: var(--muted-foreground); }
 .share button[aria-pressed="true"] { background: var(--primary); color: var(--primary-foreground); }
 
