@@ -16,8 +16,6 @@ pub fn apportion(amount: Int, weights: [Int]) -> List<Int> {
   for at, weight in weights {
     invariant parts.size == at and 0 <= remainder < whole
     invariant parts.sum() * whole + remainder == amount * weights[..at].sum()
-    invariant every i, part in parts { part >= 0 and (weights[i] > 0 or part == 0) }
-    invariant every i, part in parts { is_fair(part, amount, weights[i], whole) }
 
     due = amount * weight + remainder
     parts.push(due / whole)

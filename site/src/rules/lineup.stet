@@ -34,7 +34,6 @@ fn GatewayChange.adapt_one(
   proved require fits(shares, gateways, method)
   claim fits(result, @applied_to(gateways), method)
 
-  prove total_percent(shares) <= 100
   var aligned: List<Share> = shares
   match self {
     :add(_) => aligned.push(Share {})

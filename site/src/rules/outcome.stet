@@ -1,8 +1,8 @@
 // What becomes of a minute's payments, with every gateway up or with one down. All the figures on
 // the page come from `play`, so the rules of the specification are claimed there.
 import ./gateways { Gateway }
-import ./methods { ByMethod, Counts, Method, by_method, total }
-import ./routing { Lane, Round, route }
+import ./methods { ByMethod, Counts, Method, by_method, no_payments, total }
+import ./routing { Lane, Round, accounted, route }
 import ./shares { Shares, all_fit }
 import ./traffic { Surge, Traffic }
 
@@ -103,8 +103,7 @@ pub fn play(
   })
 
   routing = route(offered, lanes)
-  work =
-    List.filled_by(gateways.size, i => process(gateways[i], routing.lanes[i].received, traffic))
+  work = process_all(gateways, routing.lanes, traffic)
   proof totals_agree(work)
 
   Outcome {
@@ -131,16 +130,41 @@ proof fn totals_agree(works: [Work]) {
   if works.size > 0 { totals_agree(works[..works.size - 1]) }
 }
 
+spec fn accounts_for(work: Work, received: Counts) -> Bool {
+  every method: Method {
+    work.at(method).completed + work.at(method).failed == received.at(method)
+      and work.at(method).completed >= 0
+      and work.at(method).failed >= 0
+  }
+}
+
+fn process_all(gateways: [Gateway], lanes: [Lane], traffic: Traffic) -> List<Work> {
+  proved require lanes.size == gateways.size
+  proved require every i, lane in lanes {
+    every method: Method {
+      lane.received.at(method) >= 0
+        and (gateways[i].supports(method) or lane.received.at(method) == 0)
+    }
+  }
+
+  claim result.size == lanes.size
+    and every i, work in result { accounts_for(work, lanes[i].received) }
+  claim every method: Method {
+    handled(result, method) == accounted(lanes, no_payments, method)
+  }
+
+  var works = List<Work>()
+  for at, lane in lanes { works.push(process(gateways[at], lane.received, traffic)) }
+
+  works
+}
+
 fn process(gateway: Gateway, received: Counts, traffic: Traffic) -> Work {
   proved require every method: Method {
     received.at(method) >= 0 and (gateway.supports(method) or received.at(method) == 0)
   }
 
-  claim every method: Method {
-    result.at(method).received() == received.at(method)
-      and result.at(method).completed >= 0
-      and result.at(method).failed >= 0
-  }
+  claim accounts_for(result, received)
 
   by_method(method => {
     terms = gateway.terms.at(method) else return Tally {}

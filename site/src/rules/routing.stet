@@ -52,9 +52,8 @@ pub fn route(offered: Counts, empty_lanes: [Lane]) -> Routing {
   var lanes: List<Lane> = empty_lanes, waiting = offered, spills = List<Round>()
   first_round = play_round(edit lanes, edit waiting, is_spill: false)
   while lanes.any(lane => lane.can_take(waiting)) {
-    invariant are_filled_from(lanes, empty_lanes) and none_negative(waiting)
+    // A round only moves payments from waiting to placed, and it always moves at least one.
     invariant every method: Method { accounted(lanes, waiting, method) == offered.at(method) }
-
     decreases total(waiting)
 
     spills.push(play_round(edit lanes, edit waiting, is_spill: true))

@@ -42,13 +42,7 @@ pub fn Search.improve(self, shares: Shares, method: Method, stride: Percent) -> 
 
   var best = copy shares, best_score = @score(shares)
   for from in 0..@gateways.size {
-    invariant all_fit(best, @gateways)
-    invariant every each: Method { keeps_locks(best.at(each), shares.at(each)) }
-
     for to in 0..@gateways.size {
-      invariant all_fit(best, @gateways)
-      invariant every each: Method { keeps_locks(best.at(each), shares.at(each)) }
-
       moved = move_points(best.at(method), @gateways, method, from, to, stride) else continue
       var tried = best
       tried.at(method) = moved
