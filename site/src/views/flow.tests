@@ -20,21 +20,37 @@ test "the diagram's figures account for every payment" {
 
 // Reads each ribbon back from its outline, and checks which of the four rows it ends in. The
 // busiest row of the drill has 1,214 payments, and is 44 pixels thick.
-fn expect_ribbons(tab: BrowserTab, side: Str, amounts: [Int]) {
+fn expect_ribbons(tab: BrowserTab, side: Str, tones: [Str], amounts: [Int]) {
   expect tab.count(css("{side} path")) == amounts.size
+  var stacked_to = 0.0
   for i, amount in amounts {
-    outline = tab.attribute(css("{side} path:nth-of-type({i + 1})"), "d") else panic("no outline")
+    outline = tab.attribute(css("{side} .tone-{tones[i / 4]}:nth-of-type({i + 1})"), "d")
+      else panic("no outline")
     numbers = outline.words().list().map(word => word.to_float() else 0.0)
     (top, bottom) = (numbers[7], numbers[9])
     expect (bottom - top - F64(amount) * 44.0 / 1214.0).abs() <= 0.1
     expect F64(i % 4) * 62.0 < top and bottom < F64(i % 4 + 1) * 62.0
+
+    // At their node, the ribbons lie one under another.
+    expect if i % 4 == 0 { numbers[1] > stacked_to } else { numbers[1] == stacked_to }
+    stacked_to = numbers[15]
   }
 }
 
 test "each ribbon is as thick as its traffic, and meets its own gateway" {
   tab = open_small()
-  expect_ribbons(tab, ".inflow", [0, 510, 490, 0, 0, 340, 0, 60, 0, 0, 0, 100])
-  expect_ribbons(tab, ".outflow", [0, 680, 245, 0, 0, 170, 245, 0, 0, 0, 0, 160])
+  expect_ribbons(
+    tab,
+    ".inflow",
+    ["card", "bank", "wallet"],
+    [0, 510, 490, 0, 0, 340, 0, 60, 0, 0, 0, 100],
+  )
+  expect_ribbons(
+    tab,
+    ".outflow",
+    ["completed", "failed", "turned_away"],
+    [0, 680, 245, 0, 0, 170, 245, 0, 0, 0, 0, 160],
+  )
 }
 
 test "a gauge shows a gateway's own share, and then the overflow that it took" {

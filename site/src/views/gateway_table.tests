@@ -1,5 +1,5 @@
 import test_tabs { css, open_tab }
-import ../page_helpers { open_small }
+import ../page_helpers { choose, open_small }
 
 with test_tabs
 
@@ -70,11 +70,24 @@ test "gateways can be removed down to the last, and brought back" {
   expect tab.is_visible("No gateway supports wallet payments, so they’re all turned away.")
   expect tab.texts(css(".verdict")) == ["Turns payments away even with every gateway up"]
   expect tab.texts(css(".scenario small")) == ["650 turned away", "1,500 turned away"]
+  choose(tab, "Bela down")
+  expect tab.texts(css(".advice"))[0]
+    == "Card: 1,000 turned away. No working gateway supports this type."
   tab.click("Edit Bela")
   expect not tab.is_visible("Remove")
   tab.click("Cancel")
   tab.click("Undo")
   expect tab.value("Bela’s card share") == "60"
+}
+
+test "unsaved shares follow a change of gateways, apart from the saved ones" {
+  tab = open_small()
+  tab.type("Bela’s card share", "0")
+  tab.click("Edit Asha")
+  tab.click("Remove")
+  expect tab.value("Chand’s card share") == "100"
+  tab.click("Discard")
+  expect tab.value("Chand’s card share") == "40"
 }
 
 test "an open form stays with its gateway when another browser tab removes one before it" {

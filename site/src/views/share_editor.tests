@@ -25,6 +25,14 @@ test "a slider that's dragged to the end and back leaves the others as they were
   expect card_percents(tab) == "50 30 20" and tab.is_disabled("Discard")
 }
 
+test "the same slider in another split starts from that split's shares" {
+  tab = open_small()
+  tab.type("Asha’s card share", "75")
+  tab.click(role(:tab, "Safe"))
+  tab.type("Asha’s card share", "50")
+  expect card_percents(tab) == "50 20 30"
+}
+
 test "a lock holds its share, and limits the others" {
   tab = open_small()
   tab.click("Lock Bela’s card share")

@@ -32,6 +32,13 @@ test "each goal pulls its own way" {
   expect card_percents(tab) == "0 1 99"
 }
 
+test "lower fees aren't won by swamping the cheapest gateway in normal running" {
+  tab = open_small()
+  tab.click("Lower fees")
+  wait(1s)
+  expect tab.texts(css(".scenario small"))[0] == "All placed"
+}
+
 test "a suggestion says so when payments are still turned away" {
   tab = open_small()
   tab.type("Traffic", "200")
