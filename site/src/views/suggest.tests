@@ -33,7 +33,7 @@ test "each goal pulls its own way" {
 }
 
 test "lower fees aren't won by swamping the cheapest gateway in normal running" {
-  tab = open_small()
+  tab = if each(true, false) { open_small() } else { open_tab("/") }
   tab.click("Lower fees")
   wait(1s)
   expect tab.texts(css(".scenario small"))[0] == "All placed"
