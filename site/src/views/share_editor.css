@@ -18,7 +18,7 @@ h3 small { color: var(--muted-foreground); font-weight: 400; }
   min-height: 0;
   margin: 0;
   appearance: none;
-  background: linear-gradient(to right, var(--tone) var(--filled), var(--accent) 0) center / 100% 5px no-repeat;
+  background: linear-gradient(to right, var(--tone) calc(8px + (100% - 16px) * var(--percent) / 100), var(--accent) 0) center / 100% 5px no-repeat;
 }
 [type="range"]::-webkit-slider-thumb { width: 16px; height: 16px; appearance: none; box-shadow: none; border: 3px solid var(--tone); border-radius: 50%; background: var(--card); }
 [type="range"]::-moz-range-thumb { width: 10px; height: 10px; border: 3px solid var(--tone); border-radius: 50%; background: var(--card); }

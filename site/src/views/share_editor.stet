@@ -63,7 +63,7 @@ view ShareRow(method: Method, at: Size, name: Str, share: Share, can_trade: Bool
       min="0"
       max="100"
       disabled={is_fixed}
-      style.--filled="{share.percent}%"
+      style.--percent="{share.percent}"
       value={share.percent}
       on.input={workspace.set_share(method, at, value)}
     />
