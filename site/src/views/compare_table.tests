@@ -1,4 +1,4 @@
-import test_tabs { css }
+import test_tabs { BrowserTab, css, role }
 import ../page_helpers { open_small }
 
 with test_tabs
@@ -36,4 +36,39 @@ test "the table downloads with exact figures" {
   expect lines.size == 9
   expect lines[0].ends_with("Completed,Failed,Turned away,Fees (INR)")
   expect lines[2] == "Mixed,Asha down,100,925,415,160,3727.00"
+}
+
+// Safe holds to 100% as it was saved. This change leaves its wallets with no standby.
+fn open_unsaved_at_half_traffic() -> BrowserTab {
+  tab = open_small()
+  tab.click(role(:tab, "Safe"))
+  tab.type("Asha’s wallet share", "100")
+  tab.type("Traffic", "50")
+  tab
+}
+
+test "an unsaved row has figures of its own, at the traffic that's chosen" {
+  tab = open_unsaved_at_half_traffic()
+  expect tab.has_text(css("#compare header"), "at 50% of forecast")
+  expect tab.texts(css("#compare .name")) == ["Mixed", "Safe", "Safe (unsaved)"]
+  expect tab.texts(css("#compare .name.draft")) == ["Safe (unsaved)"]
+
+  // In normal running Asha completes 360 + 90 + 45, Bela 32 + 80, and Chand 30.
+  expect tab.texts(css(".result b"))[8..] == ["637", "470", "649", "661"]
+  expect tab.texts(css(".result span"))[8..] == ["₹4,267", "₹1,730", "₹4,414", "₹4,697"]
+  expect tab.texts(css(".worst"))[1..] == ["495", "470"]
+  expect tab.texts(css(".headroom")) == ["Under 50%", "100%", "Under 50%"]
+}
+
+test "the download gives the traffic that's chosen, and marks an unsaved row" {
+  tab = open_unsaved_at_half_traffic()
+  tab.click("Download CSV")
+  lines = tab.downloads()[0].text().lines().map(line => Text(line.trim()))
+  expect lines[6] == "Safe,Asha down,50,495,255,0,1805.00"
+  expect lines[9..] == [
+    "Safe (unsaved),Normal running,50,637,113,0,4267.00",
+    "Safe (unsaved),Asha down,50,470,230,50,1730.00",
+    "Safe (unsaved),Bela down,50,649,101,0,4414.00",
+    "Safe (unsaved),Chand down,50,661,89,0,4697.00",
+  ]
 }
