@@ -40,6 +40,10 @@ pub fn Plan.of(traffic: Traffic, gateways: [Gateway], splits: [Split]) -> Plan? 
   Plan { traffic, gateways, splits }
 }
 
+pub fn Plan.gateway_names(self) -> List<Text> { @gateways.map(gateway => Text(gateway.name)) }
+
+pub fn Plan.split_names(self) -> List<Text> { @splits.map(split => Text(split.name)) }
+
 pub fn Plan.find_split(self, name: Str) -> Size? { @splits.find_where(split => split.name == name) }
 
 pub fn Plan.find_gateway(self, name: Str) -> Size? {

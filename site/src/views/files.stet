@@ -6,6 +6,7 @@ import uploads
 import widgets/toasts
 import ../rules/example { example_plan }
 import ../rules/plan { Plan }
+import ../rules/plan_file { read_plan }
 import ../workspace
 
 pub view FileButtons() {
@@ -47,7 +48,7 @@ action open(file: File) {
 
   name = Files.name(file)
   text = await Files.read_text(file) else return refuse(name, "it isn’t text")
-  opened = json.decode<Plan>(text) catch problem { return refuse(name, "{problem}") }
+  opened = read_plan(text) catch problem { return refuse(name, problem.reason) }
   replace_plan(opened, name)
 }
 

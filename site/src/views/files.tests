@@ -25,6 +25,8 @@ test "a file that breaks a plan's rules changes nothing" {
     (`"percent":30`, `"percent":31`),
     (`"capacity":850`, `"capacity":-1`),
     (`"name":"Bela"`, `"name":"Asha"`),
+    (`"name":"Bela"`, `"name":"asha "`),
+    (`"name":"Safe"`, `"name":" "`),
     (`"wallet":{"success_rate":50`, `"bank":{"success_rate":50`),
     (`"splits":`, `"splits":[],"other":`),
     (`"traffic"`, `traffic`),

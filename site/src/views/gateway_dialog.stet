@@ -4,7 +4,7 @@ import widgets/dialog
 import widgets/toasts
 import ../rules/gateways { FlatFee, Gateway, PerMinute, Rate, Terms }
 import ../rules/methods { Method, by_method }
-import ../rules/names { name_problem }
+import ../rules/names { max_gateway_name, name_problem }
 import ../workspace
 
 // One payment type's terms, as far as they've been typed.
@@ -40,8 +40,8 @@ pub view GatewayDialog(at: Size?, on.close) {
   var problem: Text? = none
 
   fn find_problem() -> Text? {
-    taken = workspace.plan.gateways.map(it => Text(it.name)).filter(other => other != @old_name)
-    if name_problem(@name, taken) is some(problem) { return problem }
+    taken = workspace.plan.gateway_names().filter(other => other != @old_name)
+    if name_problem(@name, taken, max_gateway_name) is some(problem) { return problem }
     if not @forms.any(form => form.is_supported) { return "Tick at least one payment type." }
     if @capacity is none or @forms.any(form => form.is_supported and form.terms() is none) {
       return "Fill in the capacity, and the terms of each type that’s ticked."
@@ -66,7 +66,7 @@ pub view GatewayDialog(at: Size?, on.close) {
     <form on.submit={submit()}>
       <h2>{title}</h2>
       <div class="pair">
-        <label>"Name" <input autofocus maxlength="24" value={edit @name}/></label>
+        <label>"Name" <input autofocus maxlength={max_gateway_name} value={edit @name}/></label>
         <label>"Capacity a minute" <input inputmode="numeric" value={edit @capacity}/></label>
       </div>
       <div class="terms-grid">

@@ -4,11 +4,11 @@ import unicode
 import widgets/dialog
 import widgets/menus
 import widgets/toasts
-import ../rules/names { name_problem }
+import ../rules/names { max_split_name, name_problem }
 import ../rules/plan { max_splits }
 import ../workspace
 
-live split_names = workspace.plan.splits.map(split => Text(split.name))
+live split_names = workspace.plan.split_names()
 
 pub view SaveBar() {
   var is_naming = false
@@ -69,7 +69,7 @@ view NameDialog(title: Str, accept: Str, initial: Str, taken: [Text], on.name: T
   var problem: Text? = none
 
   fn submit() {
-    @problem = name_problem(@typed, taken)
+    @problem = name_problem(@typed, taken, max_split_name)
     if @problem is not none { return }
     on.name(unicode.trim(@typed))
     on.close()
@@ -78,7 +78,7 @@ view NameDialog(title: Str, accept: Str, initial: Str, taken: [Text], on.name: T
   <dialog.Dialog aria-label={title} on.close={on.close()}>
     <form on.submit={submit()}>
       <h2>{title}</h2>
-      <label>"Name" <input autofocus maxlength="40" value={edit @typed}/></label>
+      <label>"Name" <input autofocus maxlength={max_split_name} value={edit @typed}/></label>
       if @problem is some(problem) { <p class="danger" role="alert">{problem}</p> }
       <footer>
         <button type="button" on.click={on.close()}>"Cancel"</button>

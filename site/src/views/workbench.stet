@@ -8,7 +8,7 @@ import ./drill_panel { DrillPanel }
 import ./share_editor { ShareEditor }
 
 pub view Workbench() {
-  live names = workspace.plan.splits.map(split => Text(split.name))
+  live names = workspace.plan.split_names()
 
   <div class="bar">
     <tabs.Tabs
