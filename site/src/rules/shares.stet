@@ -1,6 +1,6 @@
 // How one payment type is shared out. A list of shares has one for each gateway, in the same order.
 import json { Json }
-import ./apportion { apportion }
+import ./apportion { apportion, is_fair }
 import ./gateways { Gateway }
 import ./methods { ByMethod, Method }
 
@@ -33,6 +33,14 @@ pub spec fn keeps_locks(after: [Share], before: [Share]) -> Bool {
   }
 }
 
+pub spec fn is_free(share: Share, gateway: Gateway, method: Method) -> Bool {
+  gateway.supports(method) and not share.is_locked
+}
+
+pub spec fn locked_percent(shares: [Share]) -> Int {
+  shares.sum(share => if share.is_locked { Int(share.percent) } else { 0 })
+}
+
 // Which of the shares may be changed.
 pub fn free_shares(shares: [Share], gateways: [Gateway], method: Method) -> List<Bool> {
   require shares.size == gateways.size
@@ -51,11 +59,32 @@ pub fn with_share(
   require at < shares.size and fits(shares, gateways, method)
   claim fits(result, gateways, method) and keeps_locks(result, shares)
 
+  // A free share goes where it's put, as long as there's another to make up the difference.
+  spec unlocked = 100 - locked_percent(shares)
+  spec can_move = is_free(shares[at], gateways[at], method)
+    and any i, share in shares { i != at and is_free(share, gateways[i], method) }
+  claim if can_move { result[at].percent == min(Int(wanted), unlocked) } else { result == shares }
+
+  // The other free shares keep their proportions, to within a point.
+  claim if can_move and shares[at].percent < unlocked {
+    every i, share in shares {
+      i == at
+        or share.is_locked
+        or is_fair(
+          result[i].percent,
+          unlocked - result[at].percent,
+          share.percent,
+          unlocked - shares[at].percent,
+        )
+    }
+  }
+
   var others = free_shares(shares, gateways, method)
-  is_free = replace(edit others[at], false)
-  if not is_free or not others.has(true) { return shares }
+  was_free = replace(edit others[at], false)
+  if not was_free or not others.has(true) { return shares }
 
   available = shares[at].percent + percents_of(shares, others).sum()
+  prove available == unlocked
   percent = min(wanted, available)
   var changed = hand_out(available - percent, shares, others)
   changed[at].percent = percent
@@ -67,6 +96,18 @@ pub fn with_share(
 pub fn refit(shares: [Share], gateways: [Gateway], method: Method) -> List<Share> {
   proved require shares.size == gateways.size and total_percent(shares) <= 100
   claim fits(result, gateways, method)
+  claim if fits(shares, gateways, method) { result == shares }
+  claim every i, share in shares {
+    if gateways[i].supports(method) {
+      result[i].is_locked == share.is_locked and result[i].percent >= share.percent
+    }
+  }
+
+  claim if any i, share in shares { is_free(share, gateways[i], method) } {
+    every i, share in shares {
+      if gateways[i].supports(method) and share.is_locked { result[i] == share }
+    }
+  }
 
   kept = List.filled_by(shares.size, i => if gateways[i].supports(method) {
     shares[i]
@@ -74,11 +115,14 @@ pub fn refit(shares: [Share], gateways: [Gateway], method: Method) -> List<Share
     Share {}
   })
 
+  prove total_percent(kept) <= total_percent(shares)
   free = free_shares(kept, gateways, method)
   takers = if free.has(true) { free } else { gateways.map(gateway => gateway.supports(method)) }
   if not takers.has(true) { return kept }
 
-  hand_out(100 - total_percent(kept) + percents_of(kept, takers).sum(), kept, takers)
+  orphaned = 100 - total_percent(kept)
+  prove orphaned >= 0
+  hand_out(orphaned + percents_of(kept, takers).sum(), kept, takers)
 }
 
 // The percentage of each chosen share, with zero for the rest.
@@ -96,6 +140,17 @@ fn hand_out(amount: Int, shares: [Share], takers: [Bool]) -> List<Share> {
   claim every i, share in shares {
     result[i].is_locked == share.is_locked and (takers[i] or result[i] == share)
   }
+
+  spec had = percents_of(shares, takers).sum()
+  claim every i, share in shares {
+    if takers[i] and had > 0 { is_fair(result[i].percent, amount, share.percent, had) }
+  }
+
+  claim if amount >= had {
+    every i, share in shares { result[i].percent >= share.percent }
+  }
+
+  claim if amount == had { result == shares }
 
   held = percents_of(shares, takers)
   weights = if held.sum() > 0 {
