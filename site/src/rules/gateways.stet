@@ -27,8 +27,16 @@ pub fn Terms.completed(self, received: Int) -> Int {
   (received * @success_rate.units + 5000) / 10_000
 }
 
+// The fee on one completed payment, in hundredths of a paisa.
+pub spec fn Terms.exact_fee(self, rupees: Int) -> Int {
+  @flat_fee.units * 100 + rupees * @fee_rate.units
+}
+
 // The fees on some completed payments, to the nearest paisa. A failed payment costs nothing.
 pub fn Terms.cost(self, completed: Int, average_rupees: Int) -> Int {
+  proved require completed >= 0 and average_rupees >= 0
+  claim result >= 0 and -50 < result * 100 - completed * @exact_fee(average_rupees) <= 50
+
   completed * @flat_fee.units + (completed * average_rupees * @fee_rate.units + 50) / 100
 }
 

@@ -34,6 +34,12 @@ pub data Outcome {
 pub data Totals { completed: Int, failed: Int, turned_away: Int, cost: Int }
 
 pub fn Outcome.totals(self) -> Totals {
+  claim result.completed
+    == @work.sum(it => it.card.completed + it.bank.completed + it.wallet.completed)
+  claim result.failed == @work.sum(it => it.card.failed + it.bank.failed + it.wallet.failed)
+  claim result.cost == @work.sum(it => it.card.cost + it.bank.cost + it.wallet.cost)
+  claim result.turned_away == @turned_away.card + @turned_away.bank + @turned_away.wallet
+
   Totals {
     completed: @work.sum(work => all_types(work).completed),
     failed: @work.sum(work => all_types(work).failed),
@@ -96,6 +102,9 @@ pub fn play(
     }
   }
 
+  // Each gateway completes payments, and charges for them, by its own terms for their type.
+  claim every i, gateway in gateways { follows_terms(result.work[i], gateway, traffic) }
+
   offered = by_method(method => traffic.at(method).offered(surge))
   lanes = List.filled_by(gateways.size, i => Lane {
     capacity: if down == i { 0 } else { gateways[i].capacity },
@@ -119,6 +128,23 @@ pub fn play(
 // The payments of one type that completed or failed.
 pub spec fn handled(works: [Work], method: Method) -> Int {
   works.sum(work => work.at(method).completed + work.at(method).failed)
+}
+
+// What completes is the success rate of what was received, to the nearest payment. The cost is the
+// fee on each of those, to the nearest paisa.
+pub spec fn follows_terms(work: Work, gateway: Gateway, traffic: Traffic) -> Bool {
+  opaque
+  every method: Method {
+    tally = work.at(method)
+    if gateway.terms.at(method) is some(terms) {
+      received = tally.completed + tally.failed
+      fee = terms.exact_fee(traffic.at(method).average_rupees)
+      -5000 < tally.completed * 10_000 - received * terms.success_rate.units <= 5000
+        and -50 < tally.cost * 100 - tally.completed * fee <= 50
+    } else {
+      tally == Tally {}
+    }
+  }
 }
 
 // Adding up the work by result or by payment type comes to the same.
@@ -153,6 +179,8 @@ fn process_all(gateways: [Gateway], lanes: [Lane], traffic: Traffic) -> List<Wor
     handled(result, method) == accounted(lanes, no_payments, method)
   }
 
+  claim every i, work in result { follows_terms(work, gateways[i], traffic) }
+
   var works = List<Work>()
   for at, lane in lanes { works.push(process(gateways[at], lane.received, traffic)) }
 
@@ -164,7 +192,7 @@ fn process(gateway: Gateway, received: Counts, traffic: Traffic) -> Work {
     received.at(method) >= 0 and (gateway.supports(method) or received.at(method) == 0)
   }
 
-  claim accounts_for(result, received)
+  claim accounts_for(result, received) and follows_terms(result, gateway, traffic)
 
   by_method(method => {
     terms = gateway.terms.at(method) else return Tally {}

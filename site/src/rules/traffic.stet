@@ -17,7 +17,11 @@ pub const surge_step = 5
 // How heavy the traffic really is, as a percentage of the forecast.
 pub type Surge = Int where min_surge <= it <= max_surge
 
-pub fn Demand.offered(self, surge: Surge) -> Int { (@per_minute * surge + 50) / 100 }
+pub fn Demand.offered(self, surge: Surge) -> Int {
+  claim -50 < result * 100 - @per_minute * surge <= 50
+
+  (@per_minute * surge + 50) / 100
+}
 
 expect Demand { per_minute: 999, average_rupees: 1 }.offered(100) == 999
 expect Demand { per_minute: 999, average_rupees: 1 }.offered(150) == 1499
