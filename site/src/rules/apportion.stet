@@ -9,6 +9,8 @@ pub fn apportion(amount: Int, weights: [Int]) -> List<Int> {
     weights.sum() == 0 or is_fair(part, amount, weights[i], weights.sum())
   }
 
+  claim is_apportioned(result, amount, weights)
+
   whole = weights.sum()
   if whole == 0 { return List.filled(weights.size, 0) }
 
@@ -28,6 +30,17 @@ pub fn apportion(amount: Int, weights: [Int]) -> List<Int> {
 // A fair part is less than one away from amount × weight ÷ whole.
 pub spec fn is_fair(part: Int, amount: Int, weight: Int, whole: Int) -> Bool {
   (part - 1) * whole < amount * weight < (part + 1) * whole
+}
+
+// There's a fair part for each weight, and together they make up the amount.
+pub spec fn is_apportioned(parts: [Int], amount: Int, weights: [Int]) -> Bool {
+  opaque
+  whole = weights.sum()
+  parts.size == weights.size
+    and parts.sum() == (if whole == 0 { 0 } else { amount })
+    and every i, part in parts {
+      if whole == 0 { part == 0 } else { is_fair(part, amount, weights[i], whole) }
+    }
 }
 
 expect apportion(1000, [50, 30, 20]) == [500, 300, 200]

@@ -1,5 +1,6 @@
 // What becomes of a minute's payments, with every gateway up or with one down. All the figures on
 // the page come from `play`, so the rules of the specification are claimed there.
+import ./by_weight { go_by_weight, taken_by }
 import ./gateways { Gateway }
 import ./methods { ByMethod, Counts, Method, by_method, no_payments, total }
 import ./routing { Lane, Round, accounted, route }
@@ -102,6 +103,9 @@ pub fn play(
     }
   }
 
+  // Payments and their overflow are divided by the shares, and a gateway gets nothing else.
+  claim follows_shares(result, gateways, shares)
+
   // Each gateway completes payments, and charges for them, by its own terms for their type.
   claim every i, gateway in gateways { follows_terms(result.work[i], gateway, traffic) }
 
@@ -111,6 +115,7 @@ pub fn play(
     weights: by_method(method => Int(shares.at(method)[i].percent)),
   })
 
+  prove lanes == lanes_for(gateways, shares, down)
   routing = route(offered, lanes)
   work = process_all(gateways, routing.lanes, traffic)
   proof totals_agree(work)
@@ -128,6 +133,29 @@ pub fn play(
 // The payments of one type that completed or failed.
 pub spec fn handled(works: [Work], method: Method) -> Int {
   works.sum(work => work.at(method).completed + work.at(method).failed)
+}
+
+pub spec fn follows_shares(outcome: Outcome, gateways: [Gateway], shares: Shares) -> Bool {
+  opaque
+  rounds = [outcome.first_round] + outcome.spills
+  go_by_weight(rounds, outcome.offered, lanes_for(gateways, shares, outcome.down))
+    and every i, work in outcome.work {
+      every method: Method {
+        work.at(method).completed + work.at(method).failed == taken_by(rounds, i, method)
+      }
+    }
+}
+
+// A gateway's weights are its shares, locked or not, and one that's down has no capacity.
+spec fn lanes_for(gateways: [Gateway], shares: Shares, down: Size?) -> [Lane] {
+  range_list(0, gateways.size).map(i => Lane {
+    capacity: if down is some(at) and at == i { 0 } else { gateways[i].capacity },
+    weights: Counts {
+      card: shares.card[i].percent,
+      bank: shares.bank[i].percent,
+      wallet: shares.wallet[i].percent,
+    },
+  })
 }
 
 // What completes is the success rate of what was received, to the nearest payment. The cost is the

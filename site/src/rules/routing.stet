@@ -1,8 +1,14 @@
 // Routes a minute's payments in rounds. In the first round each gateway is sent its own share. What
 // it can't take spills, by the same weights, to those that still have room. That may fill them in
 // turn, so the rounds go on until all is placed or there's nowhere left to send it.
-import ./apportion { apportion }
+import ./apportion { apportion, is_apportioned }
+import ./by_weight {
+  are_filled_by, go_by_weight, is_admitted, is_next_round, placed_in, room_after, sent_in,
+  waiting_after, weights_after,
+}
 import ./methods { Counts, Method, by_method, minus, no_payments, none_negative, plus, total }
+
+part proofs/routing
 
 // A gateway as routing sees it.
 pub data Lane { capacity: Int, weights: Counts, received: Counts = no_payments }
@@ -49,14 +55,31 @@ pub fn route(offered: Counts, empty_lanes: [Lane]) -> Routing {
 
   claim every lane in result.lanes { not lane.can_take(result.turned_away) }
 
+  claim go_by_weight([result.first_round] + result.spills, offered, empty_lanes)
+  claim are_filled_by(result.lanes, [result.first_round] + result.spills)
+
   var lanes: List<Lane> = empty_lanes, waiting = offered, spills = List<Round>()
   first_round = play_round(edit lanes, edit waiting, is_spill: false)
+  proof one_more_round([], first_round, offered, empty_lanes, empty_lanes, offered)
   while lanes.any(lane => lane.can_take(waiting)) {
     // A round only moves payments from waiting to placed, and it always moves at least one.
     invariant every method: Method { accounted(lanes, waiting, method) == offered.at(method) }
+    invariant are_filled_from(lanes, empty_lanes) and none_negative(waiting)
+    invariant go_by_weight([first_round] + spills, offered, empty_lanes)
+    invariant are_filled_by(lanes, [first_round] + spills)
+    invariant every method: Method {
+      waiting.at(method) == waiting_after([first_round] + spills, offered, method)
+    }
+
     decreases total(waiting)
 
-    spills.push(play_round(edit lanes, edit waiting, is_spill: true))
+    spec earlier = [first_round] + spills
+    spec lanes_before = lanes
+    spec waiting_before = waiting
+    round = play_round(edit lanes, edit waiting, is_spill: true)
+    proof one_more_round(earlier, round, offered, empty_lanes, lanes_before, waiting_before)
+    prove [first_round] + (spills + [round]) == earlier + [round]
+    spills.push(round)
   }
 
   Routing { lanes, turned_away: waiting, first_round, spills }
@@ -75,6 +98,17 @@ fn play_round(edit lanes: List<Lane>, edit waiting: Counts, is_spill: Bool) -> R
 
   claim if is_spill and (old lanes).any(lane => lane.can_take(old waiting)) {
     total(waiting) < total(old waiting)
+  }
+
+  claim is_round_for(result, old lanes, old waiting, is_spill)
+  claim result.size == lanes.size and every i, lane in lanes {
+    every method: Method {
+      lane.received.at(method) == (old lanes)[i].received.at(method) + result[i].taken.at(method)
+    }
+  }
+
+  claim every method: Method {
+    waiting.at(method) == (old waiting).at(method) - placed_in(result, method)
   }
 
   var round = List<Offer>()
@@ -97,10 +131,31 @@ fn play_round(edit lanes: List<Lane>, edit waiting: Counts, is_spill: Bool) -> R
       }
     }
 
+    invariant round.size == i
+    invariant every done, offer in round {
+      offer.sent == portions[done]
+        and is_admitted(offer.taken, offer.sent, room_in((old lanes)[done]))
+    }
+
+    invariant every done, offer in round {
+      every method: Method {
+        lanes[done].received.at(method)
+          == (old lanes)[done].received.at(method) + offer.taken.at(method)
+      }
+    }
+
+    invariant every method: Method {
+      waiting.at(method) == (old waiting).at(method) - placed_in(round, method)
+    }
+
     taken = admit(sent, lanes[i].room())
     lanes[i].received = plus(lanes[i].received, taken)
     waiting = minus(waiting, taken)
     round.push(Offer { sent, taken })
+  }
+
+  prove every method: Method {
+    sent_in(round, method) == portions.map(sent => sent.at(method))
   }
 
   round
@@ -120,13 +175,24 @@ fn divide(waiting: Counts, lanes: [Lane], is_spill: Bool) -> List<Counts> {
     any i, sent in result { total(sent) > 0 and lanes[i].room() > 0 }
   }
 
+  claim every method: Method {
+    is_apportioned(
+      result.map(sent => sent.at(method)),
+      waiting.at(method),
+      open_weights(lanes, method, is_spill),
+    )
+  }
+
   parts = by_method(method => {
     weights =
       lanes.map(lane => if is_spill and lane.room() == 0 { 0 } else { lane.weights.at(method) })
+    prove weights == open_weights(lanes, method, is_spill)
     apportion(waiting.at(method), weights)
   })
 
-  List.filled_by(lanes.size, i => by_method(method => parts.at(method)[i]))
+  portions = List.filled_by(lanes.size, i => by_method(method => parts.at(method)[i]))
+  prove every method: Method { portions.map(sent => sent.at(method)) == parts.at(method) }
+  portions
 }
 
 // A gateway that's sent too much takes the same fraction of each type, so no type goes first.
@@ -134,6 +200,7 @@ fn admit(sent: Counts, room: Int) -> Counts {
   proved require none_negative(sent) and room >= 0
   claim total(result) == min(total(sent), room)
   claim every method: Method { 0 <= result.at(method) <= sent.at(method) }
+  claim is_admitted(result, sent, room)
 
   if total(sent) <= room { return sent }
   parts = apportion(room, [sent.card, sent.bank, sent.wallet])
