@@ -1,7 +1,7 @@
 // A drill plays a split in normal running, and then with each gateway knocked out in turn.
 import ./gateways { Gateway }
 import ./methods { total }
-import ./outcome { Outcome, play }
+import ./outcome { Outcome, keeps_the_brief, play }
 import ./shares { Shares, all_fit }
 import ./traffic { Surge, Traffic, max_surge, min_surge, surge_step }
 
@@ -11,6 +11,12 @@ pub fn run_drill(traffic: Traffic, surge: Surge, gateways: [Gateway], shares: Sh
   require all_fit(shares, gateways)
   claim result.normal.down is none and result.outages.size == gateways.size
   claim every i, outage in result.outages { outage.down == i }
+  claim keeps_the_brief(result.normal, gateways)
+  claim every outage in result.outages { keeps_the_brief(outage, gateways) }
+
+  // Each scenario is just what `play` gives, so all that's claimed there holds of it.
+  claim result.normal == play(traffic, surge, gateways, shares, none)
+  claim every i, outage in result.outages { outage == play(traffic, surge, gateways, shares, i) }
 
   Drill {
     normal: play(traffic, surge, gateways, shares, none),
@@ -29,6 +35,11 @@ pub fn Drill.turned_away(self) -> Int {
 
 // Normal running counts too, since losing a gateway that often fails can be an improvement.
 pub fn Drill.fewest_completed(self) -> Int {
+  claim result <= @normal.totals().completed
+  claim every outage in @outages { result <= outage.totals().completed }
+  claim result == @normal.totals().completed
+    or any outage in @outages { result == outage.totals().completed }
+
   var fewest = @normal.totals().completed
   for outage in @outages { fewest = min(fewest, outage.totals().completed) }
 
@@ -38,6 +49,15 @@ pub fn Drill.fewest_completed(self) -> Int {
 // Raises the traffic a step at a time, and gives the last level before any scenario turns a payment
 // away. It's none if even the lightest traffic is too much.
 pub fn headroom(traffic: Traffic, gateways: [Gateway], shares: Shares) -> Surge? {
+  require all_fit(shares, gateways)
+  spec first_to_lose = if result is some(level) { level + surge_step } else { min_surge }
+  claim first_to_lose % surge_step == 0
+  claim every surge: Surge {
+    if surge % surge_step == 0 and surge <= first_to_lose {
+      (run_drill(traffic, surge, gateways, shares).turned_away() > 0) == (surge == first_to_lose)
+    }
+  }
+
   var held: Surge? = none
   for surge in min_surge..=max_surge by surge_step {
     if run_drill(traffic, surge, gateways, shares).turned_away() > 0 { break }

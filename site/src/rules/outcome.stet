@@ -87,6 +87,9 @@ pub fn play(
   // A gateway that's down receives nothing, whatever its shares and locks.
   claim every i, work in result.work { down != i or all_types(work).received() == 0 }
 
+  // Together, those are the brief's rules.
+  claim keeps_the_brief(result, gateways)
+
   // No customer is turned away while a working gateway that has a share of their type has room.
   claim every i, gateway in gateways {
     every method: Method {
@@ -130,6 +133,25 @@ pub fn play(
   }
 }
 
+// The brief's three rules under one name, for the callers of `play` to claim.
+pub spec fn keeps_the_brief(outcome: Outcome, gateways: [Gateway]) -> Bool {
+  opaque
+  outcome.work.size == gateways.size
+    and (every method: Method {
+      handled(outcome.work, method) + outcome.turned_away.at(method) == outcome.offered.at(method)
+    })
+    and every i, work in outcome.work {
+      load = received_of(work, :card) + received_of(work, :bank) + received_of(work, :wallet)
+      load <= gateways[i].capacity and (outcome.down != i or load == 0) and every method: Method {
+        gateways[i].supports(method) or received_of(work, method) == 0
+      }
+    }
+}
+
+spec fn received_of(work: Work, method: Method) -> Int {
+  work.at(method).completed + work.at(method).failed
+}
+
 // The payments of one type that completed or failed.
 pub spec fn handled(works: [Work], method: Method) -> Int {
   works.sum(work => work.at(method).completed + work.at(method).failed)
@@ -140,9 +162,7 @@ pub spec fn follows_shares(outcome: Outcome, gateways: [Gateway], shares: Shares
   rounds = [outcome.first_round] + outcome.spills
   go_by_weight(rounds, outcome.offered, lanes_for(gateways, shares, outcome.down))
     and every i, work in outcome.work {
-      every method: Method {
-        work.at(method).completed + work.at(method).failed == taken_by(rounds, i, method)
-      }
+      every method: Method { received_of(work, method) == taken_by(rounds, i, method) }
     }
 }
 
