@@ -4,7 +4,7 @@ import fields
 import ./format { hundredths }
 import ./rules/drill { headroom, run_drill }
 import ./rules/gateways { Gateway }
-import ./rules/outcome { Totals }
+import ./rules/outcome { Totals, play }
 import ./rules/plan { Plan, Split }
 import ./rules/traffic { Surge }
 
@@ -26,6 +26,14 @@ pub fn scenario_name(gateways: [Gateway], down: Size?) -> Text {
 
 // Each saved split, followed by its draft if that differs.
 pub fn compare(plan: Plan, surge: Surge) -> List<Entry> {
+  claim result.map(entry => (entry.split, entry.is_draft)) == plan.splits.flat_map(rows_of)
+  claim every at, entry in result {
+    entry.summary.at == at and any split in plan.splits { describes(entry, split, plan, surge) }
+  }
+
+  // No cell of the table loses a payment or counts one twice.
+  claim every entry in result { accounts_for_all(entry, plan, surge) }
+
   var entries = List<Entry>()
   for split in plan.splits {
     entries.push(entry_for(plan, surge, split, entries.size, is_draft: false))
@@ -37,7 +45,46 @@ pub fn compare(plan: Plan, surge: Surge) -> List<Entry> {
   entries
 }
 
+spec fn rows_of(split: Split) -> [(Text, Bool)] {
+  if split.draft == split.saved {
+    [(split.name, false)]
+  } else {
+    [(split.name, false), (split.name, true)]
+  }
+}
+
+// All of a row's figures come from its own shares, and each cell is what `play` gives for its
+// column.
+spec fn describes(entry: Entry, split: Split, plan: Plan, surge: Surge) -> Bool {
+  opaque
+  shares = if entry.is_draft { split.draft } else { split.saved }
+  (traffic, gateways, summary) = (plan.traffic, plan.gateways, entry.summary)
+  entry.split == split.name
+    and summary.label == (if entry.is_draft { "{split.name} (unsaved)" } else { split.name })
+    and entry.totals.size == gateways.size + 1
+    and entry.totals[0] == play(traffic, surge, gateways, shares, none).totals()
+    and (every down in 0..gateways.size {
+      entry.totals[down + 1] == play(traffic, surge, gateways, shares, down).totals()
+    })
+    and summary.fewest_completed == run_drill(traffic, surge, gateways, shares).fewest_completed()
+    and summary.headroom
+      == (if headroom(traffic, gateways, shares) is some(level) { Int(level) } else { 0 })
+}
+
+spec fn accounts_for_all(entry: Entry, plan: Plan, surge: Surge) -> Bool {
+  opaque
+  offered = plan.traffic.card.offered(surge)
+    + plan.traffic.bank.offered(surge)
+    + plan.traffic.wallet.offered(surge)
+  every cell in entry.totals { cell.completed + cell.failed + cell.turned_away == offered }
+}
+
 fn entry_for(plan: Plan, surge: Surge, split: Split, at: Size, is_draft: Bool) -> Entry {
+  proved require split.fits(plan.gateways)
+  claim result.split == split.name and result.is_draft == is_draft and result.summary.at == at
+  claim describes(result, split, plan, surge)
+  claim accounts_for_all(result, plan, surge)
+
   shares = if is_draft { split.draft } else { split.saved }
   results = run_drill(plan.traffic, surge, plan.gateways, shares)
   summary = Summary {
