@@ -16,10 +16,32 @@ pub fn GatewayChange.applied_to(self, gateways: [Gateway]) -> List<Gateway> {
   changed
 }
 
+// A gateway that stays, and still supports the type, keeps its lock and loses none of its share.
+pub spec fn GatewayChange.carries_over(
+  self,
+  after: [Share],
+  before: [Share],
+  method: Method,
+) -> Bool {
+  every i, share in before {
+    match self {
+      :remove(at) => i == at or holds_at_least(after[if i < at { i } else { i - 1 }], share)
+      :update(at, gateway) =>
+        (i == at and not gateway.supports(method)) or holds_at_least(after[i], share)
+      :add(_) => holds_at_least(after[i], share)
+    }
+  }
+}
+
+spec fn holds_at_least(after: Share, before: Share) -> Bool {
+  after.is_locked == before.is_locked and after.percent >= before.percent
+}
+
 // `gateways` are those from before the change.
 pub fn GatewayChange.adapt(self, shares: Shares, gateways: [Gateway]) -> Shares {
   proved require all_fit(shares, gateways)
   claim all_fit(result, @applied_to(gateways))
+  claim every method: Method { @carries_over(result.at(method), shares.at(method), method) }
 
   by_method(method => @adapt_one(shares.at(method), gateways, method))
 }
@@ -33,6 +55,7 @@ fn GatewayChange.adapt_one(
 ) -> List<Share> {
   proved require fits(shares, gateways, method)
   claim fits(result, @applied_to(gateways), method)
+  claim @carries_over(result, shares, method)
 
   var aligned: List<Share> = shares
   match self {

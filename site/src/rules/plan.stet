@@ -50,16 +50,36 @@ pub fn Plan.find_gateway(self, name: Str) -> Size? {
   @gateways.find_where(gateway => gateway.name == name)
 }
 
+// The plan is as it was before, except that it has this split at this position.
+pub spec fn Plan.replaces_split(self, before: Plan, at: Size, split: Split) -> Bool {
+  @differs_only_in_splits(before) and @splits == before.splits.with_item_at(at, split)
+}
+
+pub spec fn Plan.differs_only_in_splits(self, before: Plan) -> Bool {
+  @traffic == before.traffic and @gateways == before.gateways
+}
+
 pub fn Plan.set_draft(edit self, at: Size, shares: Shares) {
   require at < @splits.size and all_fit(shares, @gateways)
   claim every i, split in old @splits { @splits[i].saved == split.saved }
+  claim @replaces_split(old self, at, Split { ..(old @splits)[at], draft: shares })
 
   @splits[at].draft = shares
 }
 
-pub fn Plan.save_draft(edit self, at: Size) { @splits[at].saved = @splits[at].draft }
+pub fn Plan.save_draft(edit self, at: Size) {
+  spec split = (old @splits)[at]
+  claim @replaces_split(old self, at, Split { ..split, saved: split.draft })
 
-pub fn Plan.discard_draft(edit self, at: Size) { @splits[at].draft = @splits[at].saved }
+  @splits[at].saved = @splits[at].draft
+}
+
+pub fn Plan.discard_draft(edit self, at: Size) {
+  spec split = (old @splits)[at]
+  claim @replaces_split(old self, at, Split { ..split, draft: split.saved })
+
+  @splits[at].draft = @splits[at].saved
+}
 
 // The draft becomes a new split, and the split that it came from goes back to what was saved.
 pub fn Plan.save_draft_as(edit self, at: Size, name: Name) {
@@ -67,6 +87,11 @@ pub fn Plan.save_draft_as(edit self, at: Size, name: Name) {
   claim @splits.size == old @splits.size + 1
   claim @splits[@splits.size - 1].saved == (old @splits)[at].draft
   claim every i, split in old @splits { @splits[i].saved == split.saved }
+  spec source = (old @splits)[at]
+  claim @differs_only_in_splits(old self)
+  claim @splits
+    == (old @splits).with_item_at(at, Split { ..source, draft: source.saved })
+      + [Split { name, saved: source.draft, draft: source.draft }]
 
   @splits.push(Split { name, saved: @splits[at].draft, draft: @splits[at].draft })
   @discard_draft(at)
@@ -74,12 +99,14 @@ pub fn Plan.save_draft_as(edit self, at: Size, name: Name) {
 
 pub fn Plan.rename_split(edit self, at: Size, name: Name) {
   require every i, split in @splits { i == at or split.name != name }
+  claim @replaces_split(old self, at, Split { ..(old @splits)[at], name })
 
   @splits[at].name = name
 }
 
 pub fn Plan.remove_split(edit self, at: Size) {
   require @splits.size > 1
+  claim @differs_only_in_splits(old self) and @splits == (old @splits).without(at)
 
   _ = @splits.remove(at)
 }
@@ -91,6 +118,12 @@ pub fn Plan.can_have(self, change: GatewayChange) -> Bool {
 
 pub fn Plan.change_gateways(edit self, change: GatewayChange) {
   require @can_have(change)
+  claim @traffic == old @traffic and @gateways == change.applied_to(old @gateways)
+  claim @splits.size == old @splits.size and every i, split in old @splits {
+    @splits[i].name == split.name
+      and @splits[i].saved == change.adapt(split.saved, old @gateways)
+      and @splits[i].draft == change.adapt(split.draft, old @gateways)
+  }
 
   before = copy @gateways
   @splits = @splits.map(split => Split {

@@ -39,10 +39,23 @@ pub fn Search.improve(self, shares: Shares, method: Method, stride: Percent) -> 
   require all_fit(shares, @gateways)
   claim all_fit(result, @gateways)
   claim every each: Method { keeps_locks(result.at(each), shares.at(each)) }
+  claim @score(result) <= @score(shares)
+
+  // Whatever the goal, a suggestion never turns more payments away.
+  claim run_drill(@traffic, @surge, @gateways, result).turned_away()
+    <= run_drill(@traffic, @surge, @gateways, shares).turned_away()
 
   var best = copy shares, best_score = @score(shares)
   for from in 0..@gateways.size {
+    invariant all_fit(best, @gateways)
+      and best_score == @score(best)
+      and best_score <= @score(shares)
+
     for to in 0..@gateways.size {
+      invariant all_fit(best, @gateways)
+        and best_score == @score(best)
+        and best_score <= @score(shares)
+
       moved = move_points(best.at(method), @gateways, method, from, to, stride) else continue
       var tried = best
       tried.at(method) = moved
