@@ -58,3 +58,10 @@ test "the page goes on working when the browser's storage is full" {
   tab.type("Asha’s card share", "75")
   expect card_percents(tab) == "75 15 10"
 }
+
+test "a browser keeps a plan that it saved before files were held to the forms' rules" {
+  tab = open_tab("/")
+  tab.store(:local, "plan", json.encode(small_plan()).replace("Bela", "asha"))
+  tab.reload()
+  expect tab.texts(css(".gateway-name")) == ["Asha", "asha", "Chand"]
+}

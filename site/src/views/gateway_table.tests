@@ -1,5 +1,6 @@
 import test_tabs { css, open_tab }
-import ../page_helpers { choose, open_small }
+import ../page_helpers { choose, open_plan, open_small, small_plan }
+import ../rules/helpers { gateway }
 
 with test_tabs
 
@@ -99,4 +100,24 @@ test "an open form stays with its gateway when another browser tab removes one b
   second.click("Remove")
   first.click("Save gateway")
   expect second.texts(css(".capacity")) == ["5", "700"]
+}
+
+test "a gateway gets no more of a type once that's unticked" {
+  tab = open_small()
+  tab.click("Edit Bela")
+  tab.click("Supports bank")
+  tab.click("Save gateway")
+  expect tab.texts(css(".terms"))[4] == "Not supported"
+  choose(tab, "Normal running")
+  expect tab.texts(css(".load .amount")) == ["1,000 of 2,000", "300 of 850", "200 of 700"]
+}
+
+test "a full plan takes no more gateways" {
+  var plan = small_plan()
+  count = each(9, 10)
+  for number in 4..=count {
+    plan.change_gateways(:add(gateway("No{number}", 1, [:card])))
+  }
+
+  expect open_plan(plan).is_disabled("Add gateway") == (count == 10)
 }

@@ -93,6 +93,7 @@ test "a saved row of the table opens the split as it was saved, and keeps its ch
   tab.type("Asha’s card share", "75")
   tab.click(css(".result b", text: "1,220"))
   expect card_percents(tab) == "50 30 20" and tab.is_disabled("Asha’s card share")
+  expect tab.is_disabled("Lock Asha’s card share") and tab.is_disabled("Lower fees")
   expect tab.texts(css(".fates dd"))[0] == "1,220"
   tab.click("Back to my changes")
   expect card_percents(tab) == "75 15 10"
@@ -120,4 +121,46 @@ test "two browser tabs keep each other's changes, even in the middle of a drag" 
   expect first.is_disabled("Undo")
   first.type("Asha’s card share", "90")
   expect card_percents(first) == "90 10 0" and card_percents(second) == "90 10 0"
+}
+
+test "each slider in turn moves its own share, and is its own step to undo" {
+  tab = open_small()
+  tab.type("Asha’s card share", "75")
+  tab.type("Bela’s card share", "32")
+  tab.type("Bela’s bank share", "20")
+  expect card_percents(tab) == "60 32 8" and tab.value("Asha’s bank share") == "80"
+  tab.click("Undo")
+  expect card_percents(tab) == "60 32 8" and tab.value("Asha’s bank share") == "50"
+  tab.click("Undo")
+  expect card_percents(tab) == "75 15 10"
+}
+
+test "a drag that begins against a lock is still a step to undo" {
+  tab = open_small()
+  tab.click("Lock Bela’s card share")
+  tab.type("Chand’s card share", "0")
+  for percent in ["90", "40"] { tab.type("Asha’s card share", percent) }
+
+  expect card_percents(tab) == "40 30 30"
+  tab.click("Undo")
+  expect card_percents(tab) == "70 30 0"
+}
+
+test "a drag changes only the split that's open" {
+  tab = open_small()
+  tab.click(role(:tab, "Safe"))
+  for percent in ["60", "50"] { tab.type("Asha’s card share", percent) }
+
+  expect card_percents(tab) == "50 20 30"
+  expect tab.texts(css("#compare .name")) == ["Mixed", "Safe", "Safe (unsaved)"]
+}
+
+test "a lock is for one type in one split, and comes off again" {
+  tab = open_small()
+  tab.click(role(:tab, "Safe"))
+  tab.click("Lock Bela’s bank share")
+  expect tab.is_disabled("Bela’s bank share") and not tab.is_disabled("Bela’s card share")
+  expect tab.texts(css("#compare .name")) == ["Mixed", "Safe", "Safe (unsaved)"]
+  tab.click("Lock Bela’s bank share")
+  expect not tab.is_disabled("Bela’s bank share") and tab.is_disabled("Discard")
 }

@@ -61,3 +61,40 @@ test "a full plan takes no more splits" {
 
   expect tab.is_disabled("Save as new…")
 }
+
+// Safe is the second split, so a command that went to the first would show.
+fn open_changed_safe() -> BrowserTab {
+  tab = open_small()
+  tab.type("Asha’s card share", "75")
+  tab.click(role(:tab, "Safe"))
+  tab.type("Asha’s card share", "50")
+  tab
+}
+
+test "Save and Discard apply to the split that's open, and leave another's changes" {
+  (button, percents) = each(("Save", "50 20 30"), ("Discard", "80 8 12"))
+  tab = open_changed_safe()
+  tab.click(button)
+  expect card_percents(tab) == percents
+  expect tab.texts(css("#compare .name")) == ["Mixed", "Mixed (unsaved)", "Safe"]
+}
+
+test "a new split is made from the one that's open" {
+  tab = open_changed_safe()
+  save_new(tab, "Half")
+  expect card_percents(tab) == "50 20 30"
+  expect tab.texts(css("#compare .name")) == ["Mixed", "Mixed (unsaved)", "Safe", "Half"]
+}
+
+test "Delete removes the split that's open" {
+  tab = open_changed_safe()
+  tab.click("More for this split")
+  tab.click("Delete")
+  expect tab.texts(css("#compare .name")) == ["Mixed", "Mixed (unsaved)"]
+}
+
+test "saving a split that hasn't changed leaves nothing to undo" {
+  tab = open_small()
+  tab.click("Save")
+  expect tab.is_disabled("Undo")
+}

@@ -62,3 +62,30 @@ test "a search doesn't overwrite what was done while it ran" {
   expect card_percents(tab) == shares
   expect tab.is_visible("Something changed during the search, so its result wasn’t used.")
 }
+
+test "a suggestion covers every type, in the split that's open" {
+  tab = open_small()
+  tab.click(role(:tab, "Safe"))
+
+  // The search stops where a point moves no payment, so there have to be enough wallets.
+  tab.type("Wallet payments a minute", "400")
+  tab.type("Average bank amount", "1000")
+  tab.press("enter")
+  tab.type("Traffic", "50")
+  tab.click("Lower fees")
+  wait(1s)
+
+  // Chand is the cheapest for cards, Bela for bank payments of ₹1,000, and Asha for wallets.
+  expect tab.value("Chand’s card share") == "99" and tab.value("Bela’s bank share") == "99"
+  expect tab.value("Asha’s wallet share") == "99"
+  expect tab.texts(css("#compare .name")) == ["Mixed", "Safe", "Safe (unsaved)"]
+}
+
+test "a suggestion isn't used if the traffic changed during its search" {
+  tab = open_small()
+  tab.click("Lower fees")
+  tab.type("Traffic", "200")
+  wait(1s)
+  expect card_percents(tab) == "50 30 20"
+  expect tab.is_visible("Something changed during the search, so its result wasn’t used.")
+}
