@@ -4,6 +4,7 @@ import ./rules/gateways { Terms }
 import ./rules/helpers { gateway, shares_of }
 import ./rules/methods { Method, by_method }
 import ./rules/plan { Plan, Split, max_gateways, max_splits }
+import ./rules/search { Search }
 import ./rules/traffic { Demand }
 
 with test_tabs
@@ -30,6 +31,12 @@ test "the largest plan's figures don't overflow" {
   tab = open_plan(largest_plan())
   tab.type("Traffic", "200")
   expect tab.texts(css(".result")) == List.filled(12 * 11, Text("6,00,00,000 ₹60,60,000.00 crore"))
+}
+
+test "the largest plan's fees can be scored for a suggestion" {
+  plan = largest_plan()
+  search = Search { goal: :cheap, traffic: plan.traffic, surge: 200, gateways: plan.gateways }
+  expect search.score(plan.splits[0].saved).shortfall == 1_010_000 * 100 * 100
 }
 
 test "the largest plan follows a slider" {

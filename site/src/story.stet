@@ -16,6 +16,13 @@ pub fn health(outcome: Outcome) -> Health {
 pub data Verdict { health: Health, text: Text }
 
 pub fn verdict(gateways: [Gateway], drill: Drill) -> Verdict {
+  require drill.outages.size == gateways.size
+
+  // A split is never passed if any scenario turns even one payment away, or failed if none does.
+  claim (result.health == :losing)
+    == (total(drill.normal.turned_away) > 0
+      or any outage in drill.outages { total(outage.turned_away) > 0 })
+
   if health(drill.normal) == :losing {
     return Verdict { health: :losing, text: "Turns payments away even with every gateway up" }
   }

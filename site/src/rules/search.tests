@@ -44,3 +44,9 @@ test "with no traffic, no shares are better than any others" {
   idle = search(each(Goal.cheap, Goal.reliable), per_minute: 0)
   expect idle.improve(card_shares([10, 90]), :card, 20) == card_shares([10, 90])
 }
+
+test "completing nothing isn't counted as cheap" {
+  var failing = search(:cheap, per_minute: 1)
+  failing.gateways[0].terms.card = Terms { success_rate: 0, fee_rate: 0, flat_fee: 0 }
+  expect failing.score(card_shares([0, 100])) < failing.score(card_shares([100, 0]))
+}

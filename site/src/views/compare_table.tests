@@ -72,3 +72,12 @@ test "the download gives the traffic that's chosen, and marks an unsaved row" {
     "Safe (unsaved),Chand down,50,661,89,0,4697.00",
   ]
 }
+
+test "headroom is marked as good from 100% up, and is open-ended at the top" {
+  tab = open_small()
+  expect tab.texts(css(".headroom.success")) == ["100%"]
+  expect tab.texts(css(".headroom.danger")) == ["Under 50%"]
+  tab.type("Card payments a minute", "0")
+  tab.press("enter")
+  expect tab.texts(css(".headroom.success")) == ["200% or more"]
+}

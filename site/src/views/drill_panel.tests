@@ -55,3 +55,14 @@ test "a first visit opens on an outage that cascades" {
   tab.type("Traffic", "90")
   expect tab.texts(css(".verdict")) == ["Survives every outage, but only by filling a gateway"]
 }
+
+test "a single payment that's turned away is shown everywhere" {
+  tab = open_small()
+  tab.type("Bank payments a minute", "0")
+  tab.type("Wallet payments a minute", "1")
+  tab.press("enter")
+  expect tab.texts(css(".method h3 small")) == ["1,000 a minute", "0 a minute", "1 a minute"]
+  expect tab.texts(css(".scenario small"))[1] == "1 turned away"
+  expect tab.texts(css(".advice b")) == ["Wallet: 1 turned away."]
+  expect tab.texts(css(".result.losing small")) == ["1 turned away"]
+}
