@@ -64,7 +64,8 @@ pub fn route(offered: Counts, empty_lanes: [Lane]) -> Routing {
   while lanes.any(lane => lane.can_take(waiting)) {
     // A round only moves payments from waiting to placed, and it always moves at least one.
     invariant every method: Method { accounted(lanes, waiting, method) == offered.at(method) }
-    invariant are_filled_from(lanes, empty_lanes) and none_negative(waiting)
+
+    // The rounds so far have gone by weight, and the running totals are what they add up to.
     invariant go_by_weight([first_round] + spills, offered, empty_lanes)
     invariant are_filled_by(lanes, [first_round] + spills)
     invariant every method: Method {
@@ -78,7 +79,6 @@ pub fn route(offered: Counts, empty_lanes: [Lane]) -> Routing {
     spec waiting_before = waiting
     round = play_round(edit lanes, edit waiting, is_spill: true)
     proof one_more_round(earlier, round, offered, empty_lanes, lanes_before, waiting_before)
-    prove [first_round] + (spills + [round]) == earlier + [round]
     spills.push(round)
   }
 

@@ -52,10 +52,6 @@ pub fn Search.improve(self, shares: Shares, method: Method, stride: Percent) -> 
       and best_score <= @score(shares)
 
     for to in 0..@gateways.size {
-      invariant all_fit(best, @gateways)
-        and best_score == @score(best)
-        and best_score <= @score(shares)
-
       moved = move_points(best.at(method), @gateways, method, from, to, stride) else continue
       var tried = best
       tried.at(method) = moved

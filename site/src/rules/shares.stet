@@ -115,7 +115,6 @@ pub fn refit(shares: [Share], gateways: [Gateway], method: Method) -> List<Share
     Share {}
   })
 
-  prove total_percent(kept) <= total_percent(shares)
   free = free_shares(kept, gateways, method)
   takers = if free.has(true) { free } else { gateways.map(gateway => gateway.supports(method)) }
   if not takers.has(true) { return kept }

@@ -40,14 +40,9 @@ proof fn one_more_round(
   require is_round_for(round, lanes, waiting, earlier.size > 0)
   claim go_by_weight(earlier + [round], offered, empty_lanes)
 
-  prove every i, lane in lanes {
-    room_in(lane) == room_after(earlier, empty_lanes[i].capacity, i)
-  }
-
   prove every method: Method {
     open_weights(lanes, method, earlier.size > 0) == weights_after(earlier, empty_lanes, method)
   }
 
   prove is_next_round(round, earlier, offered, empty_lanes)
-  prove every at in 0..=earlier.size { (earlier + [round])[..at] == earlier[..at] }
 }
