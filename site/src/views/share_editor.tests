@@ -164,3 +164,13 @@ test "a lock is for one type in one split, and comes off again" {
   tab.click("Lock Bela’s bank share")
   expect not tab.is_disabled("Bela’s bank share") and tab.is_disabled("Discard")
 }
+
+test "a standby keeps its 1% when another share is nudged" {
+  tab = open_small()
+  tab.type("Asha’s card share", "1")
+  expect card_percents(tab) == "1 59 40"
+  tab.type("Bela’s card share", "60")
+  expect card_percents(tab) == "1 60 39"
+  choose(tab, "Bela down")
+  expect tab.texts(css(".nowhere span")) == ["0"]
+}
