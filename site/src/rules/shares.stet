@@ -79,6 +79,13 @@ pub fn with_share(
     }
   }
 
+  // A gateway at 0% gets no overflow, so none is dropped while another has a point to spare.
+  claim every i, share in shares {
+    if i != at and share.percent > 0 and result[i].percent == 0 {
+      every j, other in result { j == at or other.is_locked or other.percent <= 1 }
+    }
+  }
+
   var others = free_shares(shares, gateways, method)
   was_free = replace(edit others[at], false)
   if not was_free or not others.has(true) { return shares }
