@@ -1,6 +1,6 @@
 // How one payment type is shared out. A list of shares has one for each gateway, in the same order.
 import json { Json }
-import ./apportion { apportion, is_fair }
+import ./apportion { apportion_to_all, is_nearly_fair, slivers }
 import ./gateways { Gateway }
 import ./methods { ByMethod, Method }
 
@@ -41,6 +41,12 @@ pub spec fn locked_percent(shares: [Share]) -> Int {
   shares.sum(share => if share.is_locked { Int(share.percent) } else { 0 })
 }
 
+// The percentage of each unlocked share but one, with zero for the rest.
+spec fn other_percents(shares: [Share], at: Size) -> [Int] {
+  range_list(0, shares.size)
+    .map(i => if i == at or shares[i].is_locked { 0 } else { Int(shares[i].percent) })
+}
+
 // Which of the shares may be changed.
 pub fn free_shares(shares: [Share], gateways: [Gateway], method: Method) -> List<Bool> {
   require shares.size == gateways.size
@@ -65,17 +71,16 @@ pub fn with_share(
     and any i, share in shares { i != at and is_free(share, gateways[i], method) }
   claim if can_move { result[at].percent == min(Int(wanted), unlocked) } else { result == shares }
 
-  // The other free shares keep their proportions, to within a point.
-  claim if can_move and shares[at].percent < unlocked {
+  // The other free shares keep their proportions, to within a point. Each may give up one more for
+  // every share that's due less than 1%.
+  spec had = unlocked - shares[at].percent
+  spec left = unlocked - min(Int(wanted), unlocked)
+  claim if can_move and had > 0 {
+    standbys = slivers(left, other_percents(shares, at), had)
     every i, share in shares {
       i == at
         or share.is_locked
-        or is_fair(
-          result[i].percent,
-          unlocked - result[at].percent,
-          share.percent,
-          unlocked - shares[at].percent,
-        )
+        or is_nearly_fair(result[i].percent, left, share.percent, had, standbys)
     }
   }
 
@@ -92,6 +97,7 @@ pub fn with_share(
 
   available = shares[at].percent + percents_of(shares, others).sum()
   prove available == unlocked
+  prove percents_of(shares, others) == other_percents(shares, at)
   percent = min(wanted, available)
   var changed = hand_out(available - percent, shares, others)
   changed[at].percent = percent
@@ -148,8 +154,17 @@ fn hand_out(amount: Int, shares: [Share], takers: [Bool]) -> List<Share> {
   }
 
   spec had = percents_of(shares, takers).sum()
+  spec standbys = slivers(amount, percents_of(shares, takers), had)
   claim every i, share in shares {
-    if takers[i] and had > 0 { is_fair(result[i].percent, amount, share.percent, had) }
+    if takers[i] and had > 0 {
+      is_nearly_fair(result[i].percent, amount, share.percent, had, standbys)
+    }
+  }
+
+  claim every i, share in shares {
+    if share.percent > 0 and result[i].percent == 0 {
+      every j, other in result { not takers[j] or other.percent <= 1 }
+    }
   }
 
   claim if amount >= had {
@@ -165,7 +180,7 @@ fn hand_out(amount: Int, shares: [Share], takers: [Bool]) -> List<Share> {
     takers.map(takes => if takes { 1 } else { 0 })
   }
 
-  parts = apportion(amount, weights)
+  parts = apportion_to_all(amount, weights)
   List.filled_by(shares.size, i => Share {
     ..shares[i],
     percent: shares[i].percent - held[i] + parts[i],

@@ -20,6 +20,12 @@ test "the other shares make up the difference, in proportion" {
   expect set(shares_of([50, 30, 20, 0]), 0, 0) == [0, 60, 40, 0]
 }
 
+test "a standby keeps a point wherever it's listed, until there's none to spare" {
+  expect set(shares_of([1, 9, 90, 0]), 1, 98) == [1, 98, 1, 0]
+  expect set(shares_of([90, 9, 1, 0]), 1, 98) == [1, 98, 1, 0]
+  expect set(shares_of([1, 9, 90, 0]), 1, 100) == [0, 100, 0, 0]
+}
+
 test "shares that are all zero get equal parts" {
   expect set(shares_of([100, 0, 0, 0]), 0, 40) == [40, 30, 30, 0]
 }
