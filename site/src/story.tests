@@ -14,6 +14,7 @@ fn verdict_for(capacities: [Int]) -> Text {
 test verdict_for {
   [800, 400, 400] => "Survives every outage, and swamps no gateway"
   [800, 399, 401] => "Survives every outage, but only by filling a gateway"
+  [800, 200, 800] => "Survives every outage, but only by filling a gateway"
   [800, 399, 400] => "Turns payments away if A goes down"
   [400, 399, 800] => "Turns payments away if C goes down"
   [400, 399, 400] => "Turns payments away in 2 of 3 outages"
