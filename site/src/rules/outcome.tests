@@ -1,5 +1,7 @@
+import ./drill { run_drill }
 import ./gateways { Terms }
-import ./helpers { gateway, shares_of }
+import ./helpers { card_traffic, gateway, shares_of }
+import ./shares { Share }
 import ./traffic { Demand }
 
 // A takes cards and bank, B takes cards, and C takes bank. Nobody takes wallets.
@@ -47,4 +49,35 @@ test "a gateway that's exactly full isn't swamped" {
   outcome = played(none, surge: 125)
   expect all_types(outcome.work[0]).received() == 1000 and not outcome.is_swamped(0)
   expect played(none, surge: 130).is_swamped(0)
+}
+
+// Round figures, so that a gateway is often exactly full.
+type Lakhs = Int where 0 <= it <= 10
+
+fn in_tens(cuts: [Lakhs; 2]) -> List<Share> {
+  (low, high) = (min(cuts[0], cuts[1]) * 10, max(cuts[0], cuts[1]) * 10)
+  shares_of([low, high - low, 100 - high])
+}
+
+test "a gateway is swamped just if it would have taken more, given the capacity" (
+  capacities: [Lakhs; 3],
+  card: [Lakhs; 2],
+  bank: [Lakhs; 2],
+  has_bank: Bool,
+) {
+  gateways = List.filled_by(3, i => gateway("G{i}", capacities[i] * 100_000, [:card, :bank]))
+  shares = Shares { card: in_tens(card), bank: in_tens(bank), wallet: shares_of([0, 0, 0]) }
+  var traffic = card_traffic(1_000_000)
+  if has_bank { traffic.bank = traffic.card }
+
+  drill = run_drill(traffic, 100, gateways, shares)
+  for at in 0..3 {
+    var roomy = copy gateways
+    roomy[at].capacity = 10_000_000
+    roomy_drill = run_drill(traffic, 100, roomy, shares)
+    for down in [none, some(0), some(1), some(2)] {
+      would_take = all_types(roomy_drill.scenario(down).work[at]).received()
+      expect drill.scenario(down).is_swamped(at) == (would_take > gateways[at].capacity)
+    }
+  }
 }
