@@ -54,6 +54,11 @@ pub fn steps(gateways: [Gateway], outcome: Outcome) -> List<Text> {
   var told: List<Text> = [opening(gateways, outcome)]
   for round in outcome.spills { told.push(spill(gateways, round)) }
 
+  full = names_where(gateways, i => outcome.is_passed_by(i))
+  if not full.is_empty() {
+    told.push("{names(full)} filled up exactly, and so had no room for the overflow that was left.")
+  }
+
   told
 }
 

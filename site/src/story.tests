@@ -27,3 +27,13 @@ test "an idle gateway that goes down loses nothing" {
   drill = run_drill(card_traffic(800), 100, gateways, card_shares([50, 50, 0]))
   expect steps(gateways, drill.outages[2]) == ["C is down, but had no traffic to lose."]
 }
+
+test "the story says why overflow passed a gateway by" {
+  gateways = three([800, 200, 800])
+  drill = run_drill(card_traffic(800), 100, gateways, card_shares([50, 25, 25]))
+  expect steps(gateways, drill.normal) == ["Every gateway has room for its share."]
+  expect steps(gateways, drill.outages[0])[1..] == [
+    "An overflow of 400 spills to C. It all fits.",
+    "B filled up exactly, and so had no room for the overflow that was left.",
+  ]
+}

@@ -2,7 +2,7 @@
 // the page come from `play`, so the rules of the specification are claimed there.
 import ./by_weight { go_by_weight, taken_by }
 import ./gateways { Gateway }
-import ./methods { ByMethod, Counts, Method, by_method, no_payments, total }
+import ./methods { ByMethod, Counts, Method, by_method, no_payments, plus, total }
 import ./routing { Lane, Round, accounted, route }
 import ./shares { Shares, all_fit }
 import ./traffic { Surge, Traffic }
@@ -28,6 +28,7 @@ pub data Outcome {
   offered: Counts,
   work: List<Work>,
   turned_away: Counts,
+  lanes: List<Lane>,
   first_round: Round,
   spills: List<Round>,
 }
@@ -128,6 +129,7 @@ pub fn play(
     offered,
     work,
     turned_away: routing.turned_away,
+    lanes: routing.lanes,
     first_round: routing.first_round,
     spills: routing.spills,
   }
@@ -263,9 +265,24 @@ pub fn Outcome.refused(self, gateway: Size) -> Int {
   @first_round[gateway].refused() + @spills.sum(round => round[gateway].refused())
 }
 
-// A gateway is swamped if it's up, and was sent more than it could take.
+// Overflow isn't sent to a full gateway. So one that fills exactly refuses nothing, even if more of
+// its types is left to place.
+pub fn Outcome.is_passed_by(self, gateway: Size) -> Bool {
+  lane = @lanes[gateway]
+  if @down == gateway or lane.room() > 0 or @refused(gateway) > 0 { return false }
+
+  var left = @turned_away
+  for round in reverse @spills {
+    if total(round[gateway].taken) > 0 { break }
+    for offer in round { left = plus(left, offer.taken) }
+  }
+
+  Method.all.any(method => lane.weights.at(method) > 0 and left.at(method) > 0)
+}
+
+// A gateway is swamped if it's up, and had no room for some of what was due to it.
 pub fn Outcome.is_swamped(self, gateway: Size) -> Bool {
-  @down != gateway and @refused(gateway) > 0
+  (@down != gateway and @refused(gateway) > 0) or @is_passed_by(gateway)
 }
 
 pub fn Outcome.swamped_count(self) -> Int {

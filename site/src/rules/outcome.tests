@@ -45,7 +45,7 @@ test "a gateway that's down gets nothing, though its shares are locked" {
   expect [0, 1, 2].map(i => outcome.is_swamped(i)) == [false, true, false]
 }
 
-test "a gateway that's exactly full isn't swamped" {
+test "a gateway that's exactly full isn't swamped, if none of its types overflows" {
   outcome = played(none, surge: 125)
   expect all_types(outcome.work[0]).received() == 1000 and not outcome.is_swamped(0)
   expect played(none, surge: 130).is_swamped(0)
