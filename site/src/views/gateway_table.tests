@@ -102,6 +102,22 @@ test "an open form stays with its gateway when another browser tab removes one b
   expect second.texts(css(".capacity")) == ["5", "700"]
 }
 
+test "an open form warns before it replaces another browser tab's change to its gateway" {
+  first = open_small()
+  second = open_tab("/")
+  first.click("Edit Bela")
+  first.type("Card fee rate", "3")
+  second.click("Edit Bela")
+  second.type("Capacity a minute", "5")
+  second.click("Save gateway")
+  first.click("Save gateway")
+  expect second.texts(css(".capacity"))[1] == "5"
+  expect first.has_text(css("dialog [role=alert]"), "Another browser tab has changed this gateway.")
+  first.click("Save gateway")
+  expect second.texts(css(".capacity"))[1] == "850"
+  expect second.texts(css(".terms"))[3] == "80.00% succeed 3.00% + ₹1.00 fee"
+}
+
 test "a gateway gets no more of a type once that's unticked" {
   tab = open_small()
   tab.click("Edit Bela")

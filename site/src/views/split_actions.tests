@@ -1,4 +1,4 @@
-import test_tabs { BrowserTab, css, role }
+import test_tabs { BrowserTab, css, open_tab, role }
 import ../page_helpers { card_percents, open_small }
 
 with test_tabs
@@ -84,6 +84,17 @@ test "a new split is made from the one that's open" {
   save_new(tab, "Half")
   expect card_percents(tab) == "50 20 30"
   expect tab.texts(css("#compare .name")) == ["Mixed", "Mixed (unsaved)", "Safe", "Half"]
+}
+
+test "a new split isn't made from a different one, if another browser tab deletes its source" {
+  first = open_changed_safe()
+  second = open_tab("/")
+  first.click("Save as new…")
+  expect first.is_visible("Save split")
+  second.click(css(".tab-label", text: "Safe"))
+  second.click("More for this split")
+  second.click("Delete")
+  expect not first.is_visible("Save split")
 }
 
 test "Delete removes the split that's open" {
