@@ -1,0 +1,84 @@
+// Browser tabs share one plan, so neither may undo the other's work unasked.
+import json
+import test_tabs { BrowserTab, css, open_tab }
+import ./page_helpers { open_plan, open_small, small_plan }
+import ./rules/gateways { Gateway }
+import ./rules/helpers { gateway, shares_of }
+
+with test_tabs
+
+fn stored_plan(tab: BrowserTab) -> Plan {
+  json.decode<Plan>(tab.stored(:local, "plan") else panic("no plan is stored"))
+}
+
+fn open_safe(tab: BrowserTab) { tab.click(css(".tab-label", text: "Safe")) }
+
+type Theirs = capacity | gateway_name | no_gateway | new_gateway | shares | split_name | no_split
+
+// The small plan, once another tab has changed the gateway or the split at this position.
+fn Theirs.plan(self, at: Size) -> Plan {
+  var changed = small_plan()
+  (theirs, draft) = (copy changed.gateways[at], copy changed.splits[at].draft)
+  match self {
+    :capacity => changed.change_gateways(:update(at, Gateway { ..theirs, capacity: 5 }))
+    :gateway_name => changed.change_gateways(:update(at, Gateway { ..theirs, name: "Theirs" }))
+    :no_gateway => changed.change_gateways(:remove(at))
+    :new_gateway => changed.change_gateways(:add(gateway("Theirs", 5, [:card])))
+    :shares => changed.set_draft(at, Shares { ..draft, card: shares_of([10, 20, 70]) })
+    :split_name => changed.rename_split(at, "Theirs")
+    :no_split => changed.remove_split(at)
+  }
+
+  changed
+}
+
+table Form     | opener: Str    | accept: Str {
+  add_gateway  | "Add gateway"  | "Save gateway"
+  edit_gateway | "Edit Bela"    | "Save gateway"
+  copy_split   | "Save as new…" | "Save split"
+  rename_split | "Rename…"      | "Rename"
+}
+
+fn Form.fill_in(self, tab: BrowserTab) {
+  if self is :copy_split | :rename_split { open_safe(tab) }
+  if self == :rename_split { tab.click("More for this split") }
+  tab.click(@opener)
+  tab.type("Name", "Mine")
+  if self == :add_gateway {
+    tab.type("Capacity a minute", "9")
+    tab.click("Supports bank")
+    tab.type("Bank success rate", "90")
+  }
+}
+
+// Whether the form's gateway has been changed, or its split has gone.
+fn Form.is_overtaken(self, theirs: Plan) -> Bool {
+  match self {
+    :add_gateway => false
+    :edit_gateway => not theirs.gateways.has(small_plan().gateways[1])
+    :copy_split | :rename_split => theirs.find_split("Safe") is none
+  }
+}
+
+test "a form that was open during another tab's change does what a fresh one would, or nothing" {
+  set_time_limit(120s)
+  (form, kind) = (Form.all[each(0..4)], Theirs.all[each(0..7)])
+
+  // The forms are for the second gateway and split, which move up if the first is removed.
+  theirs = kind.plan(if kind is :no_gateway | :no_split { each(0, 1) } else { 1 })
+  tab = open_small()
+  form.fill_in(tab)
+  tab.store(:local, "plan", json.encode(theirs))
+  if tab.is_visible(form.accept) { tab.click(form.accept) }
+  result = stored_plan(tab)
+  tab.close()
+
+  if form.is_overtaken(theirs) {
+    expect result == theirs
+  } else {
+    fresh = open_plan(theirs)
+    form.fill_in(fresh)
+    fresh.click(form.accept)
+    expect result == stored_plan(fresh) and result != theirs
+  }
+}
