@@ -33,13 +33,19 @@ fn TermsForm.terms(self) -> Terms? {
 
 // `at` is the gateway's position, or none for a new one.
 pub view GatewayDialog(at: Size?, on.close) {
-  live old_name = at.map(i => Text(workspace.plan.gateways[i].name))
+  live current = at.map(i => copy workspace.plan.gateways[i])
+  live old_name = @current.map(gateway => Text(gateway.name))
+  var last_seen = @current
   var name: Text = @old_name else ""
-  var capacity: PerMinute? = at.map(i => workspace.plan.gateways[i].capacity)
+  var capacity: PerMinute? = @current?.capacity
   var forms = Method.all.map(method => form_for(at, method))
   var problem: Text? = none
 
   fn find_problem() -> Text? {
+    if @current != @last_seen {
+      return "Another browser tab has changed this gateway. Cancel to keep that change, or save again to replace it."
+    }
+
     taken = workspace.plan.gateway_names().filter(other => other != @old_name)
     if name_problem(@name, taken, max_gateway_name) is some(problem) { return problem }
     if not @forms.any(form => form.is_supported) { return "Tick at least one payment type." }
@@ -52,6 +58,7 @@ pub view GatewayDialog(at: Size?, on.close) {
 
   fn submit() {
     @problem = find_problem()
+    @last_seen = @current
     if @problem is none and @capacity is some(capacity) {
       terms = by_method(method => @forms[Int(method)].terms())
       on.close()

@@ -11,17 +11,19 @@ import ../workspace
 live split_names = workspace.plan.split_names()
 
 pub view SaveBar() {
-  var is_naming = false
+  // This is a name, so that the dialog closes if another tab deletes that split.
+  var copying: Text? = none
+  name = workspace.split.name
   is_full = @split_names.size == max_splits
 
   <div class="save-bar" tabindex="-1">
     if workspace.hides_draft {
       <p class="footnote">"This is the split as it was saved."</p>
-      <button on.click={workspace.show_split(workspace.split.name)}>"Back to my changes"</button>
+      <button on.click={workspace.show_split(name)}>"Back to my changes"</button>
     } else {
       // Save is never disabled, since a typed share only counts once its field is left.
       <button class.primary={workspace.shows_draft} on.click={save()}>"Save"</button>
-      <button disabled={is_full} on.click={@is_naming = true}>"Save as new…"</button>
+      <button disabled={is_full} on.click={@copying = name}>"Save as new…"</button>
       <button class="ghost" disabled={not workspace.shows_draft} on.click={discard()}>
         "Discard"
       </button>
@@ -30,14 +32,14 @@ pub view SaveBar() {
       }
     }
   </div>
-  if @is_naming and not is_full {
+  if @copying == name and not is_full {
     <NameDialog
       title="Save as a new split"
       accept="Save split"
       initial=""
       taken={@split_names}
       on.name={save_as(value)}
-      on.close={@is_naming = false}
+      on.close={@copying = none}
     />
   }
 }
