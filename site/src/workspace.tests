@@ -82,3 +82,17 @@ test "a form that was open during another tab's change does what a fresh one wou
     expect result == stored_plan(fresh) and result != theirs
   }
 }
+
+// A tab that's frozen, or kept for the Back button, doesn't hear what the others save.
+fn save_unheard(tab: BrowserTab, theirs: Plan) {
+  tab.store(:local, "plan", json.encode(theirs), is_heard: false)
+}
+
+test "a tab that missed a save catches up, and can then change the plan" {
+  tab = open_small()
+  save_unheard(tab, Theirs.split_name.plan(1))
+  tab.type("Asha’s card share", "60")
+  expect tab.texts(css("#compare .name")) == ["Mixed", "Theirs"]
+  tab.type("Asha’s card share", "75")
+  expect tab.texts(css("#compare .name")) == ["Mixed", "Mixed (unsaved)", "Theirs"]
+}
