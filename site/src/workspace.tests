@@ -1,6 +1,6 @@
 // Browser tabs share one plan, so neither may undo the other's work unasked.
 import json
-import test_tabs { BrowserTab, css, open_tab }
+import test_tabs { BrowserTab, css, wait }
 import ./page_helpers { open_plan, open_small, small_plan }
 import ./rules/gateways { Gateway }
 import ./rules/helpers { gateway, shares_of }
@@ -18,13 +18,14 @@ type Theirs = capacity | gateway_name | no_gateway | new_gateway | shares | spli
 // The small plan, once another tab has changed the gateway or the split at this position.
 fn Theirs.plan(self, at: Size) -> Plan {
   var changed = small_plan()
-  (theirs, draft) = (copy changed.gateways[at], copy changed.splits[at].draft)
+  theirs = copy changed.gateways[at]
   match self {
     :capacity => changed.change_gateways(:update(at, Gateway { ..theirs, capacity: 5 }))
     :gateway_name => changed.change_gateways(:update(at, Gateway { ..theirs, name: "Theirs" }))
     :no_gateway => changed.change_gateways(:remove(at))
     :new_gateway => changed.change_gateways(:add(gateway("Theirs", 5, [:card])))
-    :shares => changed.set_draft(at, Shares { ..draft, card: shares_of([10, 20, 70]) })
+    :shares =>
+      changed.set_draft(at, Shares { ..changed.splits[at].draft, card: shares_of([10, 20, 70]) })
     :split_name => changed.rename_split(at, "Theirs")
     :no_split => changed.remove_split(at)
   }
@@ -95,4 +96,62 @@ test "a tab that missed a save catches up, and can then change the plan" {
   expect tab.texts(css("#compare .name")) == ["Mixed", "Theirs"]
   tab.type("Asha’s card share", "75")
   expect tab.texts(css("#compare .name")) == ["Mixed", "Mixed (unsaved)", "Theirs"]
+}
+
+test "no command writes over a save that its tab missed, or says that it has" {
+  set_time_limit(120s)
+  tab = open_small()
+
+  // This leaves unsaved changes, a step to undo and a step to redo.
+  for slider in ["Bela’s card share", "Asha’s card share"] { tab.type(slider, "10") }
+
+  tab.click("Undo")
+  tab.click(css(".scenario b", text: "Chand down"))
+  theirs = Theirs.no_gateway.plan(2)
+  save_unheard(tab, theirs)
+  clicks = each(
+    "Save",
+    "Discard",
+    "Undo",
+    "Redo",
+    "Lock Chand’s card share",
+    "Lower fees",
+    "Save as new… > Save split",
+    "More for this split > Rename… > Rename",
+    "More for this split > Delete",
+    "Edit Chand > Save gateway",
+    "Edit Chand > Remove",
+    "Go back to the example",
+  )
+  for button in clicks.split_text(" > ") {
+    if tab.is_visible(css("dialog form")) { tab.type("Name", "Mine") }
+    tab.click(button)
+  }
+
+  wait(1s)
+  expect_caught_up(tab, theirs)
+}
+
+test "no field writes over a save that its tab missed, even in the middle of a drag" {
+  tab = open_small()
+  tab.type("Chand’s card share", "10")
+  theirs = Theirs.no_gateway.plan(2)
+  save_unheard(tab, theirs)
+  field = each(
+    "Chand’s card share",
+    "Bela’s bank share in percent",
+    "Card payments a minute",
+    "Average bank amount",
+  )
+  tab.type(field, "7")
+  tab.press("enter")
+  expect_caught_up(tab, theirs)
+}
+
+fn expect_caught_up(tab: BrowserTab, theirs: Plan) {
+  expect stored_plan(tab) == theirs
+  expect tab.texts(css(".gateway-name")) == theirs.gateway_names()
+  expect tab.is_disabled("Undo") and tab.is_disabled("Redo")
+  expect tab.count(css(".toast")) == 1
+  expect tab.has_text(css(".toast"), "Another browser tab had changed the plan")
 }
