@@ -1,6 +1,7 @@
 // The saved plan, its history, and the part of it that's being looked at.
 import storage
 import extra/undo
+import widgets/toasts
 import ./rules/drill { run_drill }
 import ./rules/example { example_plan }
 import ./rules/methods { Method }
@@ -45,18 +46,23 @@ pub fn show_scenario(down: Size?) { @down_name = down.map(at => Text(@plan.gatew
 
 pub fn set_surge(surge: Surge) { @surge = surge }
 
-// Changes the plan as one step that can be undone.
-pub fn change(make_change: fn(edit Plan)) {
+// Changes the plan as one step that can be undone. Returns false if this tab was out of date.
+pub fn change(make_change: fn(edit Plan)) -> ignorable Bool {
+  if had_to_catch_up() { return false }
+
   var changed = copy @plan
   make_change(edit changed)
-  if changed == @plan { return }
+  if changed == @plan { return true }
 
   show_split(@split.name)
   @history.record(@plan)
   @store.set(changed)
+  true
 }
 
 pub fn set_share(method: Method, gateway: Size, percent: Percent) {
+  if had_to_catch_up() { return }
+
   if @slide is some(slide) and slide.method == method and slide.gateway == gateway {
     var changed = copy @plan
     changed.set_draft(@split_at, moved(slide, percent))
@@ -85,11 +91,15 @@ pub fn toggle_lock(method: Method, gateway: Size) {
 }
 
 pub fn step_back() {
+  if had_to_catch_up() { return }
+
   var current = copy @plan
   if @history.undo(edit current) { restore(current) }
 }
 
 pub fn step_forward() {
+  if had_to_catch_up() { return }
+
   var current = copy @plan
   if @history.redo(edit current) { restore(current) }
 }
@@ -104,6 +114,20 @@ fn restore(wanted: Plan) {
   }
 
   @store.set(wanted)
+}
+
+// A tab that was frozen has missed what the others saved. What was asked of it was meant for the
+// old plan, so that's dropped.
+fn had_to_catch_up() -> Bool {
+  seen = copy @plan
+  @store.read_again()
+  if @plan == seen { return false }
+
+  toasts.show(
+    "Another browser tab had changed the plan, so that wasn’t done. This tab is now up to date.",
+    kind: :warning,
+  )
+  true
 }
 
 // Once another tab has changed the plan, Undo here would erase that tab's work.

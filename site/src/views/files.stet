@@ -62,6 +62,7 @@ fn refuse(name: Str, reason: Str) {
 
 fn replace_plan(opened: Plan, source: Str) {
   if opened == workspace.plan { return toasts.show("That’s the plan that you have open.") }
-  workspace.change(it => it = copy opened)
-  toasts.show("Opened {source}. Undo brings back the plan that you had.")
+  if workspace.change(it => it = copy opened) {
+    toasts.show("Opened {source}. Undo brings back the plan that you had.")
+  }
 }

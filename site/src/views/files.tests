@@ -57,6 +57,12 @@ test "the page goes on working when the browser's storage is full" {
   tab.set_storage_full(true)
   tab.type("Asha’s card share", "75")
   expect card_percents(tab) == "75 15 10"
+  tab.type("Bela’s card share", "32")
+  expect card_percents(tab) == "60 32 8"
+  tab.set_storage_full(false)
+  tab.click("Save")
+  tab.reload()
+  expect card_percents(tab) == "60 32 8"
 }
 
 test "a browser keeps a plan that it saved before files were held to the forms' rules" {

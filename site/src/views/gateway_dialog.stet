@@ -61,8 +61,7 @@ pub view GatewayDialog(at: Size?, on.close) {
     @last_seen = @current
     if @problem is none and @capacity is some(capacity) {
       terms = by_method(method => @forms[Int(method)].terms())
-      on.close()
-      save(at, Gateway { name: unicode.trim(@name), capacity, terms })
+      if save(at, Gateway { name: unicode.trim(@name), capacity, terms }) { on.close() }
     }
   }
 
@@ -137,16 +136,19 @@ view TermsFields(method: Method, edit form: TermsForm) {
   />
 }
 
-fn save(at: Size?, gateway: Gateway) {
+fn save(at: Size?, gateway: Gateway) -> Bool {
   // The outage that's open is kept by name, so it's chosen again in case the name changes.
   down = workspace.down
-  workspace.change(
+  is_saved = workspace.change(
     it => it.change_gateways(if at is some(i) { :update(i, gateway) } else { :add(gateway) })
   )
-  workspace.show_scenario(down)
+  if is_saved { workspace.show_scenario(down) }
+  is_saved
 }
 
 fn remove(at: Size) {
-  toasts.show("Removed {workspace.plan.gateways[at].name} from every split. Undo brings it back.")
-  workspace.change(it => it.change_gateways(:remove(at)))
+  name = copy workspace.plan.gateways[at].name
+  if workspace.change(it => it.change_gateways(:remove(at))) {
+    toasts.show("Removed {name} from every split. Undo brings it back.")
+  }
 }

@@ -95,16 +95,20 @@ fn save() { workspace.change(it => it.save_draft(workspace.split_at)) }
 fn discard() { workspace.change(it => it.discard_draft(workspace.split_at)) }
 
 fn save_as(name: Str) {
-  workspace.change(it => it.save_draft_as(workspace.split_at, name))
-  workspace.show_split(name)
+  if workspace.change(it => it.save_draft_as(workspace.split_at, name)) {
+    workspace.show_split(name)
+  }
 }
 
 fn rename(name: Str) {
-  workspace.change(it => it.rename_split(workspace.split_at, name))
-  workspace.show_split(name)
+  if workspace.change(it => it.rename_split(workspace.split_at, name)) {
+    workspace.show_split(name)
+  }
 }
 
 fn delete() {
-  toasts.show("Deleted “{workspace.split.name}”. Undo brings it back.")
-  workspace.change(it => it.remove_split(workspace.split_at))
+  name = copy workspace.split.name
+  if workspace.change(it => it.remove_split(workspace.split_at)) {
+    toasts.show("Deleted “{name}”. Undo brings it back.")
+  }
 }

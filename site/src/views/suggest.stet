@@ -38,7 +38,7 @@ action suggest(goal: Goal) {
     return
   }
 
-  workspace.change(it => it.set_draft(workspace.split_at, found))
+  if not workspace.change(it => it.set_draft(workspace.split_at, found)) { return }
   if found == before.draft {
     toasts.show("No better shares were found.")
   } else if asked.score(found).turned_away > 0 {
