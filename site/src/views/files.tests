@@ -44,6 +44,20 @@ test "the example can be brought back" {
   expect tab.texts(css("#compare .name")) == ["Mixed", "Safe"]
 }
 
+test "nothing replaces a plan that someone has worked on without asking" {
+  tab = open_tab("/")
+  tab.type("Kaveri’s card share", "10")
+  if each(true, false) {
+    choose_file(tab, json.encode(small_plan()))
+  } else {
+    tab.click("Go back to the example")
+  }
+
+  if each(true, false) { tab.press("escape") }
+  tab.reload()
+  expect tab.texts(css("#compare .name"))[1] == "Last Diwali (unsaved)"
+}
+
 test "a saved plan that can't be read is reported, and set aside at the next change" {
   tab = open_tab("/")
   tab.store(:local, "plan", "damaged")
