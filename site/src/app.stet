@@ -1,13 +1,17 @@
+import widgets/dialog
 import widgets/shortcuts { Command }
 import widgets/toasts
 import widgets/tooltips
 import ./views/compare_table { CompareTable }
-import ./views/files { StorageNote }
+import ./views/files { StorageNote, is_example, replace_plan }
 import ./views/forecast { Forecast }
 import ./views/gateway_table { GatewayTable }
 import ./views/masthead { Masthead }
 import ./views/workbench { Workbench }
 import ./workspace
+
+// Undo doesn't outlast a reload, so only the untouched example is replaced without asking.
+claim before replace_plan(_, _) { is_example returned true or dialog.confirm returned true }
 
 type Shortcut = undo | redo
 

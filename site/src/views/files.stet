@@ -60,9 +60,11 @@ fn refuse(name: Str, reason: Str) {
   )
 }
 
-fn replace_plan(opened: Plan, source: Str) {
+pub fn replace_plan(opened: Plan, source: Str) {
   if opened == workspace.plan { return toasts.show("That’s the plan that you have open.") }
   if workspace.change(it => it = copy opened) {
     toasts.show("Opened {source}. Undo brings back the plan that you had.")
   }
 }
+
+pub fn is_example() -> Bool { workspace.plan == example_plan() }
