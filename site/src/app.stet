@@ -38,6 +38,7 @@ view Page() {
       </div>
       <StorageNote/>
     </main>
+    <dialog.ConfirmDialog/>
     <toasts.ToastList/>
     <tooltips.Tooltips/>
   </div>

@@ -121,10 +121,10 @@ test "no command writes over a save that its tab missed, or says that it has" {
     "More for this split > Delete",
     "Edit Chand > Save gateway",
     "Edit Chand > Remove",
-    "Go back to the example",
+    "Go back to the example > Replace my plan",
   )
   for button in clicks.split_text(" > ") {
-    if tab.is_visible(css("dialog form")) { tab.type("Name", "Mine") }
+    if tab.count(css("dialog input")) > 0 { tab.type("Name", "Mine") }
     tab.click(button)
   }
 

@@ -3,6 +3,7 @@ import browser
 import icons { Icon }
 import json
 import uploads
+import widgets/dialog
 import widgets/toasts
 import ../rules/example { example_plan }
 import ../rules/plan { Plan }
@@ -33,7 +34,7 @@ pub view FileButtons() {
 pub view StorageNote() {
   <p class="footnote">
     "Your plan is kept in this browser, and is sent nowhere. The example’s gateways and figures are made up. "
-    <button class="link" on.click={replace_plan(example_plan(), "the example")}>
+    <button class="link" on.click={await offer_plan(example_plan(), "the example")}>
       "Go back to the example"
     </button>
   </p>
@@ -49,7 +50,7 @@ action open(file: File) {
   name = Files.name(file)
   text = await Files.read_text(file) else return refuse(name, "it isn’t text")
   opened = read_plan(text) catch problem { return refuse(name, problem.reason) }
-  replace_plan(opened, name)
+  await offer_plan(opened, name)
 }
 
 fn refuse(name: Str, reason: Str) {
@@ -60,8 +61,22 @@ fn refuse(name: Str, reason: Str) {
   )
 }
 
-pub fn replace_plan(opened: Plan, source: Str) {
+fn offer_plan(opened: Plan, source: Str) {
   if opened == workspace.plan { return toasts.show("That’s the plan that you have open.") }
+  if not is_example() {
+    is_sure = await dialog.confirm(
+      "Replace your plan with {source}?",
+      detail: "Your forecast, gateways and splits will go, and Undo only lasts until you leave the page. To keep them, download your plan first.",
+      accept: "Replace my plan",
+      is_destructive: true,
+    )
+    if not is_sure { return }
+  }
+
+  replace_plan(opened, source)
+}
+
+pub fn replace_plan(opened: Plan, source: Str) {
   if workspace.change(it => it = copy opened) {
     toasts.show("Opened {source}. Undo brings back the plan that you had.")
   }

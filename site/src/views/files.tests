@@ -39,9 +39,17 @@ test "a file that breaks a plan's rules changes nothing" {
 test "the example can be brought back" {
   tab = open_small()
   tab.click("Go back to the example")
+  tab.click("Replace my plan")
   expect tab.texts(css("#compare .name")) == ["Last Diwali", "Low fees", "Spread wide"]
   tab.click("Undo")
   expect tab.texts(css("#compare .name")) == ["Mixed", "Safe"]
+}
+
+test "a file replaces someone's own plan once they agree" {
+  tab = open_small()
+  choose_file(tab, json.encode(small_plan()).replace("Safe", "Theirs"))
+  tab.click("Replace my plan")
+  expect tab.texts(css("#compare .name")) == ["Mixed", "Theirs"]
 }
 
 test "nothing replaces a plan that someone has worked on without asking" {
