@@ -1,5 +1,5 @@
 import test_tabs { BrowserTab, css, role }
-import ../page_helpers { open_small }
+import ../page_helpers { open_plan, open_small, small_plan }
 
 with test_tabs
 
@@ -80,4 +80,17 @@ test "headroom is marked as good from 100% up, and is open-ended at the top" {
   tab.type("Card payments a minute", "0")
   tab.press("enter")
   expect tab.texts(css(".headroom.success")) == ["200% or more"]
+}
+
+test "a spreadsheet gets each split's name as it was typed" {
+  var plan = small_plan()
+  plan.rename_split(0, "दिवाली")
+  plan.rename_split(1, "10-30-60")
+  tab = open_plan(plan)
+  tab.click("Download CSV")
+
+  // Excel needs the mark to read UTF-8, and the quote to tell a name from a date.
+  file = tab.downloads()[0].body
+  expect file.starts_with("\u{feff}Split,")
+  expect file.contains("दिवाली") and file.contains("'10-30-60")
 }
