@@ -100,7 +100,7 @@ fn entry_for(plan: Plan, surge: Surge, split: Split, at: Size, is_draft: Bool) -
 
 // The table with exact figures, as a line for each scenario of each split.
 pub fn to_csv(entries: [Entry], gateways: [Gateway], surge: Surge) -> Text {
-  var writer = csv.Writer.for_people(',')
+  var writer = csv.Writer.for_people(',', [:words, :words])
   writer.write_row([
     "Split",
     "Scenario",
@@ -125,5 +125,6 @@ pub fn to_csv(entries: [Entry], gateways: [Gateway], surge: Surge) -> Text {
     }
   }
 
-  writer.take_text()
+  // Excel needs the byte-order mark to read UTF-8.
+  "\u{feff}{writer.take_text()}"
 }
