@@ -94,3 +94,14 @@ test "a spreadsheet gets each split's name as it was typed" {
   expect file.starts_with("\u{feff}Split,")
   expect file.contains("दिवाली") and file.contains("'10-30-60")
 }
+
+test "the download tells an unsaved row from a split that's named like one" {
+  var plan = small_plan()
+  plan.rename_split(1, "Mixed (unsaved)")
+  tab = open_plan(plan)
+  tab.type("Asha’s card share", "75")
+  tab.click("Download CSV")
+  lines = tab.downloads()[0].text().lines().map(line => Text(line.trim()))
+  expect lines[5] == "Mixed (unsaved),Normal running,100,1275,225,0,8390.00,No"
+  expect lines[9] == "Mixed (unsaved),Normal running,100,1254,246,0,8564.00,Yes"
+}
