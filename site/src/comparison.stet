@@ -109,6 +109,7 @@ pub fn to_csv(entries: [Entry], gateways: [Gateway], surge: Surge) -> Text {
     "Failed",
     "Turned away",
     "Fees (INR)",
+    "Saved",
   ])
   for entry in entries {
     for i, down in scenarios(gateways) {
@@ -121,6 +122,7 @@ pub fn to_csv(entries: [Entry], gateways: [Gateway], surge: Surge) -> Text {
         "{totals.failed}",
         "{totals.turned_away}",
         hundredths(totals.cost),
+        if entry.is_draft { "No" } else { "Yes" },
       ])
     }
   }

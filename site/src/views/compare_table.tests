@@ -34,8 +34,8 @@ test "the table downloads with exact figures" {
   tab.click("Download CSV")
   lines = tab.downloads()[0].text().lines().map(line => Text(line.trim()))
   expect lines.size == 9
-  expect lines[0].ends_with("Completed,Failed,Turned away,Fees (INR)")
-  expect lines[2] == "Mixed,Asha down,100,925,415,160,3727.00"
+  expect lines[0].ends_with("Completed,Failed,Turned away,Fees (INR),Saved")
+  expect lines[2] == "Mixed,Asha down,100,925,415,160,3727.00,Yes"
 }
 
 // Safe holds to 100% as it was saved. This change leaves its wallets with no standby.
@@ -64,12 +64,12 @@ test "the download gives the traffic that's chosen, and marks an unsaved row" {
   tab = open_unsaved_at_half_traffic()
   tab.click("Download CSV")
   lines = tab.downloads()[0].text().lines().map(line => Text(line.trim()))
-  expect lines[6] == "Safe,Asha down,50,495,255,0,1805.00"
+  expect lines[6] == "Safe,Asha down,50,495,255,0,1805.00,Yes"
   expect lines[9..] == [
-    "Safe (unsaved),Normal running,50,637,113,0,4267.00",
-    "Safe (unsaved),Asha down,50,470,230,50,1730.00",
-    "Safe (unsaved),Bela down,50,649,101,0,4414.00",
-    "Safe (unsaved),Chand down,50,661,89,0,4697.00",
+    "Safe (unsaved),Normal running,50,637,113,0,4267.00,No",
+    "Safe (unsaved),Asha down,50,470,230,50,1730.00,No",
+    "Safe (unsaved),Bela down,50,649,101,0,4414.00,No",
+    "Safe (unsaved),Chand down,50,661,89,0,4697.00,No",
   ]
 }
 
