@@ -1,4 +1,4 @@
-import test_tabs { BrowserTab, css }
+import test_tabs { BrowserTab, css, role, wait }
 import ../page_helpers { choose, open_plan, open_small, small_plan }
 
 with test_tabs
@@ -73,4 +73,14 @@ test "a plan with no traffic draws zeros" {
   tab = open_plan(plan)
   expect tab.texts(css(".fates dd")) == ["0", "0", "0"]
   expect tab.texts(css(".fees")) == ["Fees ₹0.00 a minute"]
+}
+
+test "the keyboard can find out what a gateway's load is made of" {
+  tab = open_small()
+  tab.focus(css(".scenario:last-child"))
+  for _ in 0..2 { tab.press("tab") }
+
+  wait(1s)
+  expect tab.texts(role(:tooltip))
+    == ["510 card, 340 bank and 0 wallet, of which 350 came as overflow"]
 }
