@@ -57,6 +57,12 @@ test "the page fits a phone and a laptop" {
   }
 }
 
+test "whatever has a tooltip can be reached by Tab" {
+  tab = open_small()
+  expect tab.count(css("[data-tip]")) > 0
+  expect tab.count(css("[data-tip]:not(button):not([tabindex='0'])")) == 0
+}
+
 fn add_up(figures: [Text]) -> Int {
   figures.sum(figure => figure.replace(",", "").to_int() else panic("that isn't a count"))
 }
