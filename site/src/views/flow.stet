@@ -82,7 +82,7 @@ view Load(at: Size, gateway: Gateway) {
   mix = Method.all.map(method => "{format.count(work.at(method).received())} {method.name}")
   summary = "{format.names(mix)}, of which {format.count(outcome.spilled_in(at))} came as overflow"
 
-  <li class="load" class.down={is_down} class.swamped={is_swamped} data-tip={summary}>
+  <li class="load" class.down={is_down} class.swamped={is_swamped} tabindex="0" data-tip={summary}>
     <b>{gateway.name}</b>
     <span class="badge" class.danger={is_down} class.warning={is_swamped}>
       if is_down {
