@@ -73,6 +73,7 @@ pub fn apportion_to_all(amount: Int, weights: [Int]) -> List<Int> {
         and part >= fair[i] - slivers(amount, weights[..at], whole)
     }
 
+    // A part has been left at nothing only if no other had one to spare.
     invariant every done in 0..at {
       if weights[done] > 0 and parts[done] == 0 {
         every other in parts { other <= 1 }
