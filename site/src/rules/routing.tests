@@ -36,13 +36,23 @@ test "with no gateways, everything is turned away" {
 
 data Draw { capacity: u8, weights: [u8; 3] }
 
-// The same routing in real numbers, with no rounding to get wrong.
-fn model(offered: [u8; 3], draws: [Draw]) -> List<[F64; 3]> {
+// Each of at most five rounds rounds twice, once to divide and once to admit.
+const max_rounding = 10.0
+
+// The same routing in real numbers. Rounding may decide whether a gateway is just full or not
+// quite, so in that one case it goes by what the gateway took in `whole_rounds`.
+fn model(offered: [u8; 3], draws: [Draw], whole_rounds: [Round]) -> List<[F64; 3]> {
   var waiting = offered.map(count => F64(count) * 1000.0)
   var received = List.filled(draws.size, [0.0; 3])
   for round in 0..=draws.size {
     rooms = List.filled_by(draws.size, i => F64(draws[i].capacity) * 1000.0 - received[i].sum())
-    open = List.filled_by(draws.size, i => i).filter(i => round == 0 or rooms[i] > 0.001)
+    open = List.filled_by(draws.size, i => i).filter(i => {
+      taken = whole_rounds[..min(round, whole_rounds.size)].sum(offers => total(offers[i].taken))
+      whole_room = F64(Int(draws[i].capacity) * 1000 - taken)
+      is_tie = max(rooms[i], whole_room) <= max_rounding
+      round == 0 or (if is_tie { whole_room } else { rooms[i] }) > 0.001
+    })
+
     pool = copy waiting
     for i in open {
       sent = List.filled_by(3, m => {
@@ -61,7 +71,7 @@ fn model(offered: [u8; 3], draws: [Draw]) -> List<[F64; 3]> {
   received
 }
 
-test "routing matches a model in real numbers" (offered: [u8; 3], draws: [Draw; 4]) {
+fn expect_match(offered: [u8; 3], draws: [Draw]) {
   lanes = draws.map(draw => Lane {
     capacity: Int(draw.capacity) * 1000,
     weights: by_method(method => Int(draw.weights[Int(method)])),
@@ -70,10 +80,39 @@ test "routing matches a model in real numbers" (offered: [u8; 3], draws: [Draw; 
   routing = route(by_method(method => Int(offered[Int(method)]) * 1000), lanes)
   expect routing.spills.size <= draws.size
 
-  // Each of at most five rounds rounds twice, once to divide and once to admit.
-  for i, exact in model(offered, draws) {
+  for i, exact in model(offered, draws, [routing.first_round] + routing.spills) {
     for method in Method.all {
-      expect (F64(routing.lanes[i].received.at(method)) - exact[Int(method)]).abs() <= 10.0
+      expect (F64(routing.lanes[i].received.at(method)) - exact[Int(method)]).abs() <= max_rounding
     }
   }
+}
+
+test "routing matches a model in real numbers" (offered: [u8; 3], draws: [Draw; 4]) {
+  expect_match(offered, draws)
+}
+
+test "a gateway that rounding leaves two payments short of full is sent overflow" {
+  expect_match(
+    [4, 4, 4],
+    [
+      Draw { capacity: 4, weights: [1, 10, 1] },
+      Draw { capacity: 2, weights: [1, 1, 1] },
+      Draw { capacity: 0, weights: [4, 4, 4] },
+    ],
+  )
+}
+
+test "room for one more payment at one gateway can change what another fills up with" {
+  (capacity, turned_away) = each((250, 333), (251, 285))
+  lanes = [
+    Lane { capacity: 0, weights: Counts { card: 50, bank: 50, wallet: 0 } },
+    Lane { capacity, weights: Counts { card: 25, bank: 0, wallet: 0 } },
+    Lane { capacity: 1000, weights: Counts { card: 20, bank: 50, wallet: 0 } },
+    Lane { capacity: 1000, weights: Counts { card: 5, bank: 0, wallet: 0 } },
+  ]
+
+  // The third has room for 300 of the overflow. It's sent 500 bank payments, which have nowhere
+  // else to go, along with 400 cards if the second is full, or else 200.
+  routing = route(Counts { card: 1000, bank: 1000, wallet: 0 }, lanes)
+  expect routing.turned_away == Counts { ..no_payments, bank: turned_away }
 }
