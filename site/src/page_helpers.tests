@@ -50,3 +50,14 @@ pub fn choose(tab: BrowserTab, scenario: Str) { tab.click(css(".scenario b", tex
 pub fn card_percents(tab: BrowserTab) -> Text {
   ["Asha", "Bela", "Chand"].map(name => tab.value("{name}’s card share in percent")).join(" ")
 }
+
+pub fn stored_plan(tab: BrowserTab) -> Plan {
+  json.decode<Plan>(tab.stored(:local, "plan") else panic("no plan is stored"))
+}
+
+// All that the open question says, including its buttons.
+pub fn question(tab: BrowserTab) -> Text? { copy tab.texts(css("dialog.confirm")).first() }
+
+pub fn say_yes(tab: BrowserTab) { tab.click(css(".confirm-buttons button.danger")) }
+
+pub fn say_no(tab: BrowserTab) { tab.click(css(".confirm-buttons button:not(.danger)")) }

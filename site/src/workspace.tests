@@ -1,15 +1,11 @@
 // Browser tabs share one plan, so neither may undo the other's work unasked.
 import json
 import test_tabs { BrowserTab, css, wait }
-import ./page_helpers { open_plan, open_small, small_plan }
+import ./page_helpers { open_plan, open_small, small_plan, stored_plan }
 import ./rules/gateways { Gateway }
 import ./rules/helpers { gateway, shares_of }
 
 with test_tabs
-
-fn stored_plan(tab: BrowserTab) -> Plan {
-  json.decode<Plan>(tab.stored(:local, "plan") else panic("no plan is stored"))
-}
 
 fn open_safe(tab: BrowserTab) { tab.click(css(".tab-label", text: "Safe")) }
 
