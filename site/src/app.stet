@@ -2,6 +2,7 @@ import widgets/dialog
 import widgets/shortcuts { Command }
 import widgets/toasts
 import widgets/tooltips
+import ./rules/plan { Plan }
 import ./views/compare_table { CompareTable }
 import ./views/files { StorageNote, is_example, replace_plan }
 import ./views/forecast { Forecast }
@@ -12,6 +13,22 @@ import ./workspace
 
 // Undo doesn't outlast a reload, so only the untouched example is replaced without asking.
 claim before replace_plan(_, _) { is_example returned true or dialog.confirm returned true }
+
+// No split is deleted, or loses a share through a change to a gateway, until someone has said yes
+// to a question that named it.
+claim before Plan.remove_split(plan, at) {
+  every i, split in plan.splits {
+    i != at or any dialog.confirm(title: asked) returned true { asked.contains(split.name) }
+  }
+}
+
+claim before Plan.change_gateways(plan, change) {
+  every split in plan.splits {
+    if change.takes_from(split.saved) or change.takes_from(split.draft) {
+      any dialog.confirm(detail: asked) returned true { asked.contains(split.name) }
+    }
+  }
+}
 
 type Shortcut = undo | redo
 

@@ -16,6 +16,17 @@ pub fn GatewayChange.applied_to(self, gateways: [Gateway]) -> List<Gateway> {
   changed
 }
 
+// A share above 0% is left with no gateway, or with one that doesn't support its type.
+pub spec fn GatewayChange.takes_from(self, shares: Shares) -> Bool {
+  any method: Method {
+    match self {
+      :remove(at) => shares.at(method)[at].percent > 0
+      :update(at, gateway) => shares.at(method)[at].percent > 0 and not gateway.supports(method)
+      :add(_) => false
+    }
+  }
+}
+
 // A gateway that stays, and still supports the type, keeps its lock and loses none of its share.
 pub spec fn GatewayChange.carries_over(
   self,

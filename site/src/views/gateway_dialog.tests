@@ -1,6 +1,9 @@
 import test_tabs { BrowserTab, css, role }
 import ../page_helpers { open_plan, question, say_no, say_yes, stored_plan }
 import ../rules/example { example_plan }
+import ../rules/helpers { card_traffic, gateway, shares_of }
+import ../rules/plan { Plan, Split }
+import ../rules/shares { Share, Shares }
 
 with test_tabs
 
@@ -75,4 +78,77 @@ test "deleting a split always asks, but a change that takes no share doesn't" {
   expect tab.texts(role(:tab)) == ["Last Diwali", "Low fees"]
   untick(tab, "Chenab", :card)
   expect question(tab) is none and not stored_plan(tab).gateways[4].supports(:card)
+}
+
+// One type's shares among A, B and C, of which B is the gateway that's changed.
+data Draw { b_has_share: Bool, locks: [Bool; 3] }
+
+fn Draw.shares(self) -> List<Share> {
+  percents = if @b_has_share { [99, 1, 0] } else { [40, 0, 60] }
+  List.filled_by(3, i => Share { percent: percents[i], is_locked: @locks[i] })
+}
+
+fn drawn_plan(draws: [[Draw; 4]; 3]) -> Plan {
+  wallet = shares_of([0, 0, 0])
+  splits = List.filled_by(3, i => Split {
+    name: ["Zed", "Alpha", "Mid"][i],
+    saved: Shares { card: draws[i][0].shares(), bank: draws[i][1].shares(), wallet },
+    draft: Shares { card: draws[i][2].shares(), bank: draws[i][3].shares(), wallet },
+  })
+
+  gateways = ["A", "B", "C"].map(name => gateway(name, 9, [:card, :bank]))
+  Plan.of(card_traffic(10), gateways, splits) else panic("the test's shares don't fit")
+}
+
+// The splits in which some share has moved in this way, found by comparing the two plans.
+fn splits_where(before: Plan, after: Plan, has_moved: fn(Share, Int) -> Bool) -> List<Text> {
+  var found = List<Text>()
+  for at, split in before.splits {
+    now = after.splits[at]
+    for (was, is_now) in [(split.saved, now.saved), (split.draft, now.draft)] {
+      for method in Method.all {
+        for i, share in was.at(method) {
+          position = after.find_gateway(before.gateways[i].name)
+          percent = position.map(j => Int(is_now.at(method)[j].percent)) else 0
+          if has_moved(share, percent) and not found.has(split.name) { found.push(split.name) }
+        }
+      }
+    }
+  }
+
+  found
+}
+
+fn quoted_in(text: Str) -> List<Text> {
+  text.split_text("“").list()[1..].map(part => Text(part.cut_text("”").0))
+}
+
+test "the question names just the splits that yes then changes" (
+  draws: [[Draw; 4]; 3],
+  removes: Bool,
+) {
+  set_time_limit(120s)
+  before = drawn_plan(draws)
+  var after = copy before
+  after.change_gateways(if removes { :remove(1) } else { :update(1, gateway("B", 9, [:card])) })
+  losing = splits_where(before, after, (was, now) => now < was.percent)
+  raised = splits_where(before, after, (was, now) => was.is_locked and now > was.percent)
+
+  tab = open_plan(before)
+  if removes {
+    tab.click("Edit B")
+    tab.click("Remove")
+  } else {
+    untick(tab, "B", :bank)
+  }
+
+  expect (question(tab) is none) == losing.is_empty()
+  if question(tab) is some(asked) {
+    (about_shares, about_locks) = asked.cut_text("A locked share will rise")
+    expect quoted_in(about_shares) == losing and quoted_in(about_locks else "") == raised
+    expect stored_plan(tab) == before
+    say_yes(tab)
+  }
+
+  expect stored_plan(tab) == after
 }
