@@ -18,14 +18,14 @@ claim before replace_plan(_, _) { is_example returned true or dialog.confirm ret
 // to a question that named it.
 claim before Plan.remove_split(plan, at) {
   every i, split in plan.splits {
-    i != at or any dialog.confirm(title: asked) returned true { asked.contains(split.name) }
+    i != at or any dialog.confirm(title: asked) returned true { asked.contains("“{split.name}”") }
   }
 }
 
 claim before Plan.change_gateways(plan, change) {
   every split in plan.splits {
     if change.takes_from(split.saved) or change.takes_from(split.draft) {
-      any dialog.confirm(detail: asked) returned true { asked.contains(split.name) }
+      any dialog.confirm(detail: asked) returned true { asked.contains("“{split.name}”") }
     }
   }
 }

@@ -40,6 +40,8 @@ pub fn hundredths(number: Int) -> Text { "{number / 100}.{(number % 100).zero_pa
 
 // Joins names as in "A, B and C".
 pub fn names(all: [Text]) -> Text {
+  claim every name in all { result.contains(name) }
+
   if all.size < 2 { return all.join("") }
   "{all[..all.size - 1].join(", ")} and {all[all.size - 1]}"
 }

@@ -1,9 +1,11 @@
-// Puts the result of a drill, and the course of an outage, into sentences.
+// Puts the result of a drill, the course of an outage and the cost of a change into sentences.
 import ./format { count, names }
 import ./rules/drill { Drill }
 import ./rules/gateways { Gateway }
+import ./rules/lineup { GatewayChange }
 import ./rules/methods { Method, total }
 import ./rules/outcome { Outcome, all_types }
+import ./rules/plan { Plan, Split }
 import ./rules/routing { Round }
 
 pub type Health = clear | swamped | losing
@@ -109,6 +111,33 @@ pub fn advice(gateways: [Gateway], outcome: Outcome, method: Method) -> Text {
   }
 
   "There’s room at {names(idle)}, but a {method.name} share of 0% draws no overflow."
+}
+
+// What a change to a gateway would cost the splits, if anything.
+pub fn loss_warning(plan: Plan, change: GatewayChange) -> Text? {
+  claim (result is not none) == any split in plan.splits {
+    change.takes_from(split.saved) or change.takes_from(split.draft)
+  }
+
+  claim every split in plan.splits {
+    if change.takes_from(split.saved) or change.takes_from(split.draft) {
+      result is some(text) and text.contains("“{split.name}”")
+    }
+  }
+
+  losing = plan.losing_a_share(change)
+  if losing.is_empty() { return none }
+
+  warning = "That takes its share out of {quoted_names(losing)}."
+  raised = plan.raising_a_lock(change)
+  if raised.is_empty() { return warning }
+  "{warning} A locked share will rise in {quoted_names(raised)}."
+}
+
+fn quoted_names(splits: [Split]) -> Text {
+  claim every split in splits { result.contains("“{split.name}”") }
+
+  names(splits.map(split => "“{split.name}”"))
 }
 
 fn names_where(gateways: [Gateway], is_wanted: fn(Size) -> Bool) -> List<Text> {

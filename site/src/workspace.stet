@@ -1,6 +1,7 @@
 // The saved plan, its history, and the part of it that's being looked at.
 import storage
 import extra/undo
+import widgets/dialog
 import widgets/toasts
 import ./rules/drill { run_drill }
 import ./rules/example { example_plan }
@@ -13,11 +14,12 @@ import ./rules/traffic { Surge }
 // rounding can't creep into the others, and the whole run is one step to undo.
 data Slide { method: Method, gateway: Size, start: Shares }
 
-live store = storage.slot("plan", example_plan(), on.outside_change: forget_history())
+live store = storage.slot("plan", example_plan(), on.outside_change: note_outside_change())
 pub live plan = @store.value
 pub live is_unreadable = @store.is_unreadable
 var history = undo.History<Plan>.new(max_steps: 200)
 var slide: Slide? = none
+var outside_changes = 0
 pub live can_undo = @history.can_undo()
 pub live can_redo = @history.can_redo()
 
@@ -57,6 +59,36 @@ pub fn change(make_change: fn(edit Plan)) -> ignorable Bool {
   show_split(@split.name)
   @history.record(@plan)
   @store.set(changed)
+  true
+}
+
+// Asks before part of the plan is lost. A yes only counts for the plan that the question was about.
+pub fn confirm_loss(title: Str, detail: Str, accept: Str) -> Bool {
+  if had_to_catch_up() { return false }
+
+  (asked_about, changes_heard) = (copy @plan, @outside_changes)
+  is_sure = await dialog.confirm(
+    title,
+    detail: detail,
+    accept: accept,
+    decline: "Go back",
+    is_destructive: true,
+  )
+  if not is_sure or had_to_catch_up() { return false }
+  if @outside_changes != changes_heard {
+    say_caught_up()
+    return false
+  }
+
+  // A search for a suggestion can end behind the question.
+  if @plan != asked_about {
+    toasts.show(
+      "The plan changed while the question was open, so that wasn’t done.",
+      kind: :warning,
+    )
+    return false
+  }
+
   true
 }
 
@@ -123,15 +155,20 @@ fn had_to_catch_up() -> Bool {
   @store.read_again()
   if @plan == seen { return false }
 
+  say_caught_up()
+  true
+}
+
+fn say_caught_up() {
   toasts.show(
     "Another browser tab had changed the plan, so that wasn’t done. This tab is now up to date.",
     kind: :warning,
   )
-  true
 }
 
 // Once another tab has changed the plan, Undo here would erase that tab's work.
-fn forget_history() {
+fn note_outside_change() {
   @history.clear()
   @slide = none
+  @outside_changes += 1
 }

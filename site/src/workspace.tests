@@ -1,7 +1,7 @@
 // Browser tabs share one plan, so neither may undo the other's work unasked.
 import json
-import test_tabs { BrowserTab, css, wait }
-import ./page_helpers { open_plan, open_small, small_plan, stored_plan }
+import test_tabs { BrowserTab, css, open_tab, wait }
+import ./page_helpers { open_plan, open_small, question, say_yes, small_plan, stored_plan }
 import ./rules/gateways { Gateway }
 import ./rules/helpers { gateway, shares_of }
 
@@ -150,4 +150,56 @@ fn expect_caught_up(tab: BrowserTab, theirs: Plan) {
   expect tab.is_disabled("Undo") and tab.is_disabled("Redo")
   expect tab.count(css(".toast")) == 1
   expect tab.has_text(css(".toast"), "Another browser tab had changed the plan")
+}
+
+// Each of these leaves a question open.
+const ways_to_lose: List<Text> = [
+  "More for this split > Delete",
+  "Edit Bela > Remove",
+  "Edit Bela > Supports bank > Save gateway",
+]
+
+fn click_through(tab: BrowserTab, clicks: Str) {
+  for button in clicks.split_text(" > ") { tab.click(button) }
+}
+
+test "a yes changes nothing if another tab changed the plan while the question was open" {
+  set_time_limit(120s)
+  (kind, is_heard) = each(
+    (Theirs.capacity, true),
+    (Theirs.shares, true),
+    (Theirs.no_gateway, true),
+    (Theirs.no_split, true),
+    (Theirs.no_gateway, false),
+  )
+  tab = open_small()
+  open_safe(tab)
+  click_through(tab, ways_to_lose[each(0..3)])
+  tab.store(:local, "plan", json.encode(kind.plan(1)), is_heard: is_heard)
+  say_yes(tab)
+  expect_caught_up(tab, kind.plan(1))
+}
+
+test "nor does a yes count if the other tab has undone its change, but the next yes does" {
+  (first, second) = (open_small(), open_tab("/"))
+  click_through(first, "Edit Bela > Supports bank > Save gateway")
+  second.type("Asha’s card share", "75")
+  second.click("Undo")
+  say_yes(first)
+  expect_caught_up(first, small_plan())
+  first.click("Save gateway")
+  say_yes(first)
+  expect second.value("Asha’s bank share") == "100"
+}
+
+test "a yes changes nothing if a suggestion arrived while the question was open" {
+  tab = open_small()
+  tab.click("Lower fees")
+  click_through(tab, ways_to_lose[each(0..3)])
+  expect question(tab) is not none and stored_plan(tab) == small_plan()
+  wait(1s)
+  suggested = stored_plan(tab)
+  say_yes(tab)
+  expect stored_plan(tab) == suggested
+  expect tab.is_visible("The plan changed while the question was open, so that wasn’t done.")
 }

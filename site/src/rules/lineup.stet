@@ -19,10 +19,12 @@ pub fn GatewayChange.applied_to(self, gateways: [Gateway]) -> List<Gateway> {
 // A share above 0% is left with no gateway, or with one that doesn't support its type.
 pub spec fn GatewayChange.takes_from(self, shares: Shares) -> Bool {
   any method: Method {
-    match self {
-      :remove(at) => shares.at(method)[at].percent > 0
-      :update(at, gateway) => shares.at(method)[at].percent > 0 and not gateway.supports(method)
-      :add(_) => false
+    any i, share in shares.at(method) {
+      match self {
+        :remove(at) => i == at and share.percent > 0
+        :update(at, gateway) => i == at and share.percent > 0 and not gateway.supports(method)
+        :add(_) => false
+      }
     }
   }
 }
@@ -55,6 +57,39 @@ pub fn GatewayChange.adapt(self, shares: Shares, gateways: [Gateway]) -> Shares 
   claim every method: Method { @carries_over(result.at(method), shares.at(method), method) }
 
   by_method(method => @adapt_one(shares.at(method), gateways, method))
+}
+
+pub fn GatewayChange.lowers_a_share(self, shares: Shares, gateways: [Gateway]) -> Bool {
+  proved require all_fit(shares, gateways)
+  claim result == @takes_from(shares)
+
+  Method.all.any(method => {
+    after = @lined_up(shares.at(method), gateways, method)
+    any i, share in shares.at(method) { after[i].percent < share.percent }
+  })
+}
+
+pub fn GatewayChange.raises_a_lock(self, shares: Shares, gateways: [Gateway]) -> Bool {
+  proved require all_fit(shares, gateways)
+
+  Method.all.any(method => {
+    after = @lined_up(shares.at(method), gateways, method)
+    any i, share in shares.at(method) { share.is_locked and after[i].percent > share.percent }
+  })
+}
+
+// The shares after the change, at the positions that their gateways had before it.
+fn GatewayChange.lined_up(
+  self,
+  shares: [Share],
+  gateways: [Gateway],
+  method: Method,
+) -> List<Share> {
+  proved require fits(shares, gateways, method)
+
+  var after = @adapt_one(shares, gateways, method)
+  if self is :remove(at) { after.insert(at, Share {}) }
+  after
 }
 
 // A new gateway starts with no share, unless it's the first to support the type.

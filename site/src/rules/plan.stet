@@ -116,6 +116,24 @@ pub fn Plan.can_have(self, change: GatewayChange) -> Bool {
   1 <= changed.size <= max_gateways and are_distinct(changed, it => it.name)
 }
 
+// The splits that the change would take a share from, saved or unsaved.
+pub fn Plan.losing_a_share(self, change: GatewayChange) -> List<Split> {
+  claim result
+    == @splits.filter(split => change.takes_from(split.saved) or change.takes_from(split.draft))
+
+  @splits.filter(
+    split => change.lowers_a_share(split.saved, @gateways)
+      or change.lowers_a_share(split.draft, @gateways)
+  )
+}
+
+pub fn Plan.raising_a_lock(self, change: GatewayChange) -> List<Split> {
+  @splits.filter(
+    split => change.raises_a_lock(split.saved, @gateways)
+      or change.raises_a_lock(split.draft, @gateways)
+  )
+}
+
 pub fn Plan.change_gateways(edit self, change: GatewayChange) {
   require @can_have(change)
   claim @traffic == old @traffic and @gateways == change.applied_to(old @gateways)

@@ -2,9 +2,12 @@
 import unicode
 import widgets/dialog
 import widgets/toasts
+import ../format
 import ../rules/gateways { FlatFee, Gateway, PerMinute, Rate, Terms }
+import ../rules/lineup { GatewayChange }
 import ../rules/methods { Method, by_method }
 import ../rules/names { max_gateway_name, name_problem }
+import ../story { loss_warning }
 import ../workspace
 
 // One payment type's terms, as far as they've been typed.
@@ -61,7 +64,7 @@ pub view GatewayDialog(at: Size?, on.close) {
     @last_seen = @current
     if @problem is none and @capacity is some(capacity) {
       terms = by_method(method => @forms[Int(method)].terms())
-      if save(at, Gateway { name: unicode.trim(@name), capacity, terms }) { on.close() }
+      if await save(at, Gateway { name: unicode.trim(@name), capacity, terms }) { await on.close() }
     }
   }
 
@@ -69,7 +72,7 @@ pub view GatewayDialog(at: Size?, on.close) {
 
   // An AlertDialog ignores a click outside, which would lose a half-filled form.
   <dialog.AlertDialog class="gateway-dialog" aria-label={title} on.close={on.close()}>
-    <form on.submit={submit()}>
+    <form on.submit={await submit()}>
       <h2>{title}</h2>
       <div class="pair">
         <label>"Name" <input autofocus maxlength={max_gateway_name} value={edit @name}/></label>
@@ -94,10 +97,7 @@ pub view GatewayDialog(at: Size?, on.close) {
           <button
             type="button"
             class="ghost danger remove"
-            on.click={
-              on.close()
-              remove(position)
-            }
+            on.click={if await remove(position) { await on.close() }}
           >
             "Remove"
           </button>
@@ -139,16 +139,42 @@ view TermsFields(method: Method, edit form: TermsForm) {
 fn save(at: Size?, gateway: Gateway) -> Bool {
   // The outage that's open is kept by name, so it's chosen again in case the name changes.
   down = workspace.down
-  is_saved = workspace.change(
-    it => it.change_gateways(if at is some(i) { :update(i, gateway) } else { :add(gateway) })
-  )
+  is_saved =
+    await apply(if at is some(i) { :update(i, gateway) } else { :add(gateway) }, "Save anyway")
   if is_saved { workspace.show_scenario(down) }
   is_saved
 }
 
-fn remove(at: Size) {
+fn remove(at: Size) -> Bool {
   name = copy workspace.plan.gateways[at].name
-  if workspace.change(it => it.change_gateways(:remove(at))) {
+  is_removed = await apply(:remove(at), "Remove gateway")
+  if is_removed {
     toasts.show("Removed {name} from every split. Undo brings it back.")
+  }
+
+  is_removed
+}
+
+// Asks first if a split would lose a share. Returns whether the change was made.
+fn apply(change: GatewayChange, accept: Str) -> Bool {
+  var plan = copy workspace.plan
+  if loss_warning(plan, change) is some(warning) {
+    if not await workspace.confirm_loss(as_question(change, plan.gateways), warning, accept) {
+      return false
+    }
+  }
+
+  plan.change_gateways(change)
+  workspace.change(it => it = copy plan)
+}
+
+fn as_question(change: GatewayChange, gateways: [Gateway]) -> Text {
+  match change {
+    :add(gateway) => "Add {gateway.name}?"
+    :remove(at) => "Remove {gateways[at].name}?"
+    :update(at, gateway) => {
+      dropped = Method.all.filter(it => gateways[at].supports(it) and not gateway.supports(it))
+      "Stop sending {format.names(dropped.map(it => Text(it.name)))} payments to {gateway.name}?"
+    }
   }
 }

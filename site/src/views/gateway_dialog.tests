@@ -80,6 +80,17 @@ test "deleting a split always asks, but a change that takes no share doesn't" {
   expect question(tab) is none and not stored_plan(tab).gateways[4].supports(:card)
 }
 
+test "a gateway that has no shares is removed unasked, and its form stays closed after Undo" {
+  var plan = example_plan()
+  plan.change_gateways(:add(gateway("Idle", 9, [:card])))
+  tab = open_plan(plan)
+  tab.click("Edit Idle")
+  tab.click("Remove")
+  expect stored_plan(tab) == example_plan()
+  tab.click("Undo")
+  expect stored_plan(tab) == plan and not tab.is_visible("Save gateway")
+}
+
 // One type's shares among A, B and C, of which B is the gateway that's changed.
 data Draw { b_has_share: Bool, locks: [Bool; 3] }
 

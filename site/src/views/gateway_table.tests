@@ -1,5 +1,5 @@
 import test_tabs { css, open_tab }
-import ../page_helpers { choose, open_plan, open_small, small_plan }
+import ../page_helpers { choose, open_plan, open_small, say_yes, small_plan }
 import ../rules/helpers { gateway }
 
 with test_tabs
@@ -65,6 +65,7 @@ test "gateways can be removed down to the last, and brought back" {
   for name in ["Asha", "Chand"] {
     tab.click("Edit {name}")
     tab.click("Remove")
+    say_yes(tab)
   }
 
   expect tab.value("Bela’s card share") == "100"
@@ -78,7 +79,7 @@ test "gateways can be removed down to the last, and brought back" {
   expect not tab.is_visible("Remove")
   tab.click("Cancel")
   tab.click("Undo")
-  expect tab.value("Bela’s card share") == "60"
+  expect tab.value("Bela’s card share") == "60" and not tab.is_visible("Save gateway")
 }
 
 test "unsaved shares follow a change of gateways, apart from the saved ones" {
@@ -86,6 +87,7 @@ test "unsaved shares follow a change of gateways, apart from the saved ones" {
   tab.type("Bela’s card share", "0")
   tab.click("Edit Asha")
   tab.click("Remove")
+  say_yes(tab)
   expect tab.value("Chand’s card share") == "100"
   tab.click("Discard")
   expect tab.value("Chand’s card share") == "40"
@@ -98,6 +100,7 @@ test "an open form stays with its gateway when another browser tab removes one b
   first.type("Capacity a minute", "5")
   second.click("Edit Asha")
   second.click("Remove")
+  say_yes(second)
   first.click("Save gateway")
   expect second.texts(css(".capacity")) == ["5", "700"]
 }
@@ -123,6 +126,7 @@ test "a gateway gets no more of a type once that's unticked" {
   tab.click("Edit Bela")
   tab.click("Supports bank")
   tab.click("Save gateway")
+  say_yes(tab)
   expect tab.texts(css(".terms"))[4] == "Not supported"
   choose(tab, "Normal running")
   expect tab.texts(css(".load .amount")) == ["1,000 of 2,000", "300 of 850", "200 of 700"]

@@ -52,7 +52,9 @@ pub view SplitMenu() {
   <menus.Menu class="ghost icon small" aria-label="More for this split">
     view label() { <Icon name={icons.ellipsis}/> }
     <menus.MenuItem on.click={@renaming = name}>"Rename…"</menus.MenuItem>
-    <menus.MenuItem disabled={@split_names.size == 1} on.click={delete()}>"Delete"</menus.MenuItem>
+    <menus.MenuItem disabled={@split_names.size == 1} on.click={await delete()}>
+      "Delete"
+    </menus.MenuItem>
   </menus.Menu>
   if @renaming == name {
     <NameDialog
@@ -107,8 +109,14 @@ fn rename(name: Str) {
 }
 
 fn delete() {
-  name = copy workspace.split.name
-  if workspace.change(it => it.remove_split(workspace.split_at)) {
+  var plan = copy workspace.plan
+  at = workspace.split_at
+  name = copy plan.splits[at].name
+  detail = "Undo only lasts until you leave the page."
+  if not await workspace.confirm_loss("Delete “{name}”?", detail, "Delete split") { return }
+
+  plan.remove_split(at)
+  if workspace.change(it => it = copy plan) {
     toasts.show("Deleted “{name}”. Undo brings it back.")
   }
 }

@@ -1,5 +1,5 @@
 import test_tabs { BrowserTab, css, open_tab, role }
-import ../page_helpers { card_percents, open_small }
+import ../page_helpers { card_percents, open_small, say_yes }
 
 with test_tabs
 
@@ -47,6 +47,7 @@ test "a deleted split can be brought back, and the last one can't be deleted" {
   tab = open_small()
   tab.click("More for this split")
   tab.click("Delete")
+  say_yes(tab)
   expect tab.texts(css("#compare .name")) == ["Safe"]
   tab.click("More for this split")
   expect tab.is_disabled("Delete")
@@ -94,6 +95,7 @@ test "a new split isn't made from a different one, if another browser tab delete
   second.click(css(".tab-label", text: "Safe"))
   second.click("More for this split")
   second.click("Delete")
+  say_yes(second)
   expect not first.is_visible("Save split")
 }
 
@@ -101,6 +103,7 @@ test "Delete removes the split that's open" {
   tab = open_changed_safe()
   tab.click("More for this split")
   tab.click("Delete")
+  say_yes(tab)
   expect tab.texts(css("#compare .name")) == ["Mixed", "Mixed (unsaved)"]
 }
 
