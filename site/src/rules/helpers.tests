@@ -1,5 +1,5 @@
 // Small gateways and shares for the tests to build on.
-import ./gateways { Gateway, PerMinute, Terms }
+import ./gateways { FlatFee, Gateway, PerMinute, Rate, Terms }
 import ./methods { Method, by_method }
 import ./shares { Share, Shares }
 import ./traffic { Demand, Traffic }
@@ -17,6 +17,10 @@ pub fn gateway(
     capacity,
     terms: by_method(method => if methods.has(method) { some(terms) } else { none }),
   }
+}
+
+pub fn card_gateway(name: Str, capacity: PerMinute, flat_fee: FlatFee, success_rate: Rate = 100) -> Gateway {
+  gateway(name, capacity, [:card], terms: Terms { success_rate, fee_rate: 0, flat_fee })
 }
 
 pub fn shares_of(percents: [Int], locked: List<Int> = []) -> List<Share> {

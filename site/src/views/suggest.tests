@@ -1,5 +1,8 @@
 import test_tabs { css, open_tab, role, wait }
-import ../page_helpers { card_percents, open_small }
+import ../page_helpers { card_percents, open_plan, open_small, stored_plan }
+import ../rules/gateways { Gateway }
+import ../rules/helpers { card_gateway, card_shares, card_traffic }
+import ../rules/plan { Plan, Split }
 
 with test_tabs
 
@@ -88,4 +91,49 @@ test "a suggestion isn't used if the traffic changed during its search" {
   wait(1s)
   expect card_percents(tab) == "50 30 20"
   expect tab.is_visible("Something changed during the search, so its result wasn’t used.")
+}
+
+fn card_plan(gateways: [Gateway], percents: [Int]) -> Plan {
+  split = Split { name: "Only", saved: card_shares(percents), draft: card_shares(percents) }
+  Plan.of(card_traffic(10_000), gateways, [split]) else panic("the test's shares don't fit")
+}
+
+test "Lower fees doesn't raise them to avoid overflow" {
+  plan = card_plan(
+    [card_gateway("A", 8999, 1), card_gateway("B", 10_000, 10), card_gateway("C", 10_000, 10)],
+    [90, 5, 5],
+  )
+  tab = open_plan(plan)
+  tab.click("Lower fees")
+  wait(1s)
+  expect stored_plan(tab).splits[0].draft == card_shares([90, 5, 5])
+  expect tab.texts(css(".result span"))[0] == "₹19,009"
+  expect tab.is_visible("No better shares were found.")
+}
+
+test "Complete more doesn't lower the worst case to avoid overflow" {
+  gateways = [
+    card_gateway("A", 50, 1),
+    card_gateway("B", 50, 1),
+    card_gateway("C", 10_000, 1, success_rate: 80),
+    card_gateway("D", 10_000, 1, success_rate: 80),
+  ]
+  tab = open_plan(card_plan(gateways, [1, 1, 49, 49]))
+  tab.click("Complete more")
+  wait(1s)
+  expect tab.texts(css(".worst")).last() == "8,010"
+}
+
+test "a suggestion that raises the fees to turn fewer away says so" {
+  tab = open_plan(
+    card_plan([card_gateway("A", 10_000, 1), card_gateway("B", 10_000, 10)], [100, 0])
+  )
+  tab.click("Lower fees")
+  wait(1s)
+  expect stored_plan(tab).splits[0].draft == card_shares([99, 1])
+  expect tab.has_text(
+    css(".toast"),
+    "This goes against “Lower fees”. The fees for each completed payment rose from ₹1.00 to ₹1.09, but the payments turned away, over all scenarios, fell from 10,000 to 0. These shares survive every outage. Save or discard them.",
+  )
+  expect tab.attribute(css(".toast"), "data-kind") == "warning"
 }
