@@ -19,7 +19,12 @@ pub fn gateway(
   }
 }
 
-pub fn card_gateway(name: Str, capacity: PerMinute, flat_fee: FlatFee, success_rate: Rate = 100) -> Gateway {
+pub fn card_gateway(
+  name: Str,
+  capacity: PerMinute,
+  flat_fee: FlatFee,
+  success_rate: Rate = 100,
+) -> Gateway {
   gateway(name, capacity, [:card], terms: Terms { success_rate, fee_rate: 0, flat_fee })
 }
 

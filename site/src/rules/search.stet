@@ -1,6 +1,6 @@
 // Looks for better shares, by moving a few points at a time from one gateway to another and keeping
 // each move that helps. That finds good shares, though not always the best.
-import ./drill { run_drill }
+import ./drill { Drill, run_drill }
 import ./gateways { Gateway }
 import ./methods { Method }
 import ./shares { Percent, Share, Shares, all_fit, fits, keeps_locks }
@@ -15,6 +15,29 @@ pub table Goal | label: Str      | detail: Str {
 pub const strides: [Percent; 3] = [20, 5, 1]
 
 pub data Search { goal: Goal, traffic: Traffic, surge: Surge, gateways: List<Gateway> }
+
+// What a suggestion may cost, compared with the shares that it started from. It never turns more
+// payments away, and only to turn fewer away may it go against its goal or add overflow.
+pub spec fn Search.is_fair_trade(self, found: Shares, start: Shares) -> Bool {
+  now = run_drill(@traffic, @surge, @gateways, found)
+  was = run_drill(@traffic, @surge, @gateways, start)
+  now.turned_away() < was.turned_away()
+    or (now.turned_away() == was.turned_away()
+      and not @goal.is_crossed(now, was)
+      and now.normal.first_round.sum(it => it.refused())
+        <= was.normal.first_round.sum(it => it.refused()))
+}
+
+// The figure on the goal's button has got worse, however slightly. Completing nothing counts as
+// dearer than any fee.
+pub spec fn Goal.is_crossed(self, now: Drill, was: Drill) -> Bool {
+  (after, before) = (now.normal.totals(), was.normal.totals())
+  match self {
+    :cheap => before.completed > 0
+      and (after.completed == 0 or after.cost * before.completed > before.cost * after.completed)
+    :reliable => now.fewest_completed() < was.fewest_completed()
+  }
+}
 
 // Lower is better, and an earlier field outweighs all the later ones.
 pub data Score { turned_away: Int, normal_overflow: Int, shortfall: Int }

@@ -3,7 +3,7 @@ import icons { Icon }
 import widgets/toasts
 import ../rules/methods { Method }
 import ../rules/search { Goal, Search, strides }
-import ../rules/shares { Shares }
+import ../rules/shares { Shares, all_fit, keeps_locks }
 import ../workspace
 
 const max_passes = 25
@@ -61,6 +61,10 @@ fn search_for(goal: Goal) -> Search {
 }
 
 fn climb(asked: Search, start: Shares) -> Shares {
+  require all_fit(start, asked.gateways)
+  claim asked.is_fair_trade(result, start)
+  claim every method: Method { keeps_locks(result.at(method), start.at(method)) }
+
   var best = start
   for _ in 0..max_passes {
     before = copy best
