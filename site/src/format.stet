@@ -25,6 +25,15 @@ pub fn money(paise: Int) -> Text {
   "₹{count(lakhs / 100)}.{(lakhs % 100).zero_pad(2)} crore"
 }
 
+// What each of some payments costs, in rupees to this many decimal places.
+pub fn unit_price(paise: Int, payments: Int, places: Int) -> Text {
+  require payments > 0 and places >= 2
+
+  scale = i128(10.pow(places))
+  units = (scale / 100 * paise + payments / 2) / payments
+  "₹{count(Int(units / scale))}.{Int(units % scale).zero_pad(places)}"
+}
+
 // A whole percentage, which is 0% or 100% only if that's exactly so.
 pub fn percent(part: Int, whole: Int) -> Text {
   if part == 0 { return "0%" }
@@ -54,6 +63,7 @@ expect [0, 999, 1000, 100_005, 12_345_678].map(count)
 expect [5, 99_999, 798_050].map(money) == ["₹0.05", "₹999.99", "₹7,981"]
 expect [9_999_950, 187_177_905].map(money) == ["₹1.00 lakh", "₹18.72 lakh"]
 expect money(999_999_999) == "₹1.00 crore"
+expect unit_price(299_999, 3, 2) == "₹1,000.00" and unit_price(200, 3, 4) == "₹0.6667"
 
 expect [0, 1, 555, 999, 1000].map(part => percent(part, 1000))
   == ["0%", "<1%", "56%", ">99%", "100%"]

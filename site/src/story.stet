@@ -1,5 +1,5 @@
 // Puts the result of a drill, the course of an outage and the cost of a change into sentences.
-import ./format { count, names }
+import ./format { count, names, unit_price }
 import ./rules/drill { Drill }
 import ./rules/gateways { Gateway }
 import ./rules/lineup { GatewayChange }
@@ -7,6 +7,7 @@ import ./rules/methods { Method, total }
 import ./rules/outcome { Outcome, all_types }
 import ./rules/plan { Plan, Split }
 import ./rules/routing { Round }
+import ./rules/search { Fee, Figures, Goal }
 
 pub type Health = clear | swamped | losing
 
@@ -138,6 +139,33 @@ fn quoted_names(splits: [Split]) -> Text {
   claim every split in splits { result.contains("“{split.name}”") }
 
   names(splits.map(split => "“{split.name}”"))
+}
+
+// What a suggestion that goes against its goal gave up, and what it got for that.
+pub fn trade_off(goal: Goal, now: Figures, was: Figures) -> Text {
+  given_up = match (goal, was.fee, now.fee) {
+    (:reliable, _, _) =>
+      "The worst case fell from {count(was.worst_case)} to {count(now.worst_case)}"
+    (:cheap, some(before), some(after)) =>
+      "The fees for each completed payment rose from {fee_rise(before, after)}"
+    (:cheap, some(before), none) => "The fees for each completed payment were {unit_price(before.paise, before.payments, 2)}, and now nothing completes in normal running"
+    (:cheap, none, _) => panic("there were no fees to raise")
+  }
+
+  "{given_up}, but the payments turned away, over all scenarios, fell from {count(was.turned_away)} to {count(now.turned_away)}."
+}
+
+// A rise of less than a paisa gets as many decimal places as it takes to show.
+fn fee_rise(before: Fee, after: Fee) -> Text {
+  require after.is_above(before)
+
+  var places = 2
+  loop {
+    from = unit_price(before.paise, before.payments, places)
+    to = unit_price(after.paise, after.payments, places)
+    if from != to { return "{from} to {to}" }
+    places += 1
+  }
 }
 
 fn names_where(gateways: [Gateway], is_wanted: fn(Size) -> Bool) -> List<Text> {

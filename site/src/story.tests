@@ -37,3 +37,32 @@ test "the story says why overflow passed a gateway by" {
     "B filled up exactly, and so had no room for the overflow that was left.",
   ]
 }
+
+fn fee_trade_off(before: Fee, after: Fee?) -> Text {
+  was = Figures { turned_away: 123_456, normal_overflow: 0, fee: before, worst_case: 0 }
+  trade_off(:cheap, Figures { ..was, turned_away: 7, fee: after }, was)
+}
+
+test "a rise in the fees shows, however small it is and however large they are" {
+  (before, after, rise) = each(
+    (Fee { paise: 100, payments: 1 }, Fee { paise: 10_004, payments: 100 }, "₹1.0000 to ₹1.0004"),
+    (
+      Fee { paise: 500_000, payments: 1 },
+      Fee { paise: 500_020, payments: 1 },
+      "₹5,000.00 to ₹5,000.20",
+    ),
+    (
+      Fee { paise: 6_000_000_000_000_001, payments: 60_000_000 },
+      Fee { paise: 5_999_999_900_000_001, payments: 59_999_999 },
+      "₹10,00,000.000000000166666667 to ₹10,00,000.000000000166666669",
+    ),
+  )
+  expect fee_trade_off(before, after)
+    == "The fees for each completed payment rose from {rise}, but the payments turned away, over all scenarios, fell from 1,23,456 to 7."
+}
+
+test "shares that complete nothing have no fee for each payment to quote" {
+  expect fee_trade_off(Fee { paise: 250, payments: 2 }, none).starts_with(
+    "The fees for each completed payment were ₹1.25, and now nothing completes in normal running, but"
+  )
+}

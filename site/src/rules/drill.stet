@@ -33,6 +33,9 @@ pub fn Drill.turned_away(self) -> Int {
   total(@normal.turned_away) + @outages.sum(outage => total(outage.turned_away))
 }
 
+// The payments that their own gateways have no room for, with every gateway up.
+pub fn Drill.normal_overflow(self) -> Int { @normal.first_round.sum(offer => offer.refused()) }
+
 // Normal running counts too, since losing a gateway that often fails can be an improvement.
 pub fn Drill.fewest_completed(self) -> Int {
   claim result <= @normal.totals().completed

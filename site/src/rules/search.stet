@@ -23,62 +23,110 @@ pub spec fn Search.is_fair_trade(self, found: Shares, start: Shares) -> Bool {
   was = run_drill(@traffic, @surge, @gateways, start)
   now.turned_away() < was.turned_away()
     or (now.turned_away() == was.turned_away()
-      and not @goal.is_crossed(now, was)
-      and now.normal.first_round.sum(it => it.refused())
-        <= was.normal.first_round.sum(it => it.refused()))
+      and not @goes_against_goal(found, start)
+      and now.normal_overflow() <= was.normal_overflow())
 }
 
 // The figure on the goal's button has got worse, however slightly. Completing nothing counts as
 // dearer than any fee.
-pub spec fn Goal.is_crossed(self, now: Drill, was: Drill) -> Bool {
+pub spec fn Search.goes_against_goal(self, found: Shares, start: Shares) -> Bool {
+  now = run_drill(@traffic, @surge, @gateways, found)
+  was = run_drill(@traffic, @surge, @gateways, start)
   (after, before) = (now.normal.totals(), was.normal.totals())
-  match self {
+  match @goal {
     :cheap => before.completed > 0
       and (after.completed == 0 or after.cost * before.completed > before.cost * after.completed)
     :reliable => now.fewest_completed() < was.fewest_completed()
   }
 }
 
-// Lower is better, and an earlier field outweighs all the later ones.
-pub data Score { turned_away: Int, normal_overflow: Int, shortfall: Int }
-pub Score is Ordered
+// The fees for each completed payment, as a fraction so that no rise is lost in rounding.
+pub data Fee { paise: Int, payments: Int } where payments > 0
 
-pub fn Search.score(self, shares: Shares) -> Score {
+pub fn Fee.is_above(self, other: Fee) -> Bool {
+  i128(@paise) * other.payments > i128(other.paise) * @payments
+}
+
+// What shares are judged by. `fee` is for normal running, and is none if nothing completes there.
+pub data Figures { turned_away: Int, normal_overflow: Int, fee: Fee?, worst_case: Int }
+
+pub fn Search.figures(self, shares: Shares) -> Figures {
   results = run_drill(@traffic, @surge, @gateways, shares)
   normal = results.normal.totals()
-  Score {
+  Figures {
     turned_away: results.turned_away(),
-    normal_overflow: results.normal.first_round.sum(offer => offer.refused()),
+    normal_overflow: results.normal_overflow(),
+    fee: if normal.completed > 0 {
+      Fee { paise: normal.cost, payments: normal.completed }
+    } else {
+      none
+    },
+    worst_case: results.fewest_completed(),
+  }
+}
+
+pub fn Figures.go_against(self, goal: Goal, start: Figures) -> Bool {
+  match goal {
+    :cheap => start.fee is some(before) and (@fee.map(fee => fee.is_above(before)) else true)
+    :reliable => @worst_case < start.worst_case
+  }
+}
+
+// Lower is better, and an earlier field outweighs all the later ones.
+pub data Score { turned_away: Int, is_against_goal: Bool, normal_overflow: Int, shortfall: Int }
+pub Score is Ordered
+
+// `start` has the figures of the shares that the whole search began with.
+pub fn Search.score(self, shares: Shares, start: Figures) -> Score {
+  claim result.turned_away == run_drill(@traffic, @surge, @gateways, shares).turned_away()
+
+  figures = @figures(shares)
+  Score {
+    turned_away: figures.turned_away,
+    is_against_goal: figures.go_against(@goal, start),
+    normal_overflow: figures.normal_overflow,
     shortfall: match @goal {
-      :cheap if normal.completed == 0 => Int.max_value()
-      :cheap => normal.cost * 100 / normal.completed
-      :reliable => -results.fewest_completed()
+      :cheap => figures.fee.map(fee => fee.paise * 100 / fee.payments) else Int.max_value()
+      :reliable => -figures.worst_case
     },
   }
 }
 
+// Any shares that score no worse than the start are a fair trade for it.
+pub proof fn score_is_fair(search: Search, found: Shares, start: Shares) {
+  require all_fit(found, search.gateways) and all_fit(start, search.gateways)
+  require search.score(found, search.figures(start)) <= search.score(start, search.figures(start))
+  claim search.is_fair_trade(found, start)
+}
+
 // Tries a move between each pair of gateways, for one payment type.
-pub fn Search.improve(self, shares: Shares, method: Method, stride: Percent) -> Shares {
+pub fn Search.improve(
+  self,
+  shares: Shares,
+  start: Figures,
+  method: Method,
+  stride: Percent,
+) -> Shares {
   require all_fit(shares, @gateways)
   claim all_fit(result, @gateways)
   claim every each: Method { keeps_locks(result.at(each), shares.at(each)) }
-  claim @score(result) <= @score(shares)
+  claim @score(result, start) <= @score(shares, start)
 
   // Whatever the goal, a suggestion never turns more payments away.
   claim run_drill(@traffic, @surge, @gateways, result).turned_away()
     <= run_drill(@traffic, @surge, @gateways, shares).turned_away()
 
-  var best = copy shares, best_score = @score(shares)
+  var best = copy shares, best_score = @score(shares, start)
   for from in 0..@gateways.size {
     invariant all_fit(best, @gateways)
-      and best_score == @score(best)
-      and best_score <= @score(shares)
+      and best_score == @score(best, start)
+      and best_score <= @score(shares, start)
 
     for to in 0..@gateways.size {
       moved = move_points(best.at(method), @gateways, method, from, to, stride) else continue
       var tried = best
       tried.at(method) = moved
-      score = @score(tried)
+      score = @score(tried, start)
       if score < best_score { (best, best_score) = (tried, score) }
     }
   }

@@ -1,5 +1,5 @@
 import ./gateways { Terms }
-import ./helpers { card_shares, card_traffic, gateway }
+import ./helpers { card_gateway, card_shares, card_traffic, gateway }
 
 // For 100 payments, A charges ₹150 and B ₹200. But A completes only half of them, so a completed
 // payment costs ₹3 there, and ₹2 at B.
@@ -15,38 +15,75 @@ fn search(goal: Goal, per_minute: Int = 1000, capacity_of_b: Int = 1000) -> Sear
   Search { goal, traffic: card_traffic(per_minute), surge: 100, gateways }
 }
 
+fn Search.first_step(self, start: Shares, method: Method, stride: Percent) -> Shares {
+  @improve(start, @figures(start), method, stride)
+}
+
+fn Search.own_score(self, shares: Shares) -> Score { @score(shares, @figures(shares)) }
+
 test "lower fees aren't won by failing more payments" {
-  expect search(:cheap).improve(card_shares([50, 50]), :card, 20) == card_shares([30, 70])
+  expect search(:cheap).first_step(card_shares([50, 50]), :card, 20) == card_shares([30, 70])
 }
 
 test "each goal is scored by what its button says" {
   // 750 payments complete for ₹1,750, which is 23,333 hundredths of a paisa each.
-  expect search(:cheap).score(card_shares([50, 50])).shortfall == 23_333
-  expect search(:reliable).score(card_shares([50, 50])).shortfall == -500
+  expect search(:cheap).own_score(card_shares([50, 50])).shortfall == 23_333
+  expect search(:reliable).own_score(card_shares([50, 50])).shortfall == -500
 }
 
 test "a score counts what's turned away in every scenario, and what overflows in normal running" {
   // Of 1,400 payments, 100 find no room in normal running, 1,100 without A, and 400 without B.
-  score = search(:cheap, per_minute: 1400, capacity_of_b: 300).score(card_shares([50, 50]))
+  score = search(:cheap, per_minute: 1400, capacity_of_b: 300).own_score(card_shares([50, 50]))
   expect score.turned_away == 1600 and score.normal_overflow == 400
 }
 
 test "a standby isn't given up for lower fees" {
-  expect search(:cheap).improve(card_shares([1, 99]), :card, 1) == card_shares([1, 99])
+  expect search(:cheap).first_step(card_shares([1, 99]), :card, 1) == card_shares([1, 99])
 }
 
 test "turning nobody away comes before avoiding overflow" {
   small = search(:cheap, capacity_of_b: 5)
-  expect small.improve(card_shares([100, 0]), :card, 1) == card_shares([99, 1])
+  expect small.first_step(card_shares([100, 0]), :card, 1) == card_shares([99, 1])
 }
 
 test "with no traffic, no shares are better than any others" {
   idle = search(each(Goal.cheap, Goal.reliable), per_minute: 0)
-  expect idle.improve(card_shares([10, 90]), :card, 20) == card_shares([10, 90])
+  expect idle.first_step(card_shares([10, 90]), :card, 20) == card_shares([10, 90])
 }
 
 test "completing nothing isn't counted as cheap" {
   var failing = search(:cheap, per_minute: 1)
   failing.gateways[0].terms.card = Terms { success_rate: 0, fee_rate: 0, flat_fee: 0 }
-  expect failing.score(card_shares([0, 100])) < failing.score(card_shares([100, 0]))
+  expect failing.own_score(card_shares([0, 100])) < failing.own_score(card_shares([100, 0]))
+}
+
+// At 90%, A is sent 50 payments too many.
+fn nearly_full() -> Search {
+  gateways = [
+    card_gateway("A", 8950, 1), card_gateway("B", 10_000, 10), card_gateway("C", 10_000, 10),
+  ]
+  Search { goal: :cheap, traffic: card_traffic(10_000), surge: 100, gateways }
+}
+
+test "overflow is still avoided where the fees stay below those that the search began with" {
+  start = nearly_full().figures(card_shares([50, 25, 25]))
+  expect nearly_full().improve(card_shares([90, 5, 5]), start, :card, 1).card[0].percent == 89
+}
+
+test "having turned fewer away is no excuse for raising the fees to avoid overflow" {
+  start = nearly_full().figures(card_shares([90, 10, 0]))
+  safe = card_shares([90, 9, 1])
+  expect start.turned_away == 1050 and nearly_full().figures(safe).turned_away == 0
+  expect nearly_full().improve(safe, start, :card, 1) == safe
+}
+
+test "the fees aren't raised even by less than a hundredth of a paisa" {
+  // Here 90% sends A one payment too many, and 89% costs 99 paise more in all.
+  gateways = [
+    card_gateway("B", 10_000, 1.01), card_gateway("C", 10_000, 1.01), card_gateway("A", 8999, 1),
+  ]
+  close = Search { goal: :cheap, traffic: card_traffic(9999), surge: 100, gateways }
+  (start, dearer) = (card_shares([5, 5, 90]), card_shares([6, 5, 89]))
+  expect close.own_score(dearer) == Score { ..close.own_score(start), normal_overflow: 0 }
+  expect close.own_score(start).normal_overflow == 1 and close.first_step(start, :card, 1) == start
 }

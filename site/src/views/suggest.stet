@@ -2,8 +2,9 @@
 import icons { Icon }
 import widgets/toasts
 import ../rules/methods { Method }
-import ../rules/search { Goal, Search, strides }
+import ../rules/search { Goal, Search, score_is_fair, strides }
 import ../rules/shares { Shares, all_fit, keeps_locks }
+import ../story { trade_off }
 import ../workspace
 
 const max_passes = 25
@@ -38,16 +39,36 @@ action suggest(goal: Goal) {
     return
   }
 
-  if not workspace.change(it => it.set_draft(workspace.split_at, found)) { return }
-  if found == before.draft {
-    toasts.show("No better shares were found.")
-  } else if asked.score(found).turned_away > 0 {
+  if workspace.change(it => it.set_draft(workspace.split_at, found)) {
+    report(asked, found, before.draft)
+  }
+}
+
+fn report(asked: Search, found: Shares, start: Shares) {
+  require all_fit(found, asked.gateways) and all_fit(start, asked.gateways)
+  claim if asked.goes_against_goal(found, start) {
+    any toasts.show(text, kind) returned _ {
+      text.starts_with("This goes against") and kind == :warning
+    }
+  }
+
+  if found == start { return toasts.show("No better shares were found.") }
+
+  (now, was) = (asked.figures(found), asked.figures(start))
+  ending = if now.turned_away > 0 {
+    "These are the best shares found, but they still turn payments away."
+  } else {
+    "These shares survive every outage. Save or discard them."
+  }
+
+  if now.go_against(asked.goal, was) {
     toasts.show(
-      "These are the best shares found, but they still turn payments away.",
+      "This goes against “{asked.goal.label}”. {trade_off(asked.goal, now, was)} {ending}",
       kind: :warning,
+      duration: 20s,
     )
   } else {
-    toasts.show("These shares survive every outage. Save or discard them.", kind: :success)
+    toasts.show(ending, kind: if now.turned_away > 0 { :warning } else { :success })
   }
 }
 
@@ -65,19 +86,26 @@ fn climb(asked: Search, start: Shares) -> Shares {
   claim asked.is_fair_trade(result, start)
   claim every method: Method { keeps_locks(result.at(method), start.at(method)) }
 
-  var best = start
+  at_start = asked.figures(start)
+  var best = start, score = asked.score(start, at_start)
   for _ in 0..max_passes {
-    before = copy best
+    invariant all_fit(best, asked.gateways)
+      and score == asked.score(best, at_start)
+      and score <= asked.score(start, at_start)
+
+    before = score
     for stride in strides {
       for method in Method.all {
         // The pause lets the page draw and hear clicks.
         await sleep(1ms)
-        best = asked.improve(best, method, stride)
+        best = asked.improve(best, at_start, method, stride)
       }
     }
 
-    if best == before { break }
+    score = asked.score(best, at_start)
+    if score == before { break }
   }
 
+  proof score_is_fair(asked, best, start)
   best
 }

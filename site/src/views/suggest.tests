@@ -137,3 +137,25 @@ test "a suggestion that raises the fees to turn fewer away says so" {
   )
   expect tab.attribute(css(".toast"), "data-kind") == "warning"
 }
+
+test "a suggestion that lowers the worst case says so, and that some are still turned away" {
+  // With A down, a standby that fails everything also takes some of what B would have completed.
+  gateways = [
+    card_gateway("A", 4000, 1),
+    card_gateway("B", 10_000, 1, success_rate: 30),
+    card_gateway("C", 250, 1, success_rate: 0),
+  ]
+  var plan = card_plan(gateways, [10, 90, 0])
+  plan.set_draft(0, card_shares([80, 20, 0], locked: [0]))
+  tab = open_plan(plan)
+  tab.type("Traffic", "50")
+  tab.click("Complete more")
+  wait(1s)
+
+  // The figures are those of the unsaved shares at half traffic. Any share fills C when A is down,
+  // and B then completes 30% of 4,750.
+  expect tab.has_text(
+    css(".toast"),
+    "This goes against “Complete more”. The worst case fell from 1,500 to 1,425, but the payments turned away, over all scenarios, fell from 1,000 to 750. These are the best shares found, but they still turn payments away.",
+  )
+}
