@@ -1,8 +1,10 @@
 // A plan that's small enough to work out by hand, for the page tests.
 import json
 import test_tabs { BrowserTab, css, open_blank_tab }
+import ./rules/example { example_plan }
 import ./rules/gateways { Terms }
 import ./rules/helpers { gateway, shares_of }
+import ./rules/methods { Method }
 import ./rules/plan { Plan, Split }
 import ./rules/shares { Shares }
 import ./rules/traffic { Demand, Traffic }
@@ -29,6 +31,16 @@ pub fn small_plan() -> Plan {
     split("Safe", [80, 8, 12], [50, 50, 0], [50, 0, 50]),
   ]
   Plan.of(traffic, gateways, splits) else panic("the test's shares don't fit")
+}
+
+// Any nine of its ten gateways are too few for the traffic.
+pub fn diwali_plan() -> Plan {
+  terms = Terms { success_rate: 93, fee_rate: 1.5, flat_fee: 1 }
+  names = "Kaveri Narmada Godavari Teesta Chenab Yamuna Sutlej Tapti Mahanadi Krishna".words().list()
+  gateways = names.map(name => gateway(name, 12_500, Method.all, terms: terms))
+  even = [10; 10]
+  splits = List.filled_by(12, i => split("Diwali plan {i + 1}", even, even, even))
+  Plan.of(example_plan().traffic, gateways, splits) else panic("the test's shares don't fit")
 }
 
 fn split(name: Str, card: [Int], bank: [Int], wallet: [Int]) -> Split {
@@ -61,3 +73,9 @@ pub fn question(tab: BrowserTab) -> Text? { copy tab.texts(css("dialog.confirm")
 pub fn say_yes(tab: BrowserTab) { tab.click(css(".confirm-buttons button.danger")) }
 
 pub fn say_no(tab: BrowserTab) { tab.click(css(".confirm-buttons button:not(.danger)")) }
+
+// Whether every match is between the frame's left and right edges.
+pub fn all_within(tab: BrowserTab, target: Str, frame: Str) -> Bool {
+  outer = tab.bounding_box(frame)
+  tab.bounding_boxes(target).all(box => box.x > outer.x - 1.0 and box.x + box.width < outer.x + outer.width + 1.0)
+}

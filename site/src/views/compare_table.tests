@@ -1,5 +1,5 @@
 import test_tabs { BrowserTab, css, role }
-import ../page_helpers { open_plan, open_small, small_plan }
+import ../page_helpers { all_within, diwali_plan, open_plan, open_small, small_plan }
 
 with test_tabs
 
@@ -104,4 +104,18 @@ test "the download tells an unsaved row from a split that's named like one" {
   lines = tab.downloads()[0].text().lines().map(line => Text(line.trim()))
   expect lines[5] == "Mixed (unsaved),Normal running,100,1275,225,0,8390.00,No"
   expect lines[9] == "Mixed (unsaved),Normal running,100,1254,246,0,8564.00,Yes"
+}
+
+test "a large plan's names, worst cases and headroom show without scrolling" {
+  set_time_limit(120s)
+  tab = open_plan(diwali_plan())
+  expect tab.count(css(".result.losing")) == 12 * 10
+  expect all_within(tab, css("#compare :is(.name, .worst, .headroom)"), css(".pin-first"))
+}
+
+test "a large plan's table says that it has more columns" {
+  set_time_limit(120s)
+  tab = open_plan(diwali_plan())
+  expect tab.overflows_horizontally(css(".pin-first"))
+  expect tab.is_visible("More columns to the right")
 }
