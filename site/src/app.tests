@@ -1,5 +1,6 @@
 import test_tabs { css, open_tab }
-import ./page_helpers { open_plan, open_small }
+import ./page_helpers { all_within, diwali_plan, open_plan, open_small }
+import ./rules/example { example_plan }
 import ./rules/gateways { Terms }
 import ./rules/helpers { gateway, shares_of }
 import ./rules/methods { Method, by_method }
@@ -55,6 +56,21 @@ test "the page fits a phone and a laptop" {
   for width in [360, 800, 1100] {
     tab.resize(width, 800)
     expect not tab.overflows_horizontally(css("html"))
+  }
+}
+
+test "at any width, nothing is off to one side unless the table says that it has more" {
+  set_time_limit(120s)
+  tab = open_plan(each(example_plan(), diwali_plan(), largest_plan()))
+  for width in [360, 600, 700, 800, 1100, 1280, 1920] {
+    tab.resize(width, 800)
+    expect not tab.overflows_horizontally(css("[role=tablist], .panel"))
+    expect not tab.overflows_horizontally(css("#gateways div:has(> table)"))
+    expect tab.is_visible("More columns to the right")
+      == tab.overflows_horizontally(css(".pin-first"))
+    if width >= 1100 {
+      expect all_within(tab, css("#compare :is(.name, .worst, .headroom)"), css(".pin-first"))
+    }
   }
 }
 
