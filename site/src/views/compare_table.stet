@@ -7,6 +7,7 @@ import ../format
 import ../rules/gateways { Gateway }
 import ../rules/traffic { max_surge, min_surge }
 import ../workspace
+import ./wide_table { WideTable }
 
 pub view CompareTable() {
   live entries = compare(workspace.plan, workspace.surge)
@@ -24,19 +25,27 @@ pub view CompareTable() {
       </hgroup>
       <button on.click={download(@entries)}><Icon name={icons.download}/>"Download CSV"</button>
     </header>
-    <data_table.Table table={@table} label="Splits compared" cards={false} class="pin-first">
-      view cell(summary, field) {
-        entry = @entries.get(summary.at) else return
-        match field {
-          "label" => <strong class="name" class.draft={entry.is_draft}>{summary.label}</strong>
-          "fewest_completed" => <strong class="worst">
-            {format.count(summary.fewest_completed)}
-          </strong>
-          "headroom" => <Headroom level={summary.headroom}/>
-          else => <Result entry={entry} position={field.to_int() else 0}/>
+    <WideTable box="results">
+      <data_table.Table
+        id="results"
+        table={@table}
+        label="Splits compared"
+        cards={false}
+        class="pin-first"
+      >
+        view cell(summary, field) {
+          entry = @entries.get(summary.at) else return
+          match field {
+            "label" => <strong class="name" class.draft={entry.is_draft}>{summary.label}</strong>
+            "fewest_completed" => <strong class="worst">
+              {format.count(summary.fewest_completed)}
+            </strong>
+            "headroom" => <Headroom level={summary.headroom}/>
+            else => <Result entry={entry} position={field.to_int() else 0}/>
+          }
         }
-      }
-    </data_table.Table>
+      </data_table.Table>
+    </WideTable>
     <p class="footnote">
       <b>"Worst case"</b> " is the fewest payments completed in any scenario. "
       <b>"Holds to"</b>

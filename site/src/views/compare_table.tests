@@ -1,4 +1,4 @@
-import test_tabs { BrowserTab, css, role }
+import test_tabs { BrowserTab, css, open_tab, role }
 import ../page_helpers { all_within, diwali_plan, open_plan, open_small, small_plan }
 
 with test_tabs
@@ -118,4 +118,67 @@ test "a large plan's table says that it has more columns" {
   tab = open_plan(diwali_plan())
   expect tab.overflows_horizontally(css(".pin-first"))
   expect tab.is_visible("More columns to the right")
+}
+
+// The scenarios whose cells show in full, clear of the columns that are pinned at either end.
+fn in_sight(tab: BrowserTab) -> List<Int> {
+  frame = tab.bounding_box(css(".pin-first"))
+  headers = tab.bounding_boxes(css("#compare thead th"))
+  cells = tab.bounding_boxes(css("#compare tbody tr:first-child .result"))
+  (left, right) =
+    (headers[0].x + headers[0].width, min(headers[headers.size - 2].x, frame.x + frame.width))
+  List
+    .filled_by(cells.size, at => Int(at))
+    .filter(at => cells[at].x > left - 1.0 and cells[at].x + cells[at].width < right + 1.0)
+}
+
+fn first_row_result(position: Int) -> Text {
+  css("#compare tbody tr:first-child > :nth-child({position + 2}) .result")
+}
+
+test "the signs scroll through every scenario, and each goes at its end of the table" {
+  set_time_limit(120s)
+  tab = open_plan(diwali_plan())
+  tab.resize(each(1280, 360), 800)
+  (left, right) = ("More columns to the left", "More columns to the right")
+  for (sign, other) in [(right, left), (left, right)] {
+    expect tab.is_visible(sign) and not tab.is_visible(other)
+    var seen = List<Int>()
+    for _ in 0..30 {
+      seen += in_sight(tab)
+      if not tab.is_visible(sign) { break }
+      tab.click(sign)
+    }
+
+    expect Set.of(seen).size == 11 and not tab.is_visible(sign)
+  }
+}
+
+test "the keyboard brings each scenario into sight" {
+  set_time_limit(120s)
+  tab = open_plan(diwali_plan())
+  tab.resize(each(1280, 360), 800)
+  tab.focus(first_row_result(0))
+  for position in 1..=10 {
+    tab.press("tab")
+    expect tab.is_focused(first_row_result(position)) and in_sight(tab).has(position)
+  }
+
+  for position in reverse 0..10 {
+    tab.press("shift+tab")
+    expect tab.is_focused(first_row_result(position)) and in_sight(tab).has(position)
+  }
+}
+
+test "the example's table fits and has no sign, until heavier traffic widens its cells" {
+  set_time_limit(120s)
+  tab = open_tab("/")
+
+  // The second width leaves room for the window's own scroll bar.
+  tab.resize(each(1280, 1263), 800)
+  for (traffic, has_more) in [("100", false), ("200", true), ("100", false)] {
+    tab.type("Traffic", traffic)
+    expect tab.overflows_horizontally(css(".pin-first")) == has_more
+    expect tab.is_visible(css(".more-columns")) == has_more
+  }
 }
