@@ -36,7 +36,8 @@ pub fn small_plan() -> Plan {
 // Any nine of its ten gateways are too few for the traffic.
 pub fn diwali_plan() -> Plan {
   terms = Terms { success_rate: 93, fee_rate: 1.5, flat_fee: 1 }
-  names = "Kaveri Narmada Godavari Teesta Chenab Yamuna Sutlej Tapti Mahanadi Krishna".words().list()
+  names =
+    "Kaveri Narmada Godavari Teesta Chenab Yamuna Sutlej Tapti Mahanadi Krishna".words().list()
   gateways = names.map(name => gateway(name, 12_500, Method.all, terms: terms))
   even = [10; 10]
   splits = List.filled_by(12, i => split("Diwali plan {i + 1}", even, even, even))
@@ -77,5 +78,6 @@ pub fn say_no(tab: BrowserTab) { tab.click(css(".confirm-buttons button:not(.dan
 // Whether every match is between the frame's left and right edges.
 pub fn all_within(tab: BrowserTab, target: Str, frame: Str) -> Bool {
   outer = tab.bounding_box(frame)
-  tab.bounding_boxes(target).all(box => box.x > outer.x - 1.0 and box.x + box.width < outer.x + outer.width + 1.0)
+  tab.bounding_boxes(target)
+    .all(box => box.x > outer.x - 1.0 and box.x + box.width < outer.x + outer.width + 1.0)
 }

@@ -13,7 +13,10 @@ helper watch(selector: Str) {
   pub var span = Span {}
 
   task follow {
-    await page.watch_rect(selector, rect => @span = rect.map(it => Span { left: it.x, width: it.width }) else Span {})
+    await page.watch_rect(
+      selector,
+      rect => @span = rect.map(it => Span { left: it.x, width: it.width }) else Span {},
+    )
   }
 }
 
@@ -29,10 +32,13 @@ pub view WideTable(box: Str, children: view()) {
 
   // Moves by as many whole columns as fit in half the box, or else by one.
   fn scroll(direction: F64) {
-    steps = document.query_selector_all("#{box} thead th + th").list()
+    steps = document.query_selector_all("#{box} thead th + th")
+      .list()
       .map(header => (header.get_bounding_client_rect().x - @first.span.right()) * direction)
       .filter(distance => distance >= 1.0)
-    step = steps.filter(it => it <= @frame.span.width / 2.0).max() else steps.min() else @frame.span.width
+    step = steps.filter(it => it <= @frame.span.width / 2.0).max()
+      else steps.min()
+      else @frame.span.width
     document.get_element_by_id(box)?.scroll_by(left: step * direction)
   }
 
