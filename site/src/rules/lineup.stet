@@ -19,13 +19,15 @@ pub fn GatewayChange.applied_to(self, gateways: [Gateway]) -> List<Gateway> {
 // A share above 0% is left with no gateway, or with one that doesn't support its type.
 pub spec fn GatewayChange.takes_from(self, shares: Shares) -> Bool {
   any method: Method {
-    any i, share in shares.at(method) {
-      match self {
-        :remove(at) => i == at and share.percent > 0
-        :update(at, gateway) => i == at and share.percent > 0 and not gateway.supports(method)
-        :add(_) => false
-      }
-    }
+    any i, share in shares.at(method) { share.percent > 0 and @drops(i, method) }
+  }
+}
+
+spec fn GatewayChange.drops(self, position: Int, method: Method) -> Bool {
+  match self {
+    :remove(at) => position == at
+    :update(at, gateway) => position == at and not gateway.supports(method)
+    :add(_) => false
   }
 }
 
@@ -86,6 +88,9 @@ fn GatewayChange.lined_up(
   method: Method,
 ) -> List<Share> {
   proved require fits(shares, gateways, method)
+  claim result.size >= shares.size and every i, share in shares {
+    if @drops(i, method) { result[i].percent == 0 } else { result[i].percent >= share.percent }
+  }
 
   var after = @adapt_one(shares, gateways, method)
   if self is :remove(at) { after.insert(at, Share {}) }

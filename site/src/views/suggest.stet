@@ -89,6 +89,7 @@ fn climb(asked: Search, start: Shares) -> Shares {
   at_start = asked.figures(start)
   var best = start, score = asked.score(start, at_start)
   for _ in 0..max_passes {
+    // The score never rises, which is all that `score_is_fair` needs.
     invariant all_fit(best, asked.gateways)
       and score == asked.score(best, at_start)
       and score <= asked.score(start, at_start)
