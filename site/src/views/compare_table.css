@@ -1,5 +1,7 @@
 .name { display: block; width: max-content; max-width: min(13rem, 24vw); white-space: normal; overflow-wrap: anywhere; }
-.name.draft { font-style: italic; font-weight: 500; color: var(--primary-text); }
+
+/* "(unsaved)" wraps, so that an edit pushes no column out of sight. */
+.name.draft { width: auto; min-width: 4.5rem; font-style: italic; font-weight: 500; color: var(--primary-text); }
 
 .result {
   display: grid;

@@ -182,3 +182,10 @@ test "the example's table fits and has no sign, until heavier traffic widens its
     expect tab.is_visible(css(".more-columns")) == has_more
   }
 }
+
+test "the example's table still fits once it has an unsaved row" {
+  tab = open_tab("/")
+  tab.click("Lock Kaveri’s card share")
+  expect tab.texts(css("#compare .name.draft")) == ["Last Diwali (unsaved)"]
+  expect not tab.overflows_horizontally(css(".pin-first"))
+}
