@@ -13,7 +13,7 @@
 /* A narrower window has no room to pin the last two columns as well as the first. */
 @media (min-width: 60rem) {
   .wide-table :global(.pin-first) { scroll-padding-right: calc(var(--next-to-last-width) + var(--last-width)); }
-  .wide-table :global(tr > :nth-last-child(-n + 2)) { position: sticky; right: 0; background: var(--row-background, var(--background)) padding-box; }
+  .wide-table :global(tr > :nth-last-child(-n + 2)) { position: sticky; right: 0; background: var(--row-background, var(--background)); }
   .wide-table :global(tr > :nth-last-child(2)) { right: var(--last-width); }
-  .more-right :global(tr > :nth-last-child(2)) { box-shadow: inset 1px 0 var(--border), -8px 0 8px -6px rgb(0 0 0 / 25%); }
+  .more-right :global(td:nth-last-child(2)) { box-shadow: inset 1px 0 var(--border), -8px 0 8px -6px rgb(0 0 0 / 25%); }
 }
