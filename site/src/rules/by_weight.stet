@@ -1,7 +1,7 @@
 // What it means for rounds of routing to go by weight. Each round is judged only by those before
 // it. Nothing here runs, and routing.stet is proved against it.
 import ./apportion { is_apportioned, is_fair }
-import ./methods { Counts, Method }
+import ./methods { Counts, Method, leaving_out }
 import ./routing { Lane, Offer, Round }
 
 // What one gateway has taken of one type, over some rounds.
@@ -24,10 +24,11 @@ pub spec fn waiting_after(rounds: [Round], offered: Counts, method: Method) -> I
   offered.at(method) - rounds.sum(round => placed_in(round, method))
 }
 
-// After the first round, a gateway that's full has no weight.
+// After the first round, a gateway has no weight if it's full, or has that type out.
 pub spec fn weights_after(rounds: [Round], lanes: [Lane], method: Method) -> [Int] {
   range_list(0, lanes.size).map(i => {
-    is_passed_over = rounds.size > 0 and room_after(rounds, lanes[i].capacity, i) == 0
+    is_passed_over = rounds.size > 0
+      and (room_after(rounds, lanes[i].capacity, i) == 0 or lanes[i].types_out.at(method))
     if is_passed_over { 0 } else { lanes[i].weights.at(method) }
   })
 }
@@ -47,7 +48,7 @@ pub spec fn is_admitted(taken: Counts, sent: Counts, room: Int) -> Bool {
 }
 
 // A round divides by weight all that the earlier ones left waiting, and each gateway takes what it
-// has room for.
+// has room for, of the types that it doesn't have out.
 pub spec fn is_next_round(
   round: [Offer],
   earlier: [Round],
@@ -64,7 +65,11 @@ pub spec fn is_next_round(
       )
     })
     and every i, offer in round {
-      is_admitted(offer.taken, offer.sent, room_after(earlier, lanes[i].capacity, i))
+      is_admitted(
+        offer.taken,
+        leaving_out(offer.sent, lanes[i].types_out),
+        room_after(earlier, lanes[i].capacity, i),
+      )
     }
 }
 

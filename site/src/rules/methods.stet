@@ -36,3 +36,16 @@ pub fn minus(a: Counts, b: Counts) -> Counts { by_method(method => a.at(method) 
 pub fn none_negative(counts: Counts) -> Bool {
   counts.card >= 0 and counts.bank >= 0 and counts.wallet >= 0
 }
+
+// Some of the payment types.
+pub type Methods = ByMethod<Bool>
+
+pub const no_methods: Methods = ByMethod { card: false, bank: false, wallet: false }
+
+pub fn leaving_out(counts: Counts, left_out: Methods) -> Counts {
+  Counts {
+    card: if left_out.card { 0 } else { counts.card },
+    bank: if left_out.bank { 0 } else { counts.bank },
+    wallet: if left_out.wallet { 0 } else { counts.wallet },
+  }
+}

@@ -6,12 +6,20 @@ import ./by_weight {
   are_filled_by, go_by_weight, is_admitted, is_next_round, placed_in, room_after, sent_in,
   waiting_after, weights_after,
 }
-import ./methods { Counts, Method, by_method, minus, no_payments, none_negative, plus, total }
+import ./methods {
+  Counts, Method, Methods, by_method, leaving_out, minus, no_methods, no_payments, none_negative,
+  plus, total,
+}
 
 part proofs/routing
 
-// A gateway as routing sees it.
-pub data Lane { capacity: Int, weights: Counts, received: Counts = no_payments }
+// A gateway as routing sees it. It's sent its own share of a type that's out, and takes none.
+pub data Lane {
+  capacity: Int,
+  weights: Counts,
+  types_out: Methods = no_methods,
+  received: Counts = no_payments,
+}
 
 // What one gateway was sent in one round, and how much of that it took.
 pub data Offer { sent: Counts, taken: Counts }
@@ -25,11 +33,15 @@ pub fn Offer.refused(self) -> Int { total(@sent) - total(@taken) }
 
 pub fn Lane.room(self) -> Int { @capacity - total(@received) }
 
+pub fn Lane.accepts(self, method: Method) -> Bool {
+  @weights.at(method) > 0 and not @types_out.at(method)
+}
+
 pub spec fn Lane.is_sound(self) -> Bool {
   none_negative(@weights)
     and none_negative(@received)
     and total(@received) <= @capacity
-    and every method: Method { @weights.at(method) > 0 or @received.at(method) == 0 }
+    and every method: Method { @accepts(method) or @received.at(method) == 0 }
 }
 
 // The payments of one type that have been placed or are still waiting.
@@ -40,7 +52,10 @@ pub spec fn accounted(lanes: [Lane], waiting: Counts, method: Method) -> Int {
 // The lanes are the same ones as before, and each is within its limits.
 pub spec fn are_filled_from(lanes: [Lane], before: [Lane]) -> Bool {
   lanes.size == before.size and every i, lane in lanes {
-    lane.is_sound() and lane.capacity == before[i].capacity and lane.weights == before[i].weights
+    lane.is_sound()
+      and lane.capacity == before[i].capacity
+      and lane.weights == before[i].weights
+      and lane.types_out == before[i].types_out
   }
 }
 
@@ -86,7 +101,7 @@ pub fn route(offered: Counts, empty_lanes: [Lane]) -> Routing {
 }
 
 pub fn Lane.can_take(self, waiting: Counts) -> Bool {
-  @room() > 0 and Method.all.any(method => waiting.at(method) > 0 and @weights.at(method) > 0)
+  @room() > 0 and Method.all.any(method => waiting.at(method) > 0 and @accepts(method))
 }
 
 fn play_round(edit lanes: List<Lane>, edit waiting: Counts, is_spill: Bool) -> Round {
@@ -126,15 +141,17 @@ fn play_round(edit lanes: List<Lane>, edit waiting: Counts, is_spill: Bool) -> R
 
     invariant total(waiting) <= total(old waiting)
     invariant every done in 0..i {
-      if total(portions[done]) > 0 and (old lanes)[done].room() > 0 {
-        total(waiting) < total(old waiting)
-      }
+      if (old lanes)[done].can_take(portions[done]) { total(waiting) < total(old waiting) }
     }
 
     invariant round.size == i
     invariant every done, offer in round {
       offer.sent == portions[done]
-        and is_admitted(offer.taken, offer.sent, room_in((old lanes)[done]))
+        and is_admitted(
+          offer.taken,
+          leaving_out(offer.sent, (old lanes)[done].types_out),
+          room_in((old lanes)[done]),
+        )
     }
 
     invariant every done, offer in round {
@@ -148,7 +165,7 @@ fn play_round(edit lanes: List<Lane>, edit waiting: Counts, is_spill: Bool) -> R
       waiting.at(method) == (old waiting).at(method) - placed_in(round, method)
     }
 
-    taken = admit(sent, lanes[i].room())
+    taken = admit(leaving_out(sent, lanes[i].types_out), lanes[i].room())
     lanes[i].received = plus(lanes[i].received, taken)
     waiting = minus(waiting, taken)
     round.push(Offer { sent, taken })
@@ -161,7 +178,7 @@ fn play_round(edit lanes: List<Lane>, edit waiting: Counts, is_spill: Bool) -> R
   round
 }
 
-// What each lane is sent. A spill passes over the lanes that are full.
+// What each lane is sent. A spill passes over the lanes that are full, or have that type out.
 fn divide(waiting: Counts, lanes: [Lane], is_spill: Bool) -> List<Counts> {
   proved require none_negative(waiting) and every lane in lanes { lane.is_sound() }
   claim result.size == lanes.size
@@ -172,7 +189,7 @@ fn divide(waiting: Counts, lanes: [Lane], is_spill: Bool) -> List<Counts> {
   }
 
   claim if is_spill and lanes.any(lane => lane.can_take(waiting)) {
-    any i, sent in result { total(sent) > 0 and lanes[i].room() > 0 }
+    any i, sent in result { lanes[i].can_take(sent) }
   }
 
   claim every method: Method {
@@ -184,8 +201,11 @@ fn divide(waiting: Counts, lanes: [Lane], is_spill: Bool) -> List<Counts> {
   }
 
   parts = by_method(method => {
-    weights =
-      lanes.map(lane => if is_spill and lane.room() == 0 { 0 } else { lane.weights.at(method) })
+    weights = lanes.map(lane => {
+      is_passed_over = is_spill and (lane.room() == 0 or lane.types_out.at(method))
+      if is_passed_over { 0 } else { lane.weights.at(method) }
+    })
+
     prove weights == open_weights(lanes, method, is_spill)
     apportion(waiting.at(method), weights)
   })

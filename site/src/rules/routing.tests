@@ -30,11 +30,37 @@ test "the payment types share one capacity, in proportion" {
   expect routing.lanes[0].received == Counts { card: 300, bank: 150, wallet: 50 }
 }
 
+const cards_out = Methods { ..no_methods, card: true }
+
+test "a type that's out overflows, and later rounds skip its gateway for it" {
+  lanes = [
+    Lane { ..card_lane(900, 50), types_out: cards_out },
+    card_lane(450, 30),
+    card_lane(900, 20),
+  ]
+  routing = route(cards(1000), lanes)
+  expect routing.first_round.map(offer => offer.refused()) == [500, 0, 0]
+  expect routing.spills.map(round => round.map(offer => offer.sent.card))
+    == [[0, 300, 200], [0, 0, 150]]
+  expect loads(routing) == [0, 450, 550]
+}
+
+test "a type that's out takes no room from the others" {
+  lane = Lane {
+    capacity: 200,
+    weights: Counts { card: 100, bank: 100, wallet: 100 },
+    types_out: cards_out,
+  }
+
+  routing = route(Counts { card: 600, bank: 300, wallet: 100 }, [lane])
+  expect routing.lanes[0].received == Counts { card: 0, bank: 150, wallet: 50 }
+}
+
 test "with no gateways, everything is turned away" {
   expect route(cards(5), []).turned_away == cards(5)
 }
 
-data Draw { capacity: u8, weights: [u8; 3] }
+data Draw { capacity: u8, weights: [u8; 3], is_out: [Bool; 3] = [false; 3] }
 
 // Each of at most five rounds rounds twice, once to divide and once to admit.
 const max_rounding = 10.0
@@ -56,8 +82,10 @@ fn model(offered: [u8; 3], draws: [Draw], whole_rounds: [Round]) -> List<[F64; 3
     pool = copy waiting
     for i in open {
       sent = List.filled_by(3, m => {
-        whole = open.sum(other => Int(draws[other].weights[m]))
-        if whole == 0 { 0.0 } else { pool[m] * F64(draws[i].weights[m]) / F64(whole) }
+        sharing = open.filter(other => round == 0 or not draws[other].is_out[m])
+        whole = sharing.sum(other => Int(draws[other].weights[m]))
+        if whole == 0 or draws[i].is_out[m] { return 0.0 }
+        pool[m] * F64(draws[i].weights[m]) / F64(whole)
       })
 
       fraction = if sent.sum() > max(rooms[i], 0.0) { rooms[i] / sent.sum() } else { 1.0 }
@@ -75,6 +103,7 @@ fn expect_match(offered: [u8; 3], draws: [Draw]) {
   lanes = draws.map(draw => Lane {
     capacity: Int(draw.capacity) * 1000,
     weights: by_method(method => Int(draw.weights[Int(method)])),
+    types_out: by_method(method => draw.is_out[Int(method)]),
   })
 
   routing = route(by_method(method => Int(offered[Int(method)]) * 1000), lanes)
@@ -89,6 +118,7 @@ fn expect_match(offered: [u8; 3], draws: [Draw]) {
 
 test "routing matches a model in real numbers" (offered: [u8; 3], draws: [Draw; 4]) {
   expect_match(offered, draws)
+  expect_match(offered, draws.map(draw => Draw { ..draw, is_out: [false; 3] }))
 }
 
 test "a gateway that rounding leaves two payments short of full is sent overflow" {

@@ -1,7 +1,11 @@
 part of routing
 
 spec fn open_weights(lanes: [Lane], method: Method, is_spill: Bool) -> [Int] {
-  lanes.map(lane => if is_spill and room_in(lane) == 0 { 0 } else { lane.weights.at(method) })
+  lanes.map(lane => if is_spill and (room_in(lane) == 0 or lane.types_out.at(method)) {
+    0
+  } else {
+    lane.weights.at(method)
+  })
 }
 
 spec fn room_in(lane: Lane) -> Int {
@@ -19,7 +23,9 @@ spec fn is_round_for(round: [Offer], lanes: [Lane], waiting: Counts, is_spill: B
         open_weights(lanes, method, is_spill),
       )
     })
-    and every i, offer in round { is_admitted(offer.taken, offer.sent, room_in(lanes[i])) }
+    and every i, offer in round {
+      is_admitted(offer.taken, leaving_out(offer.sent, lanes[i].types_out), room_in(lanes[i]))
+    }
 }
 
 // A round that's right for the lanes as they stand is right after the rounds that led to them.
