@@ -3,6 +3,7 @@ import csv
 import fields
 import ./format { hundredths }
 import ./rules/drill { headroom, run_drill }
+import ./rules/faults { only_down }
 import ./rules/gateways { Gateway }
 import ./rules/outcome { Totals, play }
 import ./rules/plan { Plan, Split }
@@ -62,9 +63,11 @@ spec fn describes(entry: Entry, split: Split, plan: Plan, surge: Surge) -> Bool 
   entry.split == split.name
     and summary.label == (if entry.is_draft { "{split.name} (unsaved)" } else { split.name })
     and entry.totals.size == gateways.size + 1
-    and entry.totals[0] == play(traffic, surge, gateways, shares, none).totals()
+    and entry.totals[0]
+      == play(traffic, surge, gateways, shares, only_down(none, gateways)).totals()
     and (every down in 0..gateways.size {
-      entry.totals[down + 1] == play(traffic, surge, gateways, shares, down).totals()
+      entry.totals[down + 1]
+        == play(traffic, surge, gateways, shares, only_down(down, gateways)).totals()
     })
     and summary.fewest_completed == run_drill(traffic, surge, gateways, shares).fewest_completed()
     and summary.headroom

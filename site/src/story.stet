@@ -67,15 +67,16 @@ pub fn steps(gateways: [Gateway], outcome: Outcome) -> List<Text> {
 
 fn opening(gateways: [Gateway], outcome: Outcome) -> Text {
   var sentences = List<Text>()
-  if outcome.down is some(at) {
+  for at, gateway in gateways {
+    if not outcome.is_down(at) { continue }
     sentences.push(match outcome.first_round[at].refused() {
-      0 => "{gateways[at].name} is down, but had no traffic to lose."
-      lost => "{gateways[at].name} is down, so its share of {count(lost)} has to go elsewhere."
+      0 => "{gateway.name} is down, but had no traffic to lose."
+      lost => "{gateway.name} is down, so its share of {count(lost)} has to go elsewhere."
     })
   }
 
   for i, offer in outcome.first_round {
-    if outcome.down != i and offer.refused() > 0 {
+    if not outcome.is_down(i) and offer.refused() > 0 {
       sentences.push(
         "{gateways[i].name}’s own share is {count(offer.refused())} over its capacity."
       )
@@ -99,12 +100,12 @@ fn spill(gateways: [Gateway], round: Round) -> Text {
 
 // Why payments of one type were turned away, and what would help.
 pub fn advice(gateways: [Gateway], outcome: Outcome, method: Method) -> Text {
-  working = names_where(gateways, i => outcome.down != i and gateways[i].supports(method))
+  working = names_where(gateways, i => not outcome.is_down(i) and gateways[i].supports(method))
   if working.is_empty() { return "No working gateway supports this type." }
 
   idle = names_where(gateways, i => {
     has_room = all_types(outcome.work[i]).received() < gateways[i].capacity
-    outcome.down != i and gateways[i].supports(method) and has_room
+    not outcome.is_down(i) and gateways[i].supports(method) and has_room
   })
 
   if idle.is_empty() {

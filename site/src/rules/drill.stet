@@ -1,4 +1,5 @@
 // A drill plays a split in normal running, and then with each gateway knocked out in turn.
+import ./faults { only_down }
 import ./gateways { Gateway }
 import ./methods { total }
 import ./outcome { Outcome, keeps_the_brief, play }
@@ -9,18 +10,23 @@ pub data Drill { normal: Outcome, outages: List<Outcome> }
 
 pub fn run_drill(traffic: Traffic, surge: Surge, gateways: [Gateway], shares: Shares) -> Drill {
   require all_fit(shares, gateways)
-  claim result.normal.down is none and result.outages.size == gateways.size
-  claim every i, outage in result.outages { outage.down == i }
+  claim result.normal.faults == only_down(none, gateways) and result.outages.size == gateways.size
+  claim every i, outage in result.outages { outage.faults == only_down(i, gateways) }
   claim keeps_the_brief(result.normal, gateways)
   claim every outage in result.outages { keeps_the_brief(outage, gateways) }
 
   // Each scenario is just what `play` gives, so all that's claimed there holds of it.
-  claim result.normal == play(traffic, surge, gateways, shares, none)
-  claim every i, outage in result.outages { outage == play(traffic, surge, gateways, shares, i) }
+  claim result.normal == play(traffic, surge, gateways, shares, only_down(none, gateways))
+  claim every i, outage in result.outages {
+    outage == play(traffic, surge, gateways, shares, only_down(i, gateways))
+  }
 
   Drill {
-    normal: play(traffic, surge, gateways, shares, none),
-    outages: List.filled_by(gateways.size, i => play(traffic, surge, gateways, shares, i)),
+    normal: play(traffic, surge, gateways, shares, only_down(none, gateways)),
+    outages: List.filled_by(
+      gateways.size,
+      i => play(traffic, surge, gateways, shares, only_down(i, gateways)),
+    ),
   }
 }
 

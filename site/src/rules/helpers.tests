@@ -1,5 +1,6 @@
 // Small gateways and shares for the tests to build on.
-import ./gateways { FlatFee, Gateway, PerMinute, Rate, Terms }
+import ./faults { Fault, Impairment, KeptPercent, Points }
+import ./gateways { FlatFee, Gateway, Hundredths, PerMinute, Rate, Terms }
 import ./methods { Method, by_method }
 import ./shares { Share, Shares }
 import ./traffic { Demand, Traffic }
@@ -40,4 +41,34 @@ pub fn card_shares(percents: [Int], locked: List<Int> = []) -> Shares {
 pub fn card_traffic(per_minute: PerMinute) -> Traffic {
   idle = Demand { per_minute: 0, average_rupees: 100 }
   Traffic { card: Demand { ..idle, per_minute }, bank: idle, wallet: idle }
+}
+
+pub fn impaired(
+  keeps: KeptPercent? = none,
+  out: List<Method> = [],
+  falls: Points? = none,
+) -> Fault {
+  :up(Impairment {
+    capacity_percent: keeps,
+    types_out: by_method(method => out.has(method)),
+    success_fall: falls,
+  })
+}
+
+// The gateways, shares and traffic that the tests of incidents start from.
+pub fn abc_gateways() -> List<Gateway> {
+  [("A", 8000, 1), ("B", 6000, 2), ("C", 6000, 3)].map(((name, capacity, fee)) => {
+    terms = Terms { success_rate: 90, fee_rate: 0, flat_fee: Hundredths.units(fee * 100) }
+    gateway(name, capacity, [:card, :bank], terms: terms)
+  })
+}
+
+pub fn abc_shares() -> Shares {
+  Shares { ..card_shares([50, 30, 20]), bank: shares_of([50, 30, 20]) }
+}
+
+pub fn abc_traffic() -> Traffic {
+  var traffic = card_traffic(6000)
+  traffic.bank.per_minute = 4000
+  traffic
 }

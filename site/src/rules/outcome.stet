@@ -1,8 +1,9 @@
-// What becomes of a minute's payments, with every gateway up or with one down. All the figures on
-// the page come from `play`, so the rules of the specification are claimed there.
+// What becomes of a minute's payments, whatever faults the gateways have. All the figures on the
+// page come from `play`, so the rules of the specification are claimed there.
 import ./by_weight { go_by_weight, taken_by }
+import ./faults { Fault }
 import ./gateways { Gateway }
-import ./methods { ByMethod, Counts, Method, by_method, no_payments, plus, total }
+import ./methods { ByMethod, Counts, Method, by_method, leaving_out, no_payments, plus, total }
 import ./routing { Lane, Round, accounted, route }
 import ./shares { Shares, all_fit }
 import ./traffic { Surge, Traffic }
@@ -24,7 +25,7 @@ pub fn all_types(work: Work) -> Tally {
 }
 
 pub data Outcome {
-  down: Size?,
+  faults: List<Fault>,
   offered: Counts,
   work: List<Work>,
   turned_away: Counts,
@@ -55,10 +56,10 @@ pub fn play(
   surge: Surge,
   gateways: [Gateway],
   shares: Shares,
-  down: Size?,
+  take faults: List<Fault>,
 ) -> Outcome {
-  proved require all_fit(shares, gateways)
-  claim result.work.size == gateways.size and result.down == down
+  proved require all_fit(shares, gateways) and faults.size == gateways.size
+  claim result.work.size == gateways.size and result.faults == faults
   claim every method: Method {
     result.offered.at(method) == traffic.at(method).offered(surge)
   }
@@ -86,16 +87,22 @@ pub fn play(
   claim every i, gateway in gateways { all_types(result.work[i]).received() <= gateway.capacity }
 
   // A gateway that's down receives nothing, whatever its shares and locks.
-  claim every i, work in result.work { down != i or all_types(work).received() == 0 }
+  claim every i, work in result.work { faults[i] != :down or all_types(work).received() == 0 }
+
+  // Nor does one that's up receive a type that's out, or more than the capacity that it has left.
+  claim every i, work in result.work { respects(work, faults[i], gateways[i]) }
 
   // Together, those are the brief's rules.
   claim keeps_the_brief(result, gateways)
 
-  // No customer is turned away while a working gateway that has a share of their type has room.
+  // No customer is turned away while a working gateway that has a share of their type, and doesn't
+  // have it out, has room.
   claim every i, gateway in gateways {
     every method: Method {
-      if result.turned_away.at(method) > 0 and down != i and shares.at(method)[i].percent > 0 {
-        all_types(result.work[i]).received() == gateway.capacity
+      if result.turned_away.at(method) > 0
+          and not faults[i].types_out().at(method)
+          and shares.at(method)[i].percent > 0 {
+        all_types(result.work[i]).received() == faults[i].capacity_left(gateway.capacity)
       }
     }
   }
@@ -110,22 +117,24 @@ pub fn play(
   // Payments and their overflow are divided by the shares, and a gateway gets nothing else.
   claim follows_shares(result, gateways, shares)
 
-  // Each gateway completes payments, and charges for them, by its own terms for their type.
-  claim every i, gateway in gateways { follows_terms(result.work[i], gateway, traffic) }
+  // Each gateway completes payments, and charges for them, by its own terms for their type, less
+  // any fall in its success.
+  claim every i, gateway in gateways { follows_terms(result.work[i], gateway, faults[i], traffic) }
 
   offered = by_method(method => traffic.at(method).offered(surge))
   lanes = List.filled_by(gateways.size, i => Lane {
-    capacity: if down == i { 0 } else { gateways[i].capacity },
+    capacity: faults[i].capacity_left(gateways[i].capacity),
     weights: by_method(method => Int(shares.at(method)[i].percent)),
+    types_out: faults[i].types_out(),
   })
 
-  prove lanes == lanes_for(gateways, shares, down)
+  prove lanes == lanes_for(gateways, shares, faults)
   routing = route(offered, lanes)
-  work = process_all(gateways, routing.lanes, traffic)
+  work = process_all(gateways, faults, routing.lanes, traffic)
   proof totals_agree(work)
 
   Outcome {
-    down,
+    faults,
     offered,
     work,
     turned_away: routing.turned_away,
@@ -135,19 +144,33 @@ pub fn play(
   }
 }
 
-// The brief's three rules under one name, for the callers of `play` to claim.
+// The brief's three rules, and an incident's, under one name, for the callers of `play` to claim.
 pub spec fn keeps_the_brief(outcome: Outcome, gateways: [Gateway]) -> Bool {
   opaque
   outcome.work.size == gateways.size
+    and outcome.faults.size == gateways.size
     and (every method: Method {
       handled(outcome.work, method) + outcome.turned_away.at(method) == outcome.offered.at(method)
     })
     and every i, work in outcome.work {
       load = received_of(work, :card) + received_of(work, :bank) + received_of(work, :wallet)
-      load <= gateways[i].capacity and (outcome.down != i or load == 0) and every method: Method {
-        gateways[i].supports(method) or received_of(work, method) == 0
-      }
+      load <= gateways[i].capacity
+        and respects(work, outcome.faults[i], gateways[i])
+        and every method: Method {
+          gateways[i].supports(method) or received_of(work, method) == 0
+        }
     }
+}
+
+spec fn respects(work: Work, fault: Fault, gateway: Gateway) -> Bool {
+  load = received_of(work, :card) + received_of(work, :bank) + received_of(work, :wallet)
+  match fault {
+    :down => load == 0
+    :up(impairment) => load * 100 <= gateway.capacity * (impairment.capacity_percent else 100)
+      and every method: Method {
+        not impairment.types_out.at(method) or received_of(work, method) == 0
+      }
+  }
 }
 
 spec fn received_of(work: Work, method: Method) -> Int {
@@ -162,34 +185,35 @@ pub spec fn handled(works: [Work], method: Method) -> Int {
 pub spec fn follows_shares(outcome: Outcome, gateways: [Gateway], shares: Shares) -> Bool {
   opaque
   rounds = [outcome.first_round] + outcome.spills
-  go_by_weight(rounds, outcome.offered, lanes_for(gateways, shares, outcome.down))
+  go_by_weight(rounds, outcome.offered, lanes_for(gateways, shares, outcome.faults))
     and every i, work in outcome.work {
       every method: Method { received_of(work, method) == taken_by(rounds, i, method) }
     }
 }
 
-// A gateway's weights are its shares, locked or not, and one that's down has no capacity.
-spec fn lanes_for(gateways: [Gateway], shares: Shares, down: Size?) -> [Lane] {
+// A gateway's weights are its shares, locked or not, whatever its fault.
+spec fn lanes_for(gateways: [Gateway], shares: Shares, faults: [Fault]) -> [Lane] {
   range_list(0, gateways.size).map(i => Lane {
-    capacity: if down is some(at) and at == i { 0 } else { gateways[i].capacity },
+    capacity: faults[i].capacity_left(gateways[i].capacity),
     weights: Counts {
       card: shares.card[i].percent,
       bank: shares.bank[i].percent,
       wallet: shares.wallet[i].percent,
     },
+    types_out: faults[i].types_out(),
   })
 }
 
 // What completes is the success rate of what was received, to the nearest payment. The cost is the
 // fee on each of those, to the nearest paisa.
-pub spec fn follows_terms(work: Work, gateway: Gateway, traffic: Traffic) -> Bool {
+pub spec fn follows_terms(work: Work, gateway: Gateway, fault: Fault, traffic: Traffic) -> Bool {
   opaque
   every method: Method {
     tally = work.at(method)
     if gateway.terms.at(method) is some(terms) {
       received = tally.completed + tally.failed
       fee = terms.exact_fee(traffic.at(method).average_rupees)
-      -5000 < tally.completed * 10_000 - received * terms.success_rate.units <= 5000
+      -5000 < tally.completed * 10_000 - received * fault.lowered(terms).success_rate.units <= 5000
         and -50 < tally.cost * 100 - tally.completed * fee <= 50
     } else {
       tally == Tally {}
@@ -214,8 +238,13 @@ spec fn accounts_for(work: Work, received: Counts) -> Bool {
   }
 }
 
-fn process_all(gateways: [Gateway], lanes: [Lane], traffic: Traffic) -> List<Work> {
-  proved require lanes.size == gateways.size
+fn process_all(
+  gateways: [Gateway],
+  faults: [Fault],
+  lanes: [Lane],
+  traffic: Traffic,
+) -> List<Work> {
+  proved require lanes.size == gateways.size and faults.size == gateways.size
   proved require every i, lane in lanes {
     every method: Method {
       lane.received.at(method) >= 0
@@ -229,24 +258,26 @@ fn process_all(gateways: [Gateway], lanes: [Lane], traffic: Traffic) -> List<Wor
     handled(result, method) == accounted(lanes, no_payments, method)
   }
 
-  claim every i, work in result { follows_terms(work, gateways[i], traffic) }
+  claim every i, work in result { follows_terms(work, gateways[i], faults[i], traffic) }
 
   var works = List<Work>()
-  for at, lane in lanes { works.push(process(gateways[at], lane.received, traffic)) }
+  for at, lane in lanes {
+    works.push(process(gateways[at], faults[at], lane.received, traffic))
+  }
 
   works
 }
 
-fn process(gateway: Gateway, received: Counts, traffic: Traffic) -> Work {
+fn process(gateway: Gateway, fault: Fault, received: Counts, traffic: Traffic) -> Work {
   proved require every method: Method {
     received.at(method) >= 0 and (gateway.supports(method) or received.at(method) == 0)
   }
 
-  claim accounts_for(result, received) and follows_terms(result, gateway, traffic)
+  claim accounts_for(result, received) and follows_terms(result, gateway, fault, traffic)
 
   by_method(method => {
     terms = gateway.terms.at(method) else return Tally {}
-    completed = terms.completed(received.at(method))
+    completed = fault.lowered(terms).completed(received.at(method))
     Tally {
       completed,
       failed: received.at(method) - completed,
@@ -260,16 +291,24 @@ pub fn Outcome.spilled_in(self, gateway: Size) -> Int {
   @spills.sum(round => total(round[gateway].taken))
 }
 
-// How much was sent its way that it couldn't take.
+pub fn Outcome.is_down(self, gateway: Size) -> Bool { @faults[gateway] == :down }
+
+// How much of its own share it had no room for. A type that's out isn't refused for want of room.
+pub fn Outcome.own_excess(self, gateway: Size) -> Int {
+  offer = @first_round[gateway]
+  total(leaving_out(offer.sent, @lanes[gateway].types_out)) - total(offer.taken)
+}
+
+// How much was sent its way that it had no room for.
 pub fn Outcome.refused(self, gateway: Size) -> Int {
-  @first_round[gateway].refused() + @spills.sum(round => round[gateway].refused())
+  @own_excess(gateway) + @spills.sum(round => round[gateway].refused())
 }
 
 // Overflow isn't sent to a full gateway. So one that fills exactly refuses nothing, even if more of
 // its types is left to place.
 pub fn Outcome.is_passed_by(self, gateway: Size) -> Bool {
   lane = @lanes[gateway]
-  if @down == gateway or lane.room() > 0 or @refused(gateway) > 0 { return false }
+  if @is_down(gateway) or lane.room() > 0 or @refused(gateway) > 0 { return false }
 
   var left = @turned_away
   for round in reverse @spills {
@@ -277,12 +316,12 @@ pub fn Outcome.is_passed_by(self, gateway: Size) -> Bool {
     for offer in round { left = plus(left, offer.taken) }
   }
 
-  Method.all.any(method => lane.weights.at(method) > 0 and left.at(method) > 0)
+  Method.all.any(method => lane.accepts(method) and left.at(method) > 0)
 }
 
 // A gateway is swamped if it's up, and had no room for some of what was due to it.
 pub fn Outcome.is_swamped(self, gateway: Size) -> Bool {
-  (@down != gateway and @refused(gateway) > 0) or @is_passed_by(gateway)
+  (not @is_down(gateway) and @refused(gateway) > 0) or @is_passed_by(gateway)
 }
 
 pub fn Outcome.swamped_count(self) -> Int {

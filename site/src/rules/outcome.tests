@@ -1,6 +1,9 @@
 import ./drill { run_drill }
+import ./faults { Impairment, no_fault, only_down }
 import ./gateways { Terms }
-import ./helpers { card_traffic, gateway, shares_of }
+import ./helpers {
+  abc_gateways, abc_shares, abc_traffic, card_traffic, gateway, impaired, shares_of,
+}
 import ./shares { Share }
 import ./traffic { Demand }
 
@@ -24,7 +27,7 @@ fn played(down: Size?, surge: Surge = 100) -> Outcome {
   }
 
   if not all_fit(shares, gateways) { panic("the test's shares don't fit") }
-  play(traffic, surge, gateways, shares, down)
+  play(traffic, surge, gateways, shares, only_down(down, gateways))
 }
 
 test "in normal running, only a type that nobody supports is turned away" {
@@ -49,6 +52,70 @@ test "a gateway that's exactly full isn't swamped, if none of its types overflow
   outcome = played(none, surge: 125)
   expect all_types(outcome.work[0]).received() == 1000 and not outcome.is_swamped(0)
   expect played(none, surge: 130).is_swamped(0)
+}
+
+// A's card share is locked, which changes nothing.
+fn played_with(faults: [Fault; 3], gateways: List<Gateway> = abc_gateways()) -> Outcome {
+  var shares = abc_shares()
+  shares.card[0].is_locked = true
+  if not all_fit(shares, gateways) or gateways.size != 3 { panic("the test's shares don't fit") }
+  play(abc_traffic(), 100, gateways, shares, faults)
+}
+
+// Each gateway's card and bank payments.
+fn Outcome.loads(self) -> List<(Int, Int)> {
+  @work.map(it => (it.card.received(), it.bank.received()))
+}
+
+fn Outcome.swamped(self) -> List<Bool> { List.filled_by(@work.size, i => @is_swamped(i)) }
+
+test "a gateway with less capacity is swamped at what it has left" {
+  outcome = played_with([impaired(keeps: 50), no_fault, no_fault])
+  expect outcome.loads() == [(2400, 1600), (2160, 1440), (1440, 960)]
+  expect outcome.swamped() == [true, false, false]
+  expect outcome.totals()
+    == Totals { completed: 9000, failed: 1000, turned_away: 0, cost: 1_656_000 }
+}
+
+test "the capacity that's left is rounded down, even to nothing" {
+  (capacity, left) = each((199, 1), (99, 0))
+  var gateways = abc_gateways()
+  gateways[0].capacity = capacity
+  outcome = played_with([impaired(keeps: 1), no_fault, no_fault], gateways: gateways)
+  expect all_types(outcome.work[0]).received() == left and outcome.is_swamped(0)
+}
+
+test "a type that's out overflows, and doesn't swamp its gateway" {
+  outcome = played_with([impaired(out: [:card]), no_fault, no_fault])
+  expect outcome.loads() == [(0, 2000), (3600, 1200), (2400, 800)]
+  expect outcome.swamped_count() == 0 and outcome.totals().cost == 1_908_000
+
+  worse = played_with([impaired(out: [:card]), impaired(keeps: 60), no_fault])
+  expect worse.loads() == [(0, 2000), (2400, 1200), (3600, 800)]
+  expect worse.swamped() == [false, true, false] and worse.totals().cost == 2_016_000
+}
+
+test "nor is a gateway that's exactly full swamped by the overflow of a type that it has out" {
+  outcome = played_with([impaired(keeps: 25, out: [:card]), no_fault, no_fault])
+  expect outcome.lanes[0].room() == 0 and not outcome.is_swamped(0)
+}
+
+test "a gateway with lower success is sent just as much" {
+  (points, completed, cost) = each((40, 7000, 1_330_000), (95, 4500, 1_080_000))
+  outcome = played_with([impaired(falls: points), no_fault, no_fault])
+  expect outcome.loads() == [(3000, 2000), (1800, 1200), (1200, 800)]
+  expect outcome.totals() == Totals { completed, failed: 10_000 - completed, turned_away: 0, cost }
+}
+
+test "two gateways can be down together" {
+  expect played_with([:down, :down, no_fault]).totals()
+    == Totals { completed: 5400, failed: 600, turned_away: 4000, cost: 1_620_000 }
+}
+
+test "a type is turned away though the gateways that have it out have room" {
+  outcome = played_with([impaired(out: [:card]), impaired(out: [:card]), impaired(keeps: 50)])
+  expect outcome.loads() == [(0, 2000), (0, 1200), (2200, 800)]
+  expect outcome.turned_away.card == 3800 and outcome.totals().completed == 5580
 }
 
 // Round figures, so that a gateway is often exactly full.
@@ -79,5 +146,32 @@ test "a gateway is swamped just if it would have taken more, given the capacity"
       would_take = all_types(roomy_drill.scenario(down).work[at]).received()
       expect drill.scenario(down).is_swamped(at) == (would_take > gateways[at].capacity)
     }
+  }
+}
+
+test "in an incident too, a gateway is swamped just if it would have taken more" (
+  tenths_kept: [Lakhs; 3],
+  is_out: [(Bool, Bool); 3],
+  card: [Lakhs; 2],
+  bank: [Lakhs; 2],
+) {
+  gateways = List.filled_by(3, i => gateway("G{i}", 1_000_000, [:card, :bank]))
+  shares = Shares { card: in_tens(card), bank: in_tens(bank), wallet: shares_of([0, 0, 0]) }
+  var traffic = card_traffic(500_000)
+  traffic.bank = traffic.card
+  impairments = List.filled_by(3, i => Impairment {
+    capacity_percent: if tenths_kept[i] is 1..=9 { tenths_kept[i] * 10 } else { none },
+    types_out: ByMethod { card: is_out[i].0, bank: is_out[i].1, wallet: false },
+  })
+
+  if not all_fit(shares, gateways) { panic("the test's shares don't fit") }
+  outcome = play(traffic, 100, gateways, shares, impairments.map(it => Fault.up(it)))
+  for at in 0..3 {
+    var roomy = copy impairments
+    roomy[at].capacity_percent = none
+    with_room = play(traffic, 100, gateways, shares, roomy.map(it => Fault.up(it)))
+    would_take = all_types(with_room.work[at]).received()
+    expect outcome.is_swamped(at)
+      == (would_take > (impairments[at].capacity_percent else 100) * 10_000)
   }
 }

@@ -77,7 +77,7 @@ view Load(at: Size, gateway: Gateway) {
   outcome = workspace.outcome
   work = outcome.work.get(at) else return
   load = all_types(work).received()
-  (is_down, is_swamped) = (outcome.down == at, outcome.is_swamped(at))
+  (is_down, is_swamped) = (outcome.is_down(at), outcome.is_swamped(at))
   own = outcome.first_round[at].taken
   mix = Method.all.map(method => "{format.count(work.at(method).received())} {method.name}")
   summary = "{format.names(mix)}, of which {format.count(outcome.spilled_in(at))} came as overflow"
