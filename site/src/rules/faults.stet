@@ -1,6 +1,7 @@
 // What can go wrong at a gateway. A scenario has a fault for each gateway, in the same order.
+import json { Json }
 import ./gateways { Gateway, Hundredths, Terms }
-import ./methods { Method, Methods, no_methods }
+import ./methods { Method, Methods, by_method, no_methods }
 
 pub type KeptPercent = Int where 1 <= it <= 99, "Enter a whole number from 1 to 99."
 pub type Points = Int where 1 <= it <= 100, "Enter a whole number from 1 to 100."
@@ -13,6 +14,7 @@ pub data Impairment {
 }
 
 pub type Fault = down | up(Impairment)
+pub Fault is Json
 
 pub const no_fault: Fault = :up(Impairment {})
 
@@ -45,6 +47,13 @@ pub fn Fault.types_out(self) -> Methods {
   }
 
   if self is :up(impairment) { impairment.types_out } else { no_methods }
+}
+
+// A gateway can't have a type out that it doesn't support.
+pub fn Fault.limited_to(self, gateway: Gateway) -> Fault {
+  :up(impairment) = self else return :down
+  types_out = by_method(method => impairment.types_out.at(method) and gateway.supports(method))
+  :up(Impairment { ..impairment, types_out })
 }
 
 // The terms that a gateway works on while it has this fault.

@@ -1,7 +1,9 @@
 // Small gateways and shares for the tests to build on.
-import ./faults { Fault, Impairment, KeptPercent, Points }
+import ./faults { Fault, Impairment, KeptPercent, Points, no_fault }
 import ./gateways { FlatFee, Gateway, Hundredths, PerMinute, Rate, Terms }
+import ./incidents { Incident }
 import ./methods { Method, by_method }
+import ./plan { Plan, Split }
 import ./shares { Share, Shares }
 import ./traffic { Demand, Traffic }
 
@@ -71,4 +73,36 @@ pub fn abc_traffic() -> Traffic {
   var traffic = card_traffic(6000)
   traffic.bank.per_minute = 4000
   traffic
+}
+
+pub fn abc_plan(incidents: List<Incident> = []) -> Plan {
+  split = Split { name: "Only", saved: abc_shares(), draft: abc_shares() }
+  var plan =
+    Plan.of(abc_traffic(), abc_gateways(), [split]) else panic("the test's shares don't fit")
+  for incident in incidents { plan.add_incident(incident) }
+
+  plan
+}
+
+pub fn throttled() -> Incident {
+  Incident { name: "Throttled", faults: [impaired(keeps: 50), no_fault, no_fault] }
+}
+
+pub fn cards_out() -> Incident {
+  Incident { name: "Cards out", faults: [impaired(out: [:card]), no_fault, no_fault] }
+}
+
+pub fn flaky() -> Incident {
+  Incident { name: "Flaky", faults: [impaired(falls: 40), no_fault, no_fault] }
+}
+
+pub fn same_bank(must_survive: Bool = true) -> Incident {
+  Incident { name: "Same bank", must_survive, faults: [:down, :down, no_fault] }
+}
+
+pub fn card_trouble() -> Incident {
+  Incident {
+    name: "Card trouble",
+    faults: [impaired(out: [:card]), impaired(out: [:card]), impaired(keeps: 50)],
+  }
 }

@@ -1,5 +1,7 @@
-// Changes to the list of gateways, and how a split's shares follow them.
+// Changes to the list of gateways, and how shares and incidents follow them.
+import ./faults { no_fault }
 import ./gateways { Gateway }
+import ./incidents { Incident }
 import ./methods { Method, by_method }
 import ./shares { Share, Shares, all_fit, fits, refit, total_percent }
 
@@ -116,4 +118,43 @@ fn GatewayChange.adapt_one(
   }
 
   refit(aligned, @applied_to(gateways), method)
+}
+
+// The gateway that's removed has a fault, or a type that's dropped is out there.
+pub fn GatewayChange.cuts(self, incident: Incident) -> Bool {
+  match self {
+    :add(_) => false
+    :update(at, gateway) => Method.all.any(
+      method => incident.faults[at].types_out().at(method) and not gateway.supports(method)
+    )
+    :remove(at) => incident.faults[at] != no_fault
+  }
+}
+
+// What's left of an incident after the change, which may be nothing. `gateways` are those from
+// before it.
+pub fn GatewayChange.rest_of(self, incident: Incident, gateways: [Gateway]) -> Incident {
+  proved require incident.lines_up_with(gateways)
+  claim result.lines_up_with(@applied_to(gateways))
+  claim result.name == incident.name and result.must_survive == incident.must_survive
+
+  // Each fault stays with its own gateway, and none is lost unless the change cuts it.
+  claim every i, fault in incident.faults {
+    match self {
+      :add(_) => result.faults[i] == fault and result.faults[gateways.size] == no_fault
+      :update(at, _) => (i == at and @cuts(incident)) or result.faults[i] == fault
+      :remove(at) => i == at or result.faults[if i < at { i } else { i - 1 }] == fault
+    }
+  }
+
+  claim @cuts(incident) or result.affects_something() == incident.affects_something()
+
+  var rest = incident
+  match self {
+    :add(_) => rest.faults.push(no_fault)
+    :update(at, gateway) => rest.faults[at] = incident.faults[at].limited_to(gateway)
+    :remove(at) => _ = rest.faults.remove(at)
+  }
+
+  rest
 }

@@ -1,9 +1,9 @@
-// Splits and gateways are known by their names.
+// Splits, gateways and incidents are known by their names.
 import unicode
 
 pub type Name = Text where not it.is_empty(), "Enter a name."
 
-// The most characters that a name may have.
+// The most characters that a name may have. An incident's is held to the same as a split's.
 pub const max_gateway_name = 24
 pub const max_split_name = 40
 

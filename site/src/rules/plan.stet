@@ -1,14 +1,16 @@
-// A plan is all that the page saves: the traffic, the gateways and the splits.
+// A plan is all that the page saves: the traffic, the gateways, the splits and the incidents.
 import json { Json }
 import ./gateways { Gateway }
+import ./incidents { Incident }
 import ./names { Name, are_distinct }
 import ./shares { Shares, all_fit }
 import ./traffic { Traffic }
 import ./lineup { GatewayChange }
 
-// Every outage of every split is worked out as someone types, and these limits keep that quick.
+// Every scenario of every split is worked out as someone types, and these limits keep that quick.
 pub const max_gateways = 10
 pub const max_splits = 12
+pub const max_incidents = 6
 
 // Changes are made to a split's draft, so that they can be compared with what's saved.
 pub data Split { key name: Name, saved: Shares, draft: Shares }
@@ -23,10 +25,13 @@ pub type Plan {
   pub traffic: Traffic,
   pub readonly gateways: List<Gateway>,
   pub readonly splits: List<Split>,
+  pub readonly incidents: List<Incident> = [],
 }
   claim 1 <= @gateways.size <= max_gateways and 1 <= @splits.size <= max_splits
   claim every split in @splits { split.fits(@gateways) }
   claim are_distinct(@gateways, it => it.name) and are_distinct(@splits, it => it.name)
+  claim @incidents.size <= max_incidents and are_distinct(@incidents, it => it.name)
+  claim every incident in @incidents { incident.fits(@gateways) }
 
 pub Plan is Json
 
@@ -44,10 +49,16 @@ pub fn Plan.gateway_names(self) -> List<Text> { @gateways.map(gateway => Text(ga
 
 pub fn Plan.split_names(self) -> List<Text> { @splits.map(split => Text(split.name)) }
 
+pub fn Plan.incident_names(self) -> List<Text> { @incidents.map(incident => Text(incident.name)) }
+
 pub fn Plan.find_split(self, name: Str) -> Size? { @splits.find_where(split => split.name == name) }
 
 pub fn Plan.find_gateway(self, name: Str) -> Size? {
   @gateways.find_where(gateway => gateway.name == name)
+}
+
+pub fn Plan.find_incident(self, name: Str) -> Size? {
+  @incidents.find_where(incident => incident.name == name)
 }
 
 // The plan is as it was before, except that it has this split at this position.
@@ -56,7 +67,7 @@ pub spec fn Plan.replaces_split(self, before: Plan, at: Size, split: Split) -> B
 }
 
 pub spec fn Plan.differs_only_in_splits(self, before: Plan) -> Bool {
-  @traffic == before.traffic and @gateways == before.gateways
+  @traffic == before.traffic and @gateways == before.gateways and @incidents == before.incidents
 }
 
 pub fn Plan.set_draft(edit self, at: Size, shares: Shares) {
@@ -111,6 +122,34 @@ pub fn Plan.remove_split(edit self, at: Size) {
   _ = @splits.remove(at)
 }
 
+// An incident never changes a gateway's terms or a split's shares.
+pub spec fn Plan.differs_only_in_incidents(self, before: Plan) -> Bool {
+  @traffic == before.traffic and @gateways == before.gateways and @splits == before.splits
+}
+
+pub fn Plan.add_incident(edit self, incident: Incident) {
+  require @incidents.size < max_incidents and incident.fits(@gateways)
+  require @incidents.all(other => other.name != incident.name)
+  claim @differs_only_in_incidents(old self) and @incidents == old @incidents + [incident]
+
+  @incidents.push(incident)
+}
+
+pub fn Plan.set_incident(edit self, at: Size, incident: Incident) {
+  require incident.fits(@gateways)
+  require every i, other in @incidents { i == at or other.name != incident.name }
+  claim @differs_only_in_incidents(old self)
+  claim @incidents == (old @incidents).with_item_at(at, incident)
+
+  @incidents[at] = incident
+}
+
+pub fn Plan.remove_incident(edit self, at: Size) {
+  claim @differs_only_in_incidents(old self) and @incidents == (old @incidents).without(at)
+
+  _ = @incidents.remove(at)
+}
+
 pub fn Plan.can_have(self, change: GatewayChange) -> Bool {
   changed = change.applied_to(@gateways)
   1 <= changed.size <= max_gateways and are_distinct(changed, it => it.name)
@@ -143,7 +182,13 @@ pub fn Plan.change_gateways(edit self, change: GatewayChange) {
       and @splits[i].draft == change.adapt(split.draft, old @gateways)
   }
 
+  // An incident goes just if it's left affecting nothing.
+  claim @incidents == (old @incidents)
+    .map(it => change.rest_of(it, old @gateways))
+    .filter(it => it.affects_something())
+
   before = copy @gateways
+  @incidents = @incidents.map(it => change.rest_of(it, before)).filter(it => it.affects_something())
   @splits = @splits.map(split => Split {
     name: split.name,
     saved: change.adapt(split.saved, before),

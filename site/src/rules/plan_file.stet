@@ -21,6 +21,7 @@ pub fn read_plan(text: Str) -> Plan {
 pub spec fn could_be_entered(plan: Plan) -> Bool {
   are_usable(plan.gateway_names(), max_gateway_name)
     and are_usable(plan.split_names(), max_split_name)
+    and are_usable(plan.incident_names(), max_split_name)
     and every gateway in plan.gateways {
       any method: Method { gateway.supports(method) }
     }
@@ -34,6 +35,10 @@ fn form_problem(plan: Plan) -> Text? {
   }
 
   if names_problem(plan.split_names(), max_split_name) is some(problem) { return "split {problem}" }
+  if names_problem(plan.incident_names(), max_split_name) is some(problem) {
+    return "incident {problem}"
+  }
+
   useless = try plan.gateways.first_where(it => not Method.all.any(method => it.supports(method)))
   "gateway “{useless.name}” supports no payment type"
 }

@@ -1,5 +1,6 @@
 import ./example { example_plan }
-import ./helpers { gateway }
+import ./helpers { abc_plan, cards_out, flaky, gateway, same_bank, throttled }
+import ./incidents { Incident }
 
 fn renamed(from: Str, to: Str) -> Text { json.encode(example_plan()).replace(from, to) }
 
@@ -35,4 +36,46 @@ test "a gateway in a file has to support a type, and any one will do" {
   expect read_plan(json.encode(plan)) == plan
   plan.change_gateways(:add(gateway("Beas", 5, [])))
   expect refusal(json.encode(plan)) == "gateway “Beas” supports no payment type"
+}
+
+fn with_incidents() -> Plan {
+  abc_plan(incidents: [throttled(), cards_out(), flaky(), same_bank(must_survive: false)])
+}
+
+test "incidents read back as they were written, and a file from before them has none" {
+  expect read_plan(json.encode(with_incidents())) == with_incidents()
+  older = json.encode(example_plan()).replace(`,"incidents":[]`, "")
+  expect not older.contains("incidents") and read_plan(older) == example_plan()
+}
+
+test "an incident's name in a file is held to the rules for a split's" {
+  text = json.encode(with_incidents())
+  expect refusal(text.replace("Flaky", " throttled"))
+    == "incident 3: “Throttled” is already in use."
+  expect refusal(text.replace("Flaky", " ")) == "incident 3: Enter a name."
+  expect refusal(text.replace("Flaky", "क".repeat(41))) == "incident 3: Use at most 40 characters."
+  expect refusal(text.replace("Flaky", "क".repeat(40))) is none
+}
+
+test "a file can't have an incident that the form would refuse" {
+  (good, bad) = each(
+    ("Flaky", "Throttled"),
+    (`"capacity_percent":50`, `"capacity_percent":0`),
+    (`"capacity_percent":50`, `"capacity_percent":100`),
+    (`"capacity_percent":50`, `"capacity_percent":49.5`),
+    (`"success_fall":40`, `"success_fall":0`),
+    (`"success_fall":40`, `"success_fall":101`),
+    (`"card":true`, `"card":false`),
+    (`"card":true,"bank":false,"wallet":false`, `"card":true,"bank":false,"wallet":true`),
+    (`"down","down"`, `"down"`),
+    (`"down","down"`, `"down","down","down"`),
+  )
+  expect read_plan(json.encode(with_incidents()).replace(good, bad)) fails NotAPlan { .. }
+}
+
+test "a file can have six incidents, and no more" {
+  count = each(6, 7)
+  incidents = List.filled_by(count, i => Incident { ..flaky(), name: "No{i}" })
+  text = json.encode(abc_plan()).replace(`"incidents":[]`, "\"incidents\":{json.encode(incidents)}")
+  expect (refusal(text) is none) == (count == 6)
 }
