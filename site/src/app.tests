@@ -36,7 +36,14 @@ test "the largest plan's figures don't overflow" {
 
 test "the largest plan's fees can be scored for a suggestion" {
   plan = largest_plan()
-  search = Search { goal: :cheap, traffic: plan.traffic, surge: 200, gateways: plan.gateways }
+  search = Search {
+    goal: :cheap,
+    traffic: plan.traffic,
+    surge: 200,
+    gateways: plan.gateways,
+    incidents: [],
+  }
+
   shares = plan.splits[0].saved
   expect search.score(shares, search.figures(shares)).shortfall == 1_010_000 * 100 * 100
 }

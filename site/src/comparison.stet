@@ -59,7 +59,8 @@ spec fn rows_of(split: Split) -> [(Text, Bool)] {
 spec fn describes(entry: Entry, split: Split, plan: Plan, surge: Surge) -> Bool {
   opaque
   shares = if entry.is_draft { split.draft } else { split.saved }
-  (traffic, gateways, summary) = (plan.traffic, plan.gateways, entry.summary)
+  (traffic, gateways, incidents, summary) =
+    (plan.traffic, plan.gateways, plan.incidents, entry.summary)
   entry.split == split.name
     and summary.label == (if entry.is_draft { "{split.name} (unsaved)" } else { split.name })
     and entry.totals.size == gateways.size + 1
@@ -69,9 +70,14 @@ spec fn describes(entry: Entry, split: Split, plan: Plan, surge: Surge) -> Bool 
       entry.totals[down + 1]
         == play(traffic, surge, gateways, shares, only_down(down, gateways)).totals()
     })
-    and summary.fewest_completed == run_drill(traffic, surge, gateways, shares).fewest_completed()
+    and summary.fewest_completed
+      == run_drill(traffic, surge, gateways, incidents, shares).fewest_completed()
     and summary.headroom
-      == (if headroom(traffic, gateways, shares) is some(level) { Int(level) } else { 0 })
+      == (if headroom(traffic, gateways, incidents, shares) is some(level) {
+        Int(level)
+      } else {
+        0
+      })
 }
 
 spec fn accounts_for_all(entry: Entry, plan: Plan, surge: Surge) -> Bool {
@@ -89,12 +95,13 @@ fn entry_for(plan: Plan, surge: Surge, split: Split, at: Size, is_draft: Bool) -
   claim accounts_for_all(result, plan, surge)
 
   shares = if is_draft { split.draft } else { split.saved }
-  results = run_drill(plan.traffic, surge, plan.gateways, shares)
+  results = run_drill(plan.traffic, surge, plan.gateways, plan.incidents, shares)
   summary = Summary {
     at,
     label: if is_draft { "{split.name} (unsaved)" } else { split.name },
     fewest_completed: results.fewest_completed(),
-    headroom: headroom(plan.traffic, plan.gateways, shares).map(level => Int(level)) else 0,
+    headroom: headroom(plan.traffic, plan.gateways, plan.incidents, shares).map(level => Int(level))
+      else 0,
   }
 
   totals = scenarios(plan.gateways).map(down => results.scenario(down).totals())

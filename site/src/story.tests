@@ -1,5 +1,9 @@
 import ./rules/drill { run_drill }
-import ./rules/helpers { card_shares, card_traffic, gateway }
+import ./rules/helpers {
+  abc_gateways, abc_shares, abc_traffic, card_shares, card_traffic, card_trouble, flaky, gateway,
+  same_bank, throttled,
+}
+import ./rules/incidents { Incident }
 
 fn three(capacities: [Int]) -> List<Gateway> {
   List.filled_by(3, i => gateway(["A", "B", "C"][i], capacities[i], [:card]))
@@ -8,7 +12,7 @@ fn three(capacities: [Int]) -> List<Gateway> {
 // A's share is 400, and the others have 200 each. Without A they're sent 400 each.
 fn verdict_for(capacities: [Int]) -> Text {
   gateways = three(capacities)
-  verdict(gateways, run_drill(card_traffic(800), 100, gateways, card_shares([50, 25, 25]))).text
+  verdict(gateways, run_drill(card_traffic(800), 100, gateways, [], card_shares([50, 25, 25]))).text
 }
 
 test verdict_for {
@@ -22,15 +26,44 @@ test verdict_for {
   [400, 200, 199] => "Turns payments away even with every gateway up"
 }
 
+fn verdict_with(incidents: [Incident], surge: Int = 100) -> Text {
+  verdict(
+    abc_gateways(),
+    run_drill(abc_traffic(), surge, abc_gateways(), incidents, abc_shares()),
+  ).text
+}
+
+test "the verdict tells incidents from outages, and names one that alone turns payments away" {
+  expect verdict_with([]) == "Survives every outage, and swamps no gateway"
+  expect verdict_with([flaky()])
+    == "Survives every outage and counted incident, and swamps no gateway"
+  expect verdict_with([throttled()])
+    == "Survives every outage and counted incident, but only by filling a gateway"
+  expect verdict_with([flaky(), same_bank()]) == "Turns payments away in the incident “Same bank”"
+  expect verdict_with([flaky(), same_bank(), card_trouble()])
+    == "Turns payments away in 2 of 3 counted incidents"
+  expect verdict_with([flaky()], surge: 125) == "Turns payments away if A goes down"
+  expect verdict_with([same_bank()], surge: 125)
+    == "Turns payments away in 1 of 3 outages and 1 of 1 counted incident"
+}
+
+test "an incident that needn't be survived doesn't change a word of the verdict" {
+  uncounted = Incident { ..each(throttled(), same_bank()), must_survive: false }
+  surge = each(100, 125)
+  expect verdict_with([uncounted], surge: surge) == verdict_with([], surge: surge)
+  expect verdict_with([uncounted, card_trouble()], surge: surge)
+    == verdict_with([card_trouble()], surge: surge)
+}
+
 test "an idle gateway that goes down loses nothing" {
   gateways = three([800, 800, 800])
-  drill = run_drill(card_traffic(800), 100, gateways, card_shares([50, 50, 0]))
+  drill = run_drill(card_traffic(800), 100, gateways, [], card_shares([50, 50, 0]))
   expect steps(gateways, drill.outages[2]) == ["C is down, but had no traffic to lose."]
 }
 
 test "the story says why overflow passed a gateway by" {
   gateways = three([800, 200, 800])
-  drill = run_drill(card_traffic(800), 100, gateways, card_shares([50, 25, 25]))
+  drill = run_drill(card_traffic(800), 100, gateways, [], card_shares([50, 25, 25]))
   expect steps(gateways, drill.normal) == ["Every gateway has room for its share."]
   expect steps(gateways, drill.outages[0])[1..] == [
     "An overflow of 400 spills to C. It all fits.",

@@ -35,7 +35,7 @@ pub live shows_draft = @split.is_edited() and not @wants_saved
 pub live hides_draft = @split.is_edited() and @wants_saved
 pub live shown = if @wants_saved { @split.saved } else { @split.draft }
 pub live down = if @down_name is some(name) { @plan.find_gateway(name) } else { none }
-pub live results = run_drill(@plan.traffic, @surge, @plan.gateways, @shown)
+pub live results = run_drill(@plan.traffic, @surge, @plan.gateways, @plan.incidents, @shown)
 pub live outcome = @results.scenario(@down)
 
 pub fn show_split(name: Str, as_saved: Bool = false) {

@@ -1,24 +1,47 @@
-// A drill plays a split in normal running, and then with each gateway knocked out in turn.
+// A drill plays a split in normal running, then with each gateway knocked out in turn, and then in
+// each incident.
 import ./faults { only_down }
 import ./gateways { Gateway }
+import ./incidents { Incident }
 import ./methods { total }
 import ./outcome { Outcome, keeps_the_brief, play }
 import ./shares { Shares, all_fit }
 import ./traffic { Surge, Traffic, max_surge, min_surge, surge_step }
 
-pub data Drill { normal: Outcome, outages: List<Outcome> }
+// How a split fares in an incident. One that needn't be survived isn't counted.
+pub data Rehearsal { name: Text, is_counted: Bool, outcome: Outcome }
 
-pub fn run_drill(traffic: Traffic, surge: Surge, gateways: [Gateway], shares: Shares) -> Drill {
-  require all_fit(shares, gateways)
+pub data Drill { normal: Outcome, outages: List<Outcome>, incidents: List<Rehearsal> }
+
+pub fn all_line_up(incidents: [Incident], gateways: [Gateway]) -> Bool {
+  incidents.all(incident => incident.faults.size == gateways.size)
+}
+
+pub fn run_drill(
+  traffic: Traffic,
+  surge: Surge,
+  gateways: [Gateway],
+  incidents: [Incident],
+  shares: Shares,
+) -> Drill {
+  require all_fit(shares, gateways) and all_line_up(incidents, gateways)
   claim result.normal.faults == only_down(none, gateways) and result.outages.size == gateways.size
   claim every i, outage in result.outages { outage.faults == only_down(i, gateways) }
   claim keeps_the_brief(result.normal, gateways)
   claim every outage in result.outages { keeps_the_brief(outage, gateways) }
+  claim every rehearsal in result.incidents { keeps_the_brief(rehearsal.outcome, gateways) }
 
-  // Each scenario is just what `play` gives, so all that's claimed there holds of it.
+  // Each scenario is just what `play` gives, so all that's claimed there holds of it, and no
+  // incident changes another scenario.
   claim result.normal == play(traffic, surge, gateways, shares, only_down(none, gateways))
   claim every i, outage in result.outages {
     outage == play(traffic, surge, gateways, shares, only_down(i, gateways))
+  }
+
+  claim result.incidents.size == incidents.size and every i, incident in incidents {
+    result.incidents[i].name == incident.name
+      and result.incidents[i].is_counted == incident.must_survive
+      and result.incidents[i].outcome == play(traffic, surge, gateways, shares, incident.faults)
   }
 
   Drill {
@@ -27,6 +50,11 @@ pub fn run_drill(traffic: Traffic, surge: Surge, gateways: [Gateway], shares: Sh
       gateways.size,
       i => play(traffic, surge, gateways, shares, only_down(i, gateways)),
     ),
+    incidents: incidents.map(incident => Rehearsal {
+      name: incident.name,
+      is_counted: incident.must_survive,
+      outcome: play(traffic, surge, gateways, shares, incident.faults),
+    }),
   }
 }
 
@@ -34,9 +62,11 @@ pub fn Drill.scenario(self, down: Size?) -> read Outcome {
   if down is some(at) { @outages[at] } else { @normal }
 }
 
-// The payments that are turned away, added up over all the scenarios.
+// The payments that are turned away, added up over all the counted scenarios.
 pub fn Drill.turned_away(self) -> Int {
-  total(@normal.turned_away) + @outages.sum(outage => total(outage.turned_away))
+  total(@normal.turned_away)
+    + @outages.sum(outage => total(outage.turned_away))
+    + @incidents.sum(it => if it.is_counted { total(it.outcome.turned_away) } else { 0 })
 }
 
 // The payments that their own gateways have no room for, with every gateway up.
@@ -46,30 +76,42 @@ pub fn Drill.normal_overflow(self) -> Int { @normal.first_round.sum(offer => off
 pub fn Drill.fewest_completed(self) -> Int {
   claim result <= @normal.totals().completed
   claim every outage in @outages { result <= outage.totals().completed }
+  claim every it in @incidents { not it.is_counted or result <= it.outcome.totals().completed }
   claim result == @normal.totals().completed
-    or any outage in @outages { result == outage.totals().completed }
+    or (any outage in @outages { result == outage.totals().completed })
+    or any it in @incidents { it.is_counted and result == it.outcome.totals().completed }
 
   var fewest = @normal.totals().completed
   for outage in @outages { fewest = min(fewest, outage.totals().completed) }
 
+  for rehearsal in @incidents {
+    if rehearsal.is_counted { fewest = min(fewest, rehearsal.outcome.totals().completed) }
+  }
+
   fewest
 }
 
-// Raises the traffic a step at a time, and gives the last level before any scenario turns a payment
-// away. It's none if even the lightest traffic is too much.
-pub fn headroom(traffic: Traffic, gateways: [Gateway], shares: Shares) -> Surge? {
-  require all_fit(shares, gateways)
+// Raises the traffic a step at a time, and gives the last level before any counted scenario turns a
+// payment away. It's none if even the lightest traffic is too much.
+pub fn headroom(
+  traffic: Traffic,
+  gateways: [Gateway],
+  incidents: [Incident],
+  shares: Shares,
+) -> Surge? {
+  require all_fit(shares, gateways) and all_line_up(incidents, gateways)
   spec first_to_lose = if result is some(level) { level + surge_step } else { min_surge }
   claim first_to_lose % surge_step == 0
   claim every surge: Surge {
     if surge % surge_step == 0 and surge <= first_to_lose {
-      (run_drill(traffic, surge, gateways, shares).turned_away() > 0) == (surge == first_to_lose)
+      (run_drill(traffic, surge, gateways, incidents, shares).turned_away() > 0)
+        == (surge == first_to_lose)
     }
   }
 
   var held: Surge? = none
   for surge in min_surge..=max_surge by surge_step {
-    if run_drill(traffic, surge, gateways, shares).turned_away() > 0 { break }
+    if run_drill(traffic, surge, gateways, incidents, shares).turned_away() > 0 { break }
     held = surge
   }
 

@@ -137,11 +137,11 @@ test "a gateway is swamped just if it would have taken more, given the capacity"
   var traffic = card_traffic(1_000_000)
   if has_bank { traffic.bank = traffic.card }
 
-  drill = run_drill(traffic, 100, gateways, shares)
+  drill = run_drill(traffic, 100, gateways, [], shares)
   for at in 0..3 {
     var roomy = copy gateways
     roomy[at].capacity = 10_000_000
-    roomy_drill = run_drill(traffic, 100, roomy, shares)
+    roomy_drill = run_drill(traffic, 100, roomy, [], shares)
     for down in [none, some(0), some(1), some(2)] {
       would_take = all_types(roomy_drill.scenario(down).work[at]).received()
       expect drill.scenario(down).is_swamped(at) == (would_take > gateways[at].capacity)

@@ -51,6 +51,10 @@ pub fn Plan.split_names(self) -> List<Text> { @splits.map(split => Text(split.na
 
 pub fn Plan.incident_names(self) -> List<Text> { @incidents.map(incident => Text(incident.name)) }
 
+pub fn Plan.counted_incidents(self) -> List<Incident> {
+  @incidents.filter(incident => incident.must_survive)
+}
+
 pub fn Plan.find_split(self, name: Str) -> Size? { @splits.find_where(split => split.name == name) }
 
 pub fn Plan.find_gateway(self, name: Str) -> Size? {

@@ -1,7 +1,8 @@
 // Looks for better shares, by moving a few points at a time from one gateway to another and keeping
 // each move that helps. That finds good shares, though not always the best.
-import ./drill { Drill, run_drill }
+import ./drill { Drill, all_line_up, run_drill }
 import ./gateways { Gateway }
+import ./incidents { Incident }
 import ./methods { Method }
 import ./shares { Percent, Share, Shares, all_fit, fits, keeps_locks }
 import ./traffic { Surge, Traffic }
@@ -14,13 +15,19 @@ pub table Goal | label: Str      | detail: Str {
 // Large moves get over bumps that small ones can't, and small ones finish the job.
 pub const strides: [Percent; 3] = [20, 5, 1]
 
-pub data Search { goal: Goal, traffic: Traffic, surge: Surge, gateways: List<Gateway> }
+pub data Search {
+  goal: Goal,
+  traffic: Traffic,
+  surge: Surge,
+  gateways: List<Gateway>,
+  incidents: List<Incident>,
+} where all_line_up(incidents, gateways)
 
 // What a suggestion may cost, compared with the shares that it started from. It never turns more
 // payments away, and only to turn fewer away may it go against its goal or add overflow.
 pub spec fn Search.is_fair_trade(self, found: Shares, start: Shares) -> Bool {
-  now = run_drill(@traffic, @surge, @gateways, found)
-  was = run_drill(@traffic, @surge, @gateways, start)
+  now = run_drill(@traffic, @surge, @gateways, @incidents, found)
+  was = run_drill(@traffic, @surge, @gateways, @incidents, start)
   now.turned_away() < was.turned_away()
     or (now.turned_away() == was.turned_away()
       and not @goes_against_goal(found, start)
@@ -30,8 +37,8 @@ pub spec fn Search.is_fair_trade(self, found: Shares, start: Shares) -> Bool {
 // The figure on the goal's button has got worse, however slightly. Completing nothing counts as
 // dearer than any fee.
 pub spec fn Search.goes_against_goal(self, found: Shares, start: Shares) -> Bool {
-  now = run_drill(@traffic, @surge, @gateways, found)
-  was = run_drill(@traffic, @surge, @gateways, start)
+  now = run_drill(@traffic, @surge, @gateways, @incidents, found)
+  was = run_drill(@traffic, @surge, @gateways, @incidents, start)
   (after, before) = (now.normal.totals(), was.normal.totals())
   match @goal {
     :cheap => before.completed > 0
@@ -51,7 +58,7 @@ pub fn Fee.is_above(self, other: Fee) -> Bool {
 pub data Figures { turned_away: Int, normal_overflow: Int, fee: Fee?, worst_case: Int }
 
 pub fn Search.figures(self, shares: Shares) -> Figures {
-  results = run_drill(@traffic, @surge, @gateways, shares)
+  results = run_drill(@traffic, @surge, @gateways, @incidents, shares)
   normal = results.normal.totals()
   Figures {
     turned_away: results.turned_away(),
@@ -78,7 +85,8 @@ pub Score is Ordered
 
 // `start` has the figures of the shares that the whole search began with.
 pub fn Search.score(self, shares: Shares, start: Figures) -> Score {
-  claim result.turned_away == run_drill(@traffic, @surge, @gateways, shares).turned_away()
+  claim result.turned_away
+    == run_drill(@traffic, @surge, @gateways, @incidents, shares).turned_away()
 
   figures = @figures(shares)
   Score {
@@ -113,8 +121,8 @@ pub fn Search.improve(
   claim @score(result, start) <= @score(shares, start)
 
   // Whatever the goal, a suggestion never turns more payments away.
-  claim run_drill(@traffic, @surge, @gateways, result).turned_away()
-    <= run_drill(@traffic, @surge, @gateways, shares).turned_away()
+  claim run_drill(@traffic, @surge, @gateways, @incidents, result).turned_away()
+    <= run_drill(@traffic, @surge, @gateways, @incidents, shares).turned_away()
 
   var best = copy shares, best_score = @score(shares, start)
   for from in 0..@gateways.size {

@@ -12,7 +12,7 @@ fn search(goal: Goal, per_minute: Int = 1000, capacity_of_b: Int = 1000) -> Sear
       flat_fee: 2,
     }),
   ]
-  Search { goal, traffic: card_traffic(per_minute), surge: 100, gateways }
+  Search { goal, traffic: card_traffic(per_minute), surge: 100, gateways, incidents: [] }
 }
 
 fn Search.first_step(self, start: Shares, method: Method, stride: Percent) -> Shares {
@@ -62,7 +62,7 @@ fn nearly_full() -> Search {
   gateways = [
     card_gateway("A", 8950, 1), card_gateway("B", 10_000, 10), card_gateway("C", 10_000, 10),
   ]
-  Search { goal: :cheap, traffic: card_traffic(10_000), surge: 100, gateways }
+  Search { goal: :cheap, traffic: card_traffic(10_000), surge: 100, gateways, incidents: [] }
 }
 
 test "overflow is still avoided where the fees stay below those that the search began with" {
@@ -82,7 +82,7 @@ test "the fees aren't raised even by less than a hundredth of a paisa" {
   gateways = [
     card_gateway("B", 10_000, 1.01), card_gateway("C", 10_000, 1.01), card_gateway("A", 8999, 1),
   ]
-  close = Search { goal: :cheap, traffic: card_traffic(9999), surge: 100, gateways }
+  close = Search { goal: :cheap, traffic: card_traffic(9999), surge: 100, gateways, incidents: [] }
   (start, dearer) = (card_shares([5, 5, 90]), card_shares([6, 5, 89]))
   expect close.own_score(dearer) == Score { ..close.own_score(start), normal_overflow: 0 }
   expect close.own_score(start).normal_overflow == 1 and close.first_step(start, :card, 1) == start

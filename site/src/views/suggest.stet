@@ -4,7 +4,7 @@ import widgets/toasts
 import ../rules/methods { Method }
 import ../rules/search { Goal, Search, score_is_fair, strides }
 import ../rules/shares { Shares, all_fit, keeps_locks }
-import ../story { trade_off }
+import ../story { every_scenario, trade_off }
 import ../workspace
 
 const max_passes = 25
@@ -58,7 +58,7 @@ fn report(asked: Search, found: Shares, start: Shares) {
   ending = if now.turned_away > 0 {
     "These are the best shares found, but they still turn payments away."
   } else {
-    "These shares survive every outage. Save or discard them."
+    "These shares survive {every_scenario(asked.incidents.size)}. Save or discard them."
   }
 
   if now.go_against(asked.goal, was) {
@@ -78,6 +78,7 @@ fn search_for(goal: Goal) -> Search {
     traffic: workspace.plan.traffic,
     surge: workspace.surge,
     gateways: workspace.plan.gateways,
+    incidents: workspace.plan.counted_incidents(),
   }
 }
 

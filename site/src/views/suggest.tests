@@ -1,7 +1,9 @@
+import json
 import test_tabs { css, open_tab, role, wait }
 import ../page_helpers { card_percents, open_plan, open_small, stored_plan }
 import ../rules/gateways { Gateway }
-import ../rules/helpers { card_gateway, card_shares, card_traffic }
+import ../rules/helpers { abc_plan, card_gateway, card_shares, card_traffic, flaky, same_bank }
+import ../rules/incidents { Incident }
 import ../rules/plan { Plan, Split }
 
 with test_tabs
@@ -158,4 +160,64 @@ test "a suggestion that lowers the worst case says so, and that some are still t
     css(".toast"),
     "This goes against “Complete more”. The worst case fell from 1,500 to 1,425, but the payments turned away, over all scenarios, fell from 1,000 to 750. These are the best shares found, but they still turn payments away.",
   )
+}
+
+test "Complete more raises a worst case that an incident sets" {
+  tab = open_plan(abc_plan(incidents: [flaky()]))
+  tab.click("Complete more")
+  wait(1s)
+
+  // A keeps 1% of each type, to stand in for B or C. That's 100 payments, of which 40 more fail.
+  expect tab.texts(css(".worst")) == ["7,000", "8,960"] and tab.count(css(".result.losing")) == 0
+  expect tab.is_visible(
+    "These shares survive every outage and counted incident. Save or discard them."
+  )
+}
+
+test "a suggestion doesn't say that it survives while an incident turns payments away" {
+  tab = open_plan(abc_plan(incidents: [same_bank()]))
+  tab.click("Lower fees")
+  wait(1s)
+  expect tab.is_visible("These are the best shares found, but they still turn payments away.")
+}
+
+test "a suggestion goes against its button for an incident, and says so" {
+  gateways = [
+    card_gateway("A", 10_000, 1), card_gateway("B", 10_000, 1), card_gateway("C", 10_000, 10),
+  ]
+  var plan = card_plan(gateways, [50, 50, 0])
+  plan.add_incident(same_bank())
+  tab = open_plan(plan)
+  tab.click("Lower fees")
+  wait(1s)
+  expect stored_plan(tab).splits[0].draft.card[2].percent == 1
+  expect tab.has_text(
+    css(".toast"),
+    "rose from ₹1.00 to ₹1.09, but the payments turned away, over all scenarios, fell from 10,000 to 0.",
+  )
+}
+
+// The shares that are suggested, and what's said of them.
+fn suggestion(plan: Plan, goal: Str) -> (Shares, List<Text>) {
+  tab = open_plan(plan)
+  tab.click(goal)
+  wait(1s)
+  found = (copy stored_plan(tab).splits[0].draft, tab.texts(css(".toast")))
+  tab.close()
+  found
+}
+
+test "incidents that needn't be survived change neither suggestion" {
+  goal = each("Lower fees", "Complete more")
+  uncounted = [same_bank(must_survive: false), Incident { ..flaky(), must_survive: false }]
+  expect suggestion(abc_plan(incidents: uncounted), goal) == suggestion(abc_plan(), goal)
+}
+
+test "a suggestion isn't used if an incident came to count during its search" {
+  tab = open_plan(abc_plan(incidents: [same_bank(must_survive: false)]))
+  tab.click("Lower fees")
+  tab.store(:local, "plan", json.encode(abc_plan(incidents: [same_bank()])))
+  wait(1s)
+  expect stored_plan(tab) == abc_plan(incidents: [same_bank()])
+  expect tab.is_visible("Something changed during the search, so its result wasn’t used.")
 }
