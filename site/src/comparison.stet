@@ -2,9 +2,8 @@
 import csv
 import fields
 import ./format { hundredths }
-import ./rules/drill { headroom, run_drill }
+import ./rules/drill { Scenario, headroom, run_drill }
 import ./rules/faults { only_down }
-import ./rules/gateways { Gateway }
 import ./rules/outcome { Totals, play }
 import ./rules/plan { Plan, Split }
 import ./rules/traffic { Surge }
@@ -16,13 +15,24 @@ pub Summary is fields.Fields
 // `totals` is in the order of `scenarios`.
 pub data Entry { split: Text, is_draft: Bool, summary: Summary, totals: List<Totals> }
 
-// A scenario is the position of the gateway that's down. Normal running comes first.
-pub fn scenarios(gateways: [Gateway]) -> List<Size?> {
-  List.filled_by(gateways.size + 1, i => if i == 0 { none } else { some(Size(i - 1)) })
+// Normal running comes first, then the outages, and then the incidents.
+pub fn scenarios(plan: Plan) -> List<Scenario> {
+  var all: List<Scenario> = [:normal]
+  all.append(List.filled_by(plan.gateways.size, at => Scenario.outage(at)))
+  all.append(List.filled_by(plan.incidents.size, at => Scenario.incident(at)))
+  all
 }
 
-pub fn scenario_name(gateways: [Gateway], down: Size?) -> Text {
-  if down is some(at) { "{gateways[at].name} down" } else { "Normal running" }
+pub fn scenario_name(plan: Plan, scenario: Scenario) -> Text {
+  match scenario {
+    :normal => "Normal running"
+    :outage(at) => "{plan.gateways[at].name} down"
+    :incident(at) => "Incident: {plan.incidents[at].name}"
+  }
+}
+
+pub fn is_counted(plan: Plan, scenario: Scenario) -> Bool {
+  if scenario is :incident(at) { plan.incidents[at].must_survive } else { true }
 }
 
 // Each saved split, followed by its draft if that differs.
@@ -63,12 +73,16 @@ spec fn describes(entry: Entry, split: Split, plan: Plan, surge: Surge) -> Bool 
     (plan.traffic, plan.gateways, plan.incidents, entry.summary)
   entry.split == split.name
     and summary.label == (if entry.is_draft { "{split.name} (unsaved)" } else { split.name })
-    and entry.totals.size == gateways.size + 1
+    and entry.totals.size == 1 + gateways.size + incidents.size
     and entry.totals[0]
       == play(traffic, surge, gateways, shares, only_down(none, gateways)).totals()
     and (every down in 0..gateways.size {
       entry.totals[down + 1]
         == play(traffic, surge, gateways, shares, only_down(down, gateways)).totals()
+    })
+    and (every at, incident in incidents {
+      entry.totals[1 + gateways.size + at]
+        == play(traffic, surge, gateways, shares, incident.faults).totals()
     })
     and summary.fewest_completed
       == run_drill(traffic, surge, gateways, incidents, shares).fewest_completed()
@@ -104,14 +118,16 @@ fn entry_for(plan: Plan, surge: Surge, split: Split, at: Size, is_draft: Bool) -
       else 0,
   }
 
-  totals = scenarios(plan.gateways).map(down => results.scenario(down).totals())
+  totals = scenarios(plan).map(scenario => results.scenario(scenario).totals())
   Entry { split: split.name, is_draft, summary, totals }
 }
 
 // The table with exact figures, as a line for each scenario of each split.
-pub fn to_csv(entries: [Entry], gateways: [Gateway], surge: Surge) -> Text {
+pub fn to_csv(entries: [Entry], plan: Plan, surge: Surge) -> Text {
+  // The column "Counted" is left out unless it has something to say.
+  has_uncounted = plan.incidents.any(incident => not incident.must_survive)
   var writer = csv.Writer.for_people(',', [:words, :words])
-  writer.write_row([
+  var titles: List<Text> = [
     "Split",
     "Scenario",
     "Traffic (% of forecast)",
@@ -120,20 +136,27 @@ pub fn to_csv(entries: [Entry], gateways: [Gateway], surge: Surge) -> Text {
     "Turned away",
     "Fees (INR)",
     "Saved",
-  ])
+  ]
+  if has_uncounted { titles.push("Counted") }
+  writer.write_row(titles)
   for entry in entries {
-    for i, down in scenarios(gateways) {
+    for i, scenario in scenarios(plan) {
       totals = entry.totals[i]
-      writer.write_row([
+      var cells: List<Text> = [
         entry.summary.label,
-        scenario_name(gateways, down),
+        scenario_name(plan, scenario),
         "{surge}",
         "{totals.completed}",
         "{totals.failed}",
         "{totals.turned_away}",
         hundredths(totals.cost),
         if entry.is_draft { "No" } else { "Yes" },
-      ])
+      ]
+      if has_uncounted {
+        cells.push(if is_counted(plan, scenario) { "Yes" } else { "No" })
+      }
+
+      writer.write_row(cells)
     }
   }
 

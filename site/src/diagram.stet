@@ -1,6 +1,6 @@
 // Lays out the flow diagram, in pixels from its top. Payment types are on the left and their fates
 // on the right. Between them is a row for each gateway, and a last row for what found no room.
-import ./rules/drill { Drill }
+import ./rules/drill { Drill, Scenario }
 import ./rules/methods { Method, total }
 import ./rules/outcome { Outcome, all_types }
 
@@ -23,8 +23,8 @@ pub data Side { nodes: List<Node>, ribbons: List<Ribbon> }
 
 pub data Diagram { height: F64, sources: Side, fates: Side }
 
-pub fn lay_out(drill: Drill, down: Size?) -> Diagram {
-  outcome = drill.scenario(down)
+pub fn lay_out(drill: Drill, scenario: Scenario) -> Diagram {
+  outcome = drill.scenario(scenario)
   height = F64(max(outcome.work.size + 1, 3)) * row_height
   scale = pixels_per_payment(drill, height)
   Diagram {
@@ -38,6 +38,7 @@ pub fn lay_out(drill: Drill, down: Size?) -> Diagram {
 fn pixels_per_payment(drill: Drill, height: F64) -> F64 {
   var busiest = max(busiest_row(drill.normal), 1)
   for outage in drill.outages { busiest = max(busiest, busiest_row(outage)) }
+  for rehearsal in drill.incidents { busiest = max(busiest, busiest_row(rehearsal.outcome)) }
 
   offered = max(total(drill.normal.offered), 1)
   min(thickest_row / F64(busiest), (height - 3.0 * label_height) / F64(offered))

@@ -3,7 +3,7 @@ import storage
 import extra/undo
 import widgets/dialog
 import widgets/toasts
-import ./rules/drill { run_drill }
+import ./rules/drill { Scenario, run_drill }
 import ./rules/example { example_plan }
 import ./rules/methods { Method }
 import ./rules/plan { Plan }
@@ -13,6 +13,8 @@ import ./rules/traffic { Surge }
 // A run of moves of one slider. Each is worked out from the shares that the run began with, so
 // rounding can't creep into the others, and the whole run is one step to undo.
 data Slide { method: Method, gateway: Size, start: Shares }
+
+type Choice = normal | outage(gateway: Text) | incident(name: Text)
 
 live store = storage.slot("plan", example_plan(), on.outside_change: note_outside_change())
 pub live plan = @store.value
@@ -25,7 +27,7 @@ pub live can_redo = @history.can_redo()
 
 // Choices are kept by name, so that they stay right when something else is removed.
 var split_name = ""
-var down_name: Text? = @plan.gateways[0].name
+var choice: Choice = :outage(@plan.gateways[0].name)
 var wants_saved = false
 pub var surge: Surge = 100
 
@@ -34,9 +36,15 @@ pub live split = @plan.splits[@split_at]
 pub live shows_draft = @split.is_edited() and not @wants_saved
 pub live hides_draft = @split.is_edited() and @wants_saved
 pub live shown = if @wants_saved { @split.saved } else { @split.draft }
-pub live down = if @down_name is some(name) { @plan.find_gateway(name) } else { none }
+
+pub live scenario: Scenario = match @choice {
+  :normal => :normal
+  :outage(name) => @plan.find_gateway(name).map(at => Scenario.outage(at)) else :normal
+  :incident(name) => @plan.find_incident(name).map(at => Scenario.incident(at)) else :normal
+}
+
 pub live results = run_drill(@plan.traffic, @surge, @plan.gateways, @plan.incidents, @shown)
-pub live outcome = @results.scenario(@down)
+pub live outcome = @results.scenario(@scenario)
 
 pub fn show_split(name: Str, as_saved: Bool = false) {
   @split_name = name
@@ -44,7 +52,13 @@ pub fn show_split(name: Str, as_saved: Bool = false) {
   @slide = none
 }
 
-pub fn show_scenario(down: Size?) { @down_name = down.map(at => Text(@plan.gateways[at].name)) }
+pub fn show_scenario(scenario: Scenario) {
+  @choice = match scenario {
+    :normal => :normal
+    :outage(at) => :outage(@plan.gateways[at].name)
+    :incident(at) => :incident(@plan.incidents[at].name)
+  }
+}
 
 pub fn set_surge(surge: Surge) { @surge = surge }
 

@@ -58,8 +58,15 @@ pub fn run_drill(
   }
 }
 
-pub fn Drill.scenario(self, down: Size?) -> read Outcome {
-  if down is some(at) { @outages[at] } else { @normal }
+// A scenario has the position of the gateway that's down, or of the incident.
+pub type Scenario = normal | outage(Size) | incident(Size)
+
+pub fn Drill.scenario(self, scenario: Scenario) -> read Outcome {
+  match scenario {
+    :normal => @normal
+    :outage(at) => @outages[at]
+    :incident(at) => @incidents[at].outcome
+  }
 }
 
 // The payments that are turned away, added up over all the counted scenarios.

@@ -9,7 +9,7 @@ fn pair() -> List<Gateway> { [gateway("A", 1300, [:card]), gateway("B", 2500, [:
 
 test "each gateway is knocked out in turn" {
   drill = run_drill(card_traffic(2000), 100, pair(), [], card_shares([50, 50]))
-  expect [none, some(0), some(1)].map(down => drill.scenario(down).totals().completed)
+  expect [Scenario.normal, :outage(0), :outage(1)].map(it => drill.scenario(it).totals().completed)
     == [2000, 2000, 1300]
   expect drill.turned_away() == 700 and drill.fewest_completed() == 1300
 }

@@ -1,4 +1,4 @@
-import ./drill { run_drill }
+import ./drill { Scenario, run_drill }
 import ./faults { Impairment, no_fault, only_down }
 import ./gateways { Terms }
 import ./helpers {
@@ -142,9 +142,9 @@ test "a gateway is swamped just if it would have taken more, given the capacity"
     var roomy = copy gateways
     roomy[at].capacity = 10_000_000
     roomy_drill = run_drill(traffic, 100, roomy, [], shares)
-    for down in [none, some(0), some(1), some(2)] {
-      would_take = all_types(roomy_drill.scenario(down).work[at]).received()
-      expect drill.scenario(down).is_swamped(at) == (would_take > gateways[at].capacity)
+    for scenario in [Scenario.normal, :outage(0), :outage(1), :outage(2)] {
+      would_take = all_types(roomy_drill.scenario(scenario).work[at]).received()
+      expect drill.scenario(scenario).is_swamped(at) == (would_take > gateways[at].capacity)
     }
   }
 }

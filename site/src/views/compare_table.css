@@ -21,4 +21,9 @@
 .result span { color: var(--muted-foreground); }
 .result.losing { background: var(--destructive-soft); }
 .result small { color: var(--destructive); font-weight: 600; }
+.result.uncounted { border: 1px dashed var(--input); background: none; color: var(--muted-foreground); }
 .result[aria-current="true"] { box-shadow: inset 0 0 0 2px var(--ring); }
+
+/* An incident's name wraps, so that its whole column fits between those that are pinned. */
+.incident { text-align: end; }
+.incident div { min-width: 6rem; max-width: 9rem; margin-left: auto; white-space: normal; overflow-wrap: anywhere; }

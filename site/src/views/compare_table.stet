@@ -1,10 +1,11 @@
-// Cost and completed payments for every split, in normal running and in each outage.
+// Cost and completed payments for every split, in each scenario.
 import browser
 import icons { Icon }
 import extra/data_table { Column, column }
-import ../comparison { Entry, compare, scenario_name, scenarios, to_csv }
+import ../comparison { Entry, compare, is_counted, scenario_name, scenarios, to_csv }
 import ../format
-import ../rules/gateways { Gateway }
+import ../rules/drill { Scenario }
+import ../rules/plan { Plan }
 import ../rules/traffic { max_surge, min_surge }
 import ../workspace
 import ./wide_table { WideTable }
@@ -12,7 +13,7 @@ import ./wide_table { WideTable }
 pub view CompareTable() {
   live entries = compare(workspace.plan, workspace.surge)
   live summaries = @entries.map(entry => entry.summary)
-  live columns = columns_for(workspace.plan.gateways)
+  live columns = columns_for(workspace.plan)
   live table = data_table.table(@summaries, summary => "{summary.at}", @columns)
 
   <section id="compare" class="panel" aria-labelledby="compare-title">
@@ -33,6 +34,17 @@ pub view CompareTable() {
         cards={false}
         class="pin-first"
       >
+        view header(index, column) {
+          if scenario_at(workspace.plan, column.field) is some(:incident(at)) {
+            <IncidentHeader
+              label={column.label}
+              is_counted={workspace.plan.incidents[at].must_survive}
+            />
+          } else {
+            <data_table.Header table={@table} index={index} column={column}/>
+          }
+        }
+
         view cell(summary, field) {
           entry = @entries.get(summary.at) else return
           match field {
@@ -50,37 +62,50 @@ pub view CompareTable() {
       <b>"Worst case"</b> " is the fewest payments completed in any scenario. "
       <b>"Holds to"</b>
       " is how far traffic can rise, as a share of the forecast, before any scenario turns a payment away."
+      if workspace.plan.incidents.any(incident => not incident.must_survive) {
+        " Both leave out the incidents that aren’t counted."
+      }
     </p>
   </section>
 }
 
 fn download(entries: [Entry]) {
-  text = to_csv(entries, workspace.plan.gateways, workspace.surge)
+  text = to_csv(entries, workspace.plan, workspace.surge)
   Files.download(File([text], "failover-results.csv"))
 }
 
 // A scenario's column is named by its position.
-fn columns_for(gateways: [Gateway]) -> List<Column> {
+fn columns_for(plan: Plan) -> List<Column> {
   var columns: List<Column> = [column("label", "Split")]
-  for position, down in scenarios(gateways) {
+  for position, scenario in scenarios(plan) {
     columns.push(
-      column("{position}", scenario_name(gateways, down), numeric: true, has_data: false)
+      column("{position}", scenario_name(plan, scenario), numeric: true, has_data: false)
     )
   }
 
   columns + [column("fewest_completed", "Worst case"), column("headroom", "Holds to")]
 }
 
+fn scenario_at(plan: Plan, field: Str) -> Scenario? { copy scenarios(plan).get(try field.to_int()) }
+
+view IncidentHeader(label: Str, is_counted: Bool) {
+  <th scope="col" class="incident">
+    <div>{label}</div>
+    if not is_counted { <span class="badge">"Not counted"</span> }
+  </th>
+}
+
 view Result(entry: Entry, position: Int) {
   totals = entry.totals.get(position) else return
-  down = scenarios(workspace.plan.gateways)[position]
+  scenario = scenarios(workspace.plan)[position]
   is_open = entry.split == workspace.split.name and entry.is_draft == workspace.shows_draft
 
   <button
     class="plain result"
     class.losing={totals.turned_away > 0}
-    aria-current={is_open and down == workspace.down}
-    on.click={inspect(entry, down)}
+    class.uncounted={not is_counted(workspace.plan, scenario)}
+    aria-current={is_open and scenario == workspace.scenario}
+    on.click={inspect(entry, scenario)}
   >
     <b>{format.count(totals.completed)}</b>
     <span>{format.money(totals.cost)}</span>
@@ -90,9 +115,9 @@ view Result(entry: Entry, position: Int) {
   </button>
 }
 
-fn inspect(entry: Entry, down: Size?) {
+fn inspect(entry: Entry, scenario: Scenario) {
   workspace.show_split(entry.split, as_saved: not entry.is_draft)
-  workspace.show_scenario(down)
+  workspace.show_scenario(scenario)
   Window.scroll_to("drill")
 }
 

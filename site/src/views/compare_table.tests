@@ -1,5 +1,6 @@
 import test_tabs { BrowserTab, css, open_tab, role }
 import ../page_helpers { all_within, diwali_plan, open_plan, open_small, small_plan }
+import ../rules/helpers { abc_plan, card_trouble, flaky, same_bank }
 
 with test_tabs
 
@@ -188,4 +189,28 @@ test "the example's table still fits once it has an unsaved row" {
   tab.click("Lock Kaveri’s card share")
   expect tab.texts(css("#compare .name.draft")) == ["Last Diwali (unsaved)"]
   expect not tab.overflows_horizontally(css(".pin-first"))
+}
+
+test "each incident has a column after the outages, and counts toward the last two" {
+  tab = open_plan(abc_plan(incidents: [flaky(), card_trouble()]))
+  expect tab.texts(css("#compare thead th"))[4..]
+    == ["C down", "Incident: Flaky", "Incident: Card trouble", "Worst case", "Holds to"]
+  expect tab.texts(css(".result"))[4..] == ["7,000 ₹13,300", "5,580 ₹12,060 3,800 turned away"]
+  expect tab.texts(css(".worst, .headroom")) == ["5,580", "Under 50%"]
+  tab.click(css(".result b", text: "7,000"))
+  expect tab.texts(css(".scenario[aria-pressed=true] b")) == ["Incident: Flaky"]
+  expect tab.texts(css(".result[aria-current=true] b")) == ["7,000"]
+  expect tab.texts(css(".fates dd")) == ["7,000", "3,000", "0"]
+}
+
+test "an incident that needn't be survived keeps its figures, and is marked as not counted" {
+  (must_survive, mark, summary) =
+    each((true, "", "5,400 60%"), (false, " Not counted", "9,000 120%"))
+  tab = open_plan(abc_plan(incidents: [same_bank(must_survive: must_survive)]))
+  expect tab.texts(css("th.incident")) == ["Incident: Same bank{mark}"]
+  expect tab.texts(css(".scenario"))[4] == "Incident: Same bank 4,000 turned away{mark}"
+  expect tab.texts(css(".result"))[4] == "5,400 ₹16,200 4,000 turned away"
+  expect tab.texts(css(".worst, .headroom")).join(" ") == summary
+  expect tab.has_text(css(".verdict"), "Same bank") == must_survive
+  expect tab.has_text(css("#compare .footnote"), "aren’t counted") == not must_survive
 }

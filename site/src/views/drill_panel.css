@@ -14,6 +14,7 @@
   display: grid;
   gap: 0;
   justify-content: start;
+  justify-items: start;
   padding: 0.45rem 0.7rem;
   border: 1px solid var(--border);
   border-radius: 8px;
@@ -21,6 +22,7 @@
   overflow-wrap: anywhere;
 }
 .scenario small { color: var(--ink); font-weight: 600; }
+.scenario.uncounted { border-style: dashed; border-color: var(--input); }
 .scenario:hover { background: var(--soft); }
 .scenario[aria-pressed="true"] { border-color: var(--mark); background: var(--soft); box-shadow: 0 0 0 1px var(--mark); }
 

@@ -1,7 +1,8 @@
 // The drill of the split that's open: its verdict, its scenarios, and one of those in detail.
 import icons { Icon }
-import ../comparison { scenario_name, scenarios }
+import ../comparison { is_counted, scenario_name, scenarios }
 import ../format
+import ../rules/drill { Scenario }
 import ../rules/methods { Method }
 import ../story { Health }
 import ../workspace
@@ -17,8 +18,8 @@ pub view DrillPanel() {
       </h2>
     </header>
     <div class="scenarios" role="group" aria-label="Scenario">
-      for position, down in scenarios(workspace.plan.gateways) key position {
-        <Scenario down={down}/>
+      for position, scenario in scenarios(workspace.plan) key position {
+        <ScenarioButton scenario={scenario}/>
       }
     </div>
     <Flow/>
@@ -34,16 +35,18 @@ view HealthIcon(health: Health) {
   }
 }
 
-view Scenario(down: Size?) {
-  outcome = workspace.results.scenario(down)
+view ScenarioButton(scenario: Scenario) {
+  outcome = workspace.results.scenario(scenario)
   health = story.health(outcome)
+  is_uncounted = not is_counted(workspace.plan, scenario)
 
   <button
     class="plain scenario health-{health.name}"
-    aria-pressed={workspace.down == down}
-    on.click={workspace.show_scenario(down)}
+    class.uncounted={is_uncounted}
+    aria-pressed={workspace.scenario == scenario}
+    on.click={workspace.show_scenario(scenario)}
   >
-    <b>{scenario_name(workspace.plan.gateways, down)}</b>
+    <b>{scenario_name(workspace.plan, scenario)}</b>
     <small>
       match health {
         :clear => "All placed"
@@ -51,6 +54,7 @@ view Scenario(down: Size?) {
         :losing => "{format.count(outcome.totals().turned_away)} turned away"
       }
     </small>
+    if is_uncounted { <span class="badge">"Not counted"</span> }
   </button>
 }
 

@@ -10,7 +10,7 @@ const method_tones: [Literal; 3] = ["tone-card", "tone-bank", "tone-wallet"]
 const fate_tones: [Literal; 3] = ["tone-completed", "tone-failed", "tone-turned_away"]
 
 pub view Flow() {
-  live layout = lay_out(workspace.results, workspace.down)
+  live layout = lay_out(workspace.results, workspace.scenario)
   totals = workspace.outcome.totals()
 
   <div class="diagram" style.--height="{@layout.height}px">

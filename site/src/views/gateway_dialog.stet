@@ -138,10 +138,10 @@ view TermsFields(method: Method, edit form: TermsForm) {
 
 fn save(at: Size?, gateway: Gateway) -> Bool {
   // The outage that's open is kept by name, so it's chosen again in case the name changes.
-  down = workspace.down
+  shown = workspace.scenario
   is_saved =
     await apply(if at is some(i) { :update(i, gateway) } else { :add(gateway) }, "Save anyway")
-  if is_saved { workspace.show_scenario(down) }
+  if is_saved and shown is not :incident(_) { workspace.show_scenario(shown) }
   is_saved
 }
 
