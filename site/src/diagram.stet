@@ -1,10 +1,12 @@
 // Lays out the flow diagram, in pixels from its top. Payment types are on the left and their fates
 // on the right. Between them is a row for each gateway, and a last row for what found no room.
 import ./rules/drill { Drill, Scenario }
+import ./rules/faults { no_fault }
 import ./rules/methods { Method, total }
 import ./rules/outcome { Outcome, all_types }
 
 const row_height = 62.0
+const impaired_row_height = 90.0
 const thickest_row = 44.0
 const label_height = 44.0
 
@@ -25,8 +27,12 @@ pub data Diagram { height: F64, sources: Side, fates: Side }
 
 pub fn lay_out(drill: Drill, scenario: Scenario) -> Diagram {
   outcome = drill.scenario(scenario)
-  height = F64(max(outcome.work.size + 1, 3)) * row_height
-  scale = pixels_per_payment(drill, height)
+  rows = F64(max(outcome.work.size + 1, 3))
+  scale = pixels_per_payment(drill, rows * row_height)
+
+  // A gateway that's impaired needs room to say how.
+  is_impaired = outcome.faults.any(fault => fault != :down and fault != no_fault)
+  height = rows * (if is_impaired { impaired_row_height } else { row_height })
   Diagram {
     height,
     sources: lay_out_side(rows_by_method(outcome), height, scale),

@@ -1,12 +1,13 @@
-// Puts the result of a drill, the course of an outage and the cost of a change into sentences.
+// Puts the result of a drill, the course of a scenario and the cost of a change into sentences.
 import ./format { count, names, unit_price }
 import ./rules/drill { Drill }
+import ./rules/faults { Fault }
 import ./rules/gateways { Gateway }
 import ./rules/lineup { GatewayChange }
-import ./rules/methods { Method, total }
-import ./rules/outcome { Outcome, all_types }
+import ./rules/methods { Method, Methods, leaving_out, no_methods, total }
+import ./rules/outcome { Outcome }
 import ./rules/plan { Plan, Split }
-import ./rules/routing { Round }
+import ./rules/routing { Offer, Round }
 import ./rules/search { Fee, Figures, Goal }
 
 pub type Health = clear | swamped | losing
@@ -88,22 +89,83 @@ pub fn steps(gateways: [Gateway], outcome: Outcome) -> List<Text> {
 fn opening(gateways: [Gateway], outcome: Outcome) -> Text {
   var sentences = List<Text>()
   for at, gateway in gateways {
-    if not outcome.is_down(at) { continue }
-    sentences.push(match outcome.first_round[at].refused() {
-      0 => "{gateway.name} is down, but had no traffic to lose."
-      lost => "{gateway.name} is down, so its share of {count(lost)} has to go elsewhere."
+    sentences.append(what_went_wrong(gateway, outcome.faults[at], outcome.first_round[at]))
+  }
+
+  for at, gateway in gateways {
+    :up(impairment) = outcome.faults[at] else continue
+    excess = outcome.own_excess(at)
+    if excess == 0 { continue }
+    share = if impairment.types_out == no_methods {
+      "own share"
+    } else {
+      "share of its other types"
+    }
+
+    limit = if impairment.capacity_percent is none {
+      "its capacity"
+    } else {
+      "the capacity that it has left"
+    }
+
+    sentences.push("{gateway.name}’s {share} is {count(excess)} over {limit}.")
+  }
+
+  is_all_placed = outcome.first_round.all(offer => offer.refused() == 0)
+  if is_all_placed and not outcome.faults.has(:down) {
+    sentences.push("Every gateway has room for its share.")
+  }
+
+  sentences.join(" ")
+}
+
+// `own` is the gateway's part in the first round.
+fn what_went_wrong(gateway: Gateway, fault: Fault, own: Offer) -> List<Text> {
+  name = gateway.name
+  :up(impairment) = fault else {
+    if own.refused() == 0 { return ["{name} is down, but had no traffic to lose."] }
+    return ["{name} is down, so its share of {count(own.refused())} has to go elsewhere."]
+  }
+
+  var sentences = List<Text>()
+  if impairment.capacity_percent is some(percent) {
+    sentences.push(
+      "{name} keeps {percent}% of its capacity, which is {count(fault.capacity_left(gateway.capacity))}."
+    )
+  }
+
+  if impairment.types_out != no_methods {
+    what = "{name}’s {type_names(impairment.types_out)} payments are out"
+    sentences.push(match total(own.sent) - total(leaving_out(own.sent, impairment.types_out)) {
+      0 => "{what}, but it had none to lose."
+      lost => "{what}, so its share of {count(lost)} has to go elsewhere."
     })
   }
 
-  for i, offer in outcome.first_round {
-    if not outcome.is_down(i) and offer.refused() > 0 {
-      sentences.push(
-        "{gateways[i].name}’s own share is {count(offer.refused())} over its capacity."
-      )
-    }
+  if impairment.success_fall is some(points) {
+    sentences.push(
+      "{name}’s success rates fall by {points.with_noun("point", "points")}, which the router doesn’t notice."
+    )
   }
 
-  if sentences.is_empty() { "Every gateway has room for its share." } else { sentences.join(" ") }
+  sentences
+}
+
+// What's wrong with a gateway in a few words, which is empty if nothing is.
+pub fn fault_label(fault: Fault) -> Text {
+  :up(impairment) = fault else return "down"
+  var parts = List<Text>()
+  if impairment.capacity_percent is some(percent) { parts.push("{percent}% of capacity") }
+  if impairment.types_out != no_methods { parts.push("{type_names(impairment.types_out)} out") }
+  if impairment.success_fall is some(points) {
+    parts.push("success −{points.with_noun("point", "points")}")
+  }
+
+  parts.join(" · ")
+}
+
+fn type_names(types: Methods) -> Text {
+  names(Method.all.filter(method => types.at(method)).map(method => Text(method.name)))
 }
 
 fn spill(gateways: [Gateway], round: Round) -> Text {
@@ -120,19 +182,31 @@ fn spill(gateways: [Gateway], round: Round) -> Text {
 
 // Why payments of one type were turned away, and what would help.
 pub fn advice(gateways: [Gateway], outcome: Outcome, method: Method) -> Text {
-  working = names_where(gateways, i => not outcome.is_down(i) and gateways[i].supports(method))
-  if working.is_empty() { return "No working gateway supports this type." }
-
-  idle = names_where(gateways, i => {
-    has_room = all_types(outcome.work[i]).received() < gateways[i].capacity
-    not outcome.is_down(i) and gateways[i].supports(method) and has_room
-  })
-
-  if idle.is_empty() {
-    return "Every working gateway that supports this type is full."
+  out = names_where(gateways, i => outcome.lanes[i].types_out.at(method))
+  if out.is_empty() {
+    return why_no_room(gateways, outcome, method, "working gateway")
   }
 
-  "There’s room at {names(idle)}, but a {method.name} share of 0% draws no overflow."
+  "This type is out at {names(out)}. {why_no_room(gateways, outcome, method, "other working gateway")}"
+}
+
+fn why_no_room(gateways: [Gateway], outcome: Outcome, method: Method, noun: Str) -> Text {
+  is_open = List.filled_by(
+    gateways.size,
+    i => gateways[i].supports(method)
+      and not outcome.is_down(i)
+      and not outcome.lanes[i].types_out.at(method),
+  )
+  if not is_open.has(true) { return "No {noun} supports this type." }
+
+  idle = names_where(gateways, i => is_open[i] and outcome.lanes[i].room() > 0)
+  if not idle.is_empty() {
+    return "There’s room at {names(idle)}, but a {method.name} share of 0% draws no overflow."
+  }
+
+  full = "Every {noun} that supports this type is full"
+  cut = names_where(gateways, i => is_open[i] and outcome.lanes[i].capacity < gateways[i].capacity)
+  if cut.is_empty() { "{full}." } else { "{full}, with less capacity than usual at {names(cut)}." }
 }
 
 // What a change to a gateway would cost the splits, if anything.

@@ -1,9 +1,11 @@
 import ./rules/drill { run_drill }
+import ./rules/faults { no_fault }
 import ./rules/helpers {
-  abc_gateways, abc_shares, abc_traffic, card_shares, card_traffic, card_trouble, flaky, gateway,
-  same_bank, throttled,
+  abc_gateways, abc_shares, abc_traffic, card_shares, card_traffic, card_trouble, cards_out, flaky,
+  gateway, impaired, same_bank, throttled,
 }
 import ./rules/incidents { Incident }
+import ./rules/shares { Shares }
 
 fn three(capacities: [Int]) -> List<Gateway> {
   List.filled_by(3, i => gateway(["A", "B", "C"][i], capacities[i], [:card]))
@@ -69,6 +71,77 @@ test "the story says why overflow passed a gateway by" {
     "An overflow of 400 spills to C. It all fits.",
     "B filled up exactly, and so had no room for the overflow that was left.",
   ]
+}
+
+fn abc_outcome(faults: [Fault], shares: Shares = abc_shares()) -> Outcome {
+  incident = Incident { name: "Any", faults }
+  copy run_drill(abc_traffic(), 100, abc_gateways(), [incident], shares).incidents[0].outcome
+}
+
+fn abc_steps(faults: [Fault]) -> List<Text> { steps(abc_gateways(), abc_outcome(faults)) }
+
+test "the steps tell each kind of fault" {
+  expect abc_steps(throttled().faults) == [
+    "A keeps 50% of its capacity, which is 4,000. A’s own share is 1,000 over the capacity that it has left.",
+    "An overflow of 1,000 spills to B and C. It all fits.",
+  ]
+  expect abc_steps(cards_out().faults) == [
+    "A’s card payments are out, so its share of 3,000 has to go elsewhere.",
+    "An overflow of 3,000 spills to B and C. It all fits.",
+  ]
+  expect abc_steps(flaky().faults) == [
+    "A’s success rates fall by 40 points, which the router doesn’t notice. Every gateway has room for its share.",
+  ]
+  expect abc_steps(same_bank().faults) == [
+    "A is down, so its share of 5,000 has to go elsewhere. B is down, so its share of 3,000 has to go elsewhere.",
+    "An overflow of 8,000 spills to C. That swamps C, leaving 4,000.",
+  ]
+}
+
+test "what's over a gateway's capacity leaves out the types that it has out" {
+  expect abc_steps([impaired(keeps: 20, out: [:card], falls: 1), no_fault, no_fault])[0]
+    == "A keeps 20% of its capacity, which is 1,600. A’s card payments are out, so its share of 3,000 has to go elsewhere. A’s success rates fall by 1 point, which the router doesn’t notice. A’s share of its other types is 400 over the capacity that it has left."
+}
+
+fn c_takes_no_cards() -> Shares {
+  Shares { ..abc_shares(), card: card_shares([50, 50, 0]).card }
+}
+
+test "a type that's out where it had no share loses nothing" {
+  outcome = abc_outcome([no_fault, no_fault, impaired(out: [:card])], shares: c_takes_no_cards())
+  expect steps(abc_gateways(), outcome)
+    == ["C’s card payments are out, but it had none to lose. Every gateway has room for its share."]
+}
+
+fn card_advice(faults: [Fault], shares: Shares = abc_shares()) -> Text {
+  outcome = abc_outcome(faults, shares: shares)
+  if outcome.turned_away.card == 0 { panic("no card was turned away") }
+  advice(abc_gateways(), outcome, :card)
+}
+
+test "the advice offers no room that an incident has taken away" {
+  out = impaired(out: [:card])
+  expect card_advice(card_trouble().faults)
+    == "This type is out at A and B. Every other working gateway that supports this type is full, with less capacity than usual at C."
+  expect card_advice([:down, impaired(keeps: 10), no_fault])
+    == "Every working gateway that supports this type is full, with less capacity than usual at B."
+  expect card_advice([out, :down, out])
+    == "This type is out at A and C. No other working gateway supports this type."
+  expect card_advice([out, :down, no_fault], shares: c_takes_no_cards())
+    == "This type is out at A. There’s room at C, but a card share of 0% draws no overflow."
+}
+
+test "the advice blames a share of 0% just where a share would have drawn overflow" (
+  faults: [Fault; 3],
+) {
+  outcome = abc_outcome(faults, shares: c_takes_no_cards())
+  if outcome.turned_away.card == 0 { return }
+
+  said = advice(abc_gateways(), outcome, :card)
+  is_idle = faults[2] is :up(it)
+    and not it.types_out.card
+    and outcome.work[2].bank.received() < 60 * (it.capacity_percent else 100)
+  expect said.contains("0%") == is_idle and said.contains("room at C,") == is_idle
 }
 
 fn fee_trade_off(before: Fee, after: Fee?) -> Text {

@@ -47,6 +47,8 @@ path.flowing { stroke: var(--tone); stroke-width: 0.6; vector-effect: non-scalin
 .loads b { max-height: 2.2em; overflow: hidden; line-height: 1.1; white-space: normal; }
 .amount, .nowhere span { grid-column: 3; justify-self: end; font-variant-numeric: tabular-nums; }
 .amount { color: var(--muted-foreground); }
+.fault { grid-column: 1 / -1; margin-block: -0.15rem; color: var(--destructive); font-size: 0.75rem; font-weight: 600; line-height: 1.15; white-space: normal; }
+.fault::first-letter { text-transform: uppercase; }
 
 .loads .swamped { border-color: var(--warning-mark); }
 .loads .down, .loads .nowhere { border-style: dashed; color: var(--muted-foreground); }

@@ -1,9 +1,11 @@
 // Where a minute's payments go in the scenario that's open.
 import ../diagram { Fate, Side, lay_out }
 import ../format
+import ../rules/faults { no_fault }
 import ../rules/gateways { Gateway }
 import ../rules/methods { Method, total }
 import ../rules/outcome { all_types }
+import ../story { fault_label }
 import ../workspace
 
 const method_tones: [Literal; 3] = ["tone-card", "tone-bank", "tone-wallet"]
@@ -78,6 +80,10 @@ view Load(at: Size, gateway: Gateway) {
   work = outcome.work.get(at) else return
   load = all_types(work).received()
   (is_down, is_swamped) = (outcome.is_down(at), outcome.is_swamped(at))
+  fault = outcome.faults[at]
+
+  // A gateway that's down is drawn against the capacity that's been lost.
+  capacity = if is_down { Int(gateway.capacity) } else { outcome.lanes[at].capacity }
   own = outcome.first_round[at].taken
   mix = Method.all.map(method => "{format.count(work.at(method).received())} {method.name}")
   summary = "{format.names(mix)}, of which {format.count(outcome.spilled_in(at))} came as overflow"
@@ -90,20 +96,21 @@ view Load(at: Size, gateway: Gateway) {
       } else if is_swamped {
         "Swamped"
       } else {
-        {format.percent(load, gateway.capacity)}
+        {format.percent(load, capacity)}
       }
     </span>
-    <span class="amount">"{format.count(load)} of {format.count(gateway.capacity)}"</span>
+    <span class="amount">"{format.count(load)} of {format.count(capacity)}"</span>
+    if not is_down and fault != no_fault { <small class="fault">{fault_label(fault)}</small> }
     <div class="gauge" role="img" aria-label={summary}>
       for method in Method.all {
-        <Part method={method} amount={own.at(method)} capacity={gateway.capacity}/>
+        <Part method={method} amount={own.at(method)} capacity={capacity}/>
       }
       for method in Method.all {
         <Part
           class="spilled"
           method={method}
           amount={work.at(method).received() - own.at(method)}
-          capacity={gateway.capacity}
+          capacity={capacity}
         />
       }
     </div>

@@ -1,5 +1,8 @@
 import test_tabs { BrowserTab, css, role, wait }
 import ../page_helpers { choose, open_plan, open_small, small_plan }
+import ../rules/faults { no_fault }
+import ../rules/helpers { abc_plan, impaired, throttled }
+import ../rules/incidents { Incident }
 
 with test_tabs
 
@@ -83,4 +86,29 @@ test "the keyboard can find out what a gateway's load is made of" {
   wait(1s)
   expect tab.texts(role(:tooltip))
     == ["510 card, 340 bank and 0 wallet, of which 350 came as overflow"]
+}
+
+test "a gateway's load is shown against the capacity that an incident leaves it" {
+  tab = open_plan(abc_plan(incidents: [throttled()]))
+  choose(tab, "Incident: Throttled")
+  expect tab.texts(css(".load .amount")) == ["4,000 of 4,000", "3,600 of 6,000", "2,400 of 6,000"]
+  expect tab.texts(css(".load .badge")) == ["Swamped", "60%", "40%"]
+  expect tab.texts(css(".capacity"))[0] == "8,000"
+
+  // A's own cards are 2,400 of the 4,000.
+  gauge = ".load:nth-of-type(1) .gauge"
+  cards =
+    tab.bounding_box(css("{gauge} i:nth-of-type(1)")).width / tab.bounding_box(css(gauge)).width
+  expect (cards * 100.0).round() == 60.0
+}
+
+test "the diagram says what's wrong with each gateway, only in that incident" {
+  faults = [impaired(keeps: 50, out: [:card, :bank], falls: 40), :down, no_fault]
+  tab = open_plan(abc_plan(incidents: [Incident { name: "All at once", faults }]))
+  expect tab.count(css(".fault")) == 0
+  choose(tab, "Incident: All at once")
+  expect tab.texts(css(".load:nth-of-type(1) .fault"))
+    == ["50% of capacity · card and bank out · success −40 points"]
+  expect tab.count(css(".fault")) == 1
+    and tab.texts(css(".load .badge")) == ["0%", "Down", "Swamped"]
 }
