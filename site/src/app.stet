@@ -30,6 +30,15 @@ claim before Plan.change_gateways(plan, change) {
   }
 }
 
+// Nor does an incident lose a fault in that way.
+claim before Plan.change_gateways(plan, change) {
+  every incident in plan.incidents {
+    if change.cuts(incident) {
+      any dialog.confirm(detail: asked) returned true { asked.contains("“{incident.name}”") }
+    }
+  }
+}
+
 type Shortcut = undo | redo
 
 view Page() {

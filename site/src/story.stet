@@ -3,6 +3,7 @@ import ./format { count, names, unit_price }
 import ./rules/drill { Drill }
 import ./rules/faults { Fault }
 import ./rules/gateways { Gateway }
+import ./rules/incidents { Incident }
 import ./rules/lineup { GatewayChange }
 import ./rules/methods { Method, Methods, leaving_out, no_methods, total }
 import ./rules/outcome { Outcome }
@@ -209,8 +210,58 @@ fn why_no_room(gateways: [Gateway], outcome: Outcome, method: Method, noun: Str)
   if cut.is_empty() { "{full}." } else { "{full}, with less capacity than usual at {names(cut)}." }
 }
 
-// What a change to a gateway would cost the splits, if anything.
+// What a change to a gateway would cost the splits and the incidents, if anything.
 pub fn loss_warning(plan: Plan, change: GatewayChange) -> Text? {
+  claim (result is not none)
+    == ((any split in plan.splits {
+      change.takes_from(split.saved) or change.takes_from(split.draft)
+    }) or any incident in plan.incidents { change.cuts(incident) })
+
+  claim every split in plan.splits {
+    if change.takes_from(split.saved) or change.takes_from(split.draft) {
+      result is some(text) and text.contains("“{split.name}”")
+    }
+  }
+
+  claim every incident in plan.incidents {
+    if change.cuts(incident) { result is some(text) and text.contains("“{incident.name}”") }
+  }
+
+  about_shares = share_warning(plan, change)
+  about_incidents = incident_warning(plan, change) else return about_shares
+  if about_shares is some(first) { "{first} {about_incidents}" } else { about_incidents }
+}
+
+fn incident_warning(plan: Plan, change: GatewayChange) -> Text? {
+  claim (result is not none) == any incident in plan.incidents { change.cuts(incident) }
+  claim every incident in plan.incidents {
+    if change.cuts(incident) { result is some(text) and text.contains("“{incident.name}”") }
+  }
+
+  cut = plan.incidents.filter(it => change.cuts(it))
+  if cut.is_empty() { return none }
+
+  kept = cut.filter(it => change.rest_of(it, plan.gateways).affects_something())
+  emptied = cut.filter(it => not change.rest_of(it, plan.gateways).affects_something())
+  changes = "{quoted_incidents(kept)} will change."
+  deletions = "{quoted_incidents(emptied)} would affect nothing, and will be deleted."
+  if emptied.is_empty() {
+    changes
+  } else if kept.is_empty() {
+    deletions
+  } else {
+    "{changes} {deletions}"
+  }
+}
+
+fn quoted_incidents(incidents: [Incident]) -> Text {
+  claim every incident in incidents { result.contains("“{incident.name}”") }
+
+  noun = if incidents.size == 1 { "incident" } else { "incidents" }
+  "The {noun} {names(incidents.map(incident => "“{incident.name}”"))}"
+}
+
+fn share_warning(plan: Plan, change: GatewayChange) -> Text? {
   claim (result is not none) == any split in plan.splits {
     change.takes_from(split.saved) or change.takes_from(split.draft)
   }

@@ -64,9 +64,15 @@ fn refuse(name: Str, reason: Str) {
 fn offer_plan(opened: Plan, source: Str) {
   if opened == workspace.plan { return toasts.show("That’s the plan that you have open.") }
   if not is_example() {
+    parts = if workspace.plan.incidents.is_empty() {
+      "gateways and splits"
+    } else {
+      "gateways, splits and incidents"
+    }
+
     is_sure = await dialog.confirm(
       "Replace your plan with {source}?",
-      detail: "Your forecast, gateways and splits will go, and Undo only lasts until you leave the page. To keep them, download your plan first.",
+      detail: "Your forecast, {parts} will go, and Undo only lasts until you leave the page. To keep them, download your plan first.",
       accept: "Replace my plan",
       is_destructive: true,
     )

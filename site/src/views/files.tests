@@ -1,5 +1,8 @@
 import test_tabs { BrowserTab, css, open_tab }
-import ../page_helpers { card_percents, open_small, small_plan }
+import ../page_helpers { card_percents, open_plan, open_small, question, small_plan }
+import ../rules/example { example_plan }
+import ../rules/faults { only_down }
+import ../rules/incidents { Incident }
 
 with test_tabs
 
@@ -92,4 +95,12 @@ test "a browser keeps a plan that it saved before files were held to the forms' 
   tab.store(:local, "plan", json.encode(small_plan()).replace("Bela", "asha"))
   tab.reload()
   expect tab.texts(css(".gateway-name")) == ["Asha", "asha", "Chand"]
+}
+
+test "the example isn't untouched once it has an incident, and the question says that it would go" {
+  var plan = example_plan()
+  plan.add_incident(Incident { name: "Mine", faults: only_down(0, plan.gateways) })
+  tab = open_plan(plan)
+  tab.click("Go back to the example")
+  expect (question(tab) else "").contains("Your forecast, gateways, splits and incidents will go")
 }

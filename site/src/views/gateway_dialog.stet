@@ -155,7 +155,8 @@ fn remove(at: Size) -> Bool {
   is_removed
 }
 
-// Asks first if a split would lose a share. Returns whether the change was made.
+// Asks first if a split would lose a share, or an incident a fault. Returns whether the change was
+// made.
 fn apply(change: GatewayChange, accept: Str) -> Bool {
   var plan = copy workspace.plan
   if loss_warning(plan, change) is some(warning) {

@@ -1,7 +1,11 @@
 import test_tabs { BrowserTab, css, role }
-import ../page_helpers { open_plan, question, say_no, say_yes, stored_plan }
+import ../page_helpers { choose, open_plan, question, say_no, say_yes, stored_plan }
 import ../rules/example { example_plan }
-import ../rules/helpers { card_traffic, gateway, shares_of }
+import ../rules/faults { no_fault }
+import ../rules/helpers {
+  abc_plan, card_traffic, cards_out, gateway, impaired, same_bank, shares_of,
+}
+import ../rules/incidents { Incident }
 import ../rules/plan { Plan, Split }
 import ../rules/shares { Share, Shares }
 
@@ -89,6 +93,55 @@ test "a gateway that has no shares is removed unasked, and its form stays closed
   expect stored_plan(tab) == example_plan()
   tab.click("Undo")
   expect stored_plan(tab) == plan and not tab.is_visible("Save gateway")
+}
+
+test "incidents follow a renamed gateway unasked, and one question covers its removal" {
+  set_time_limit(120s)
+  tab = open_plan(abc_plan(incidents: [same_bank(), cards_out()]))
+  figures = tab.texts(css(".result"))
+  tab.click("Edit A")
+  tab.type("Name", "Asha")
+  tab.click("Save gateway")
+  expect question(tab) is none and tab.texts(css(".result")) == figures
+  renamed = stored_plan(tab)
+
+  tab.click("Edit Asha")
+  tab.click("Remove")
+  expect question(tab)
+    == "Remove Asha? That takes its share out of “Only”. The incident “Same bank” will change. The incident “Cards out” would affect nothing, and will be deleted. Go back Remove gateway"
+  say_no(tab)
+  expect stored_plan(tab) == renamed
+
+  tab.click("Remove")
+  say_yes(tab)
+  expect question(tab) is none
+  expect stored_plan(tab).incidents == [Incident { name: "Same bank", faults: [:down, no_fault] }]
+  expect tab.texts(css(".result"))[3] == tab.texts(css(".result"))[1]
+  tab.click("Undo")
+  expect stored_plan(tab) == renamed and renamed.incident_names() == ["Same bank", "Cards out"]
+}
+
+test "an incident's loss is asked about though no share is lost, and another stays open" {
+  var plan = abc_plan()
+  plan.change_gateways(:add(gateway("D", 9, [:card, :bank])))
+  plan.add_incident(Incident {
+    name: "D’s cards",
+    faults: [no_fault, no_fault, no_fault, impaired(out: [:card])],
+  })
+
+  plan.add_incident(Incident {
+    name: "D slow",
+    faults: [no_fault, no_fault, no_fault, impaired(keeps: 5)],
+  })
+
+  tab = open_plan(plan)
+  choose(tab, "Incident: D slow")
+  untick(tab, "D", :card)
+  expect question(tab)
+    == "Stop sending card payments to D? The incident “D’s cards” would affect nothing, and will be deleted. Go back Save anyway"
+  say_yes(tab)
+  expect stored_plan(tab).incidents == plan.incidents[1..]
+  expect tab.texts(css(".scenario[aria-pressed=true] b")) == ["Incident: D slow"]
 }
 
 // One type's shares among A, B and C, of which B is the gateway that's changed.
