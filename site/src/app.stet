@@ -7,6 +7,7 @@ import ./views/compare_table { CompareTable }
 import ./views/files { StorageNote, is_example, replace_plan }
 import ./views/forecast { Forecast }
 import ./views/gateway_table { GatewayTable }
+import ./views/incident_table { IncidentTable }
 import ./views/masthead { Masthead }
 import ./views/workbench { Workbench }
 import ./workspace
@@ -30,7 +31,14 @@ claim before Plan.change_gateways(plan, change) {
   }
 }
 
-// Nor does an incident lose a fault in that way.
+// The same goes for deleting an incident, or taking a fault from one.
+claim before Plan.remove_incident(plan, at) {
+  every i, incident in plan.incidents {
+    i != at
+      or any dialog.confirm(title: asked) returned true { asked.contains("“{incident.name}”") }
+  }
+}
+
 claim before Plan.change_gateways(plan, change) {
   every incident in plan.incidents {
     if change.cuts(incident) {
@@ -58,6 +66,7 @@ view Page() {
       }
       <Workbench/>
       <CompareTable/>
+      <IncidentTable/>
       <div class="bench">
         <Forecast/>
         <GatewayTable/>

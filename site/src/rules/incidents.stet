@@ -11,6 +11,13 @@ pub Incident is Json
 
 pub fn Incident.affects_something(self) -> Bool { @faults.any(fault => fault != no_fault) }
 
+// The gateways that it affects, by name, with their faults.
+pub fn Incident.affected(self, gateways: [Gateway]) -> List<(Text, Fault)> {
+  List
+    .filled_by(gateways.size, i => (Text(gateways[i].name), @faults[i]))
+    .filter(it => it.1 != no_fault)
+}
+
 // It has a fault for each gateway, and takes out no type that isn't supported there.
 pub fn Incident.lines_up_with(self, gateways: [Gateway]) -> Bool {
   @faults.size == gateways.size and every i, fault in @faults {

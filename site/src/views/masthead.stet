@@ -14,6 +14,7 @@ pub view Masthead() {
     </hgroup>
     <nav aria-label="On this page">
       <a href="#compare">"Compare splits"</a>
+      <a href="#incidents">"Incidents"</a>
       <a href="#forecast">"Forecast and gateways"</a>
     </nav>
     <div class="commands">

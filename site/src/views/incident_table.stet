@@ -1,0 +1,97 @@
+// The plan's incidents, with what goes wrong in each.
+import fields
+import icons { Icon }
+import extra/data_table { column }
+import widgets/toasts
+import ../rules/incidents { Incident }
+import ../story { fault_label }
+import ../workspace
+
+data Row { at: Size, name: Text }
+Row is fields.Fields
+
+live incidents = workspace.plan.incidents
+
+pub view IncidentTable() {
+  live rows = List.filled_by(@incidents.size, at => Row { at, name: @incidents[at].name })
+  live columns = [
+    column("name", "Incident", sortable: false, cell_class: "wrap"),
+    column("faults", "What goes wrong", cell_class: "wrap", has_data: false),
+    column("must_survive", "Must survive", has_data: false),
+    data_table.actions_column("Edit or delete", width: 96),
+  ]
+  live table = data_table.table(@rows, row => row.name, @columns)
+
+  <section id="incidents" class="panel" aria-labelledby="incidents-title">
+    <header>
+      <hgroup>
+        <h2 id="incidents-title">"Incidents"</h2>
+        <p>
+          "Each is one more scenario for every split. They don’t change your gateways or shares."
+        </p>
+      </hgroup>
+    </header>
+    if @incidents.is_empty() {
+      <p class="no-incidents">
+        "Gateways seldom fail cleanly, one at a time. Add an incident to rehearse one that throttles you, drops its cards, or stays up and fails payments, or two that go down together."
+      </p>
+    } else {
+      <data_table.Table table={@table} label="Incidents">
+        view cell(row, field) {
+          incident = @incidents.get(row.at) else return
+          match field {
+            "name" => <strong class="incident-name">{row.name}</strong>
+            "faults" => <Faults incident={incident}/>
+            "must_survive" => <MustSurvive at={row.at} incident={incident}/>
+            else => <div class="row-buttons">
+              <button
+                class="ghost icon"
+                aria-label="Delete incident {row.name}"
+                on.click={await delete(row.at)}
+              >
+                <Icon name={icons.trash_2}/>
+              </button>
+            </div>
+          }
+        }
+      </data_table.Table>
+    }
+  </section>
+}
+
+view Faults(incident: Incident) {
+  <div class="faults">
+    for i, (gateway, fault) in incident.affected(workspace.plan.gateways) key i {
+      <div>"{gateway}: " <span class="muted">{fault_label(fault)}</span></div>
+    }
+  </div>
+}
+
+view MustSurvive(at: Size, incident: Incident) {
+  <label class="must-survive">
+    <input
+      type="checkbox"
+      aria-label="Must survive {incident.name}"
+      checked={incident.must_survive}
+      on.change={workspace.change(it => it.set_incident(at, Incident {
+        ..incident,
+        must_survive: checked,
+      }))}
+    />
+    if not incident.must_survive { <span class="badge">"Not counted"</span> }
+  </label>
+}
+
+fn delete(at: Size) {
+  var plan = copy workspace.plan
+  name = copy plan.incidents[at].name
+  detail = "Undo only lasts until you leave the page."
+  if not await workspace.confirm_loss("Delete the incident “{name}”?", detail, "Delete incident") {
+    return
+  }
+
+  plan.remove_incident(at)
+  if workspace.change(it => it = copy plan) {
+    toasts.show("Deleted “{name}”. Undo brings it back.")
+  }
+}
