@@ -2,8 +2,10 @@
 import json
 import test_tabs { BrowserTab, css, open_blank_tab }
 import ./rules/example { example_plan }
+import ./rules/faults { Fault, no_fault }
 import ./rules/gateways { Terms }
-import ./rules/helpers { gateway, shares_of }
+import ./rules/helpers { gateway, impaired, shares_of }
+import ./rules/incidents { Incident }
 import ./rules/methods { Method }
 import ./rules/plan { Plan, Split }
 import ./rules/shares { Shares }
@@ -44,6 +46,24 @@ pub fn diwali_plan() -> Plan {
   Plan.of(example_plan().traffic, gateways, splits) else panic("the test's shares don't fit")
 }
 
+// Fills a plan with incidents that have the longest names, and the longest account of a fault.
+pub fn with_six_incidents(plan: Plan) -> Plan {
+  var full = plan
+  for at in 0..6 {
+    faults = List.filled_by(plan.gateways.size, i => match (i + at) % 4 {
+      0 => impaired(keeps: 99, out: Method.all, falls: 100).limited_to(plan.gateways[i])
+      1 => impaired(keeps: 50)
+      2 => Fault.down
+      else => no_fault
+    })
+
+    name = "The outage we had at last year’s sale, {at}"
+    full.add_incident(Incident { name, must_survive: at != 4, faults })
+  }
+
+  full
+}
+
 fn split(name: Str, card: [Int], bank: [Int], wallet: [Int]) -> Split {
   shares = Shares { card: shares_of(card), bank: shares_of(bank), wallet: shares_of(wallet) }
   Split { name, saved: shares, draft: shares }
@@ -59,6 +79,11 @@ pub fn open_plan(plan: Plan) -> BrowserTab {
 pub fn open_small() -> BrowserTab { open_plan(small_plan()) }
 
 pub fn choose(tab: BrowserTab, scenario: Str) { tab.click(css(".scenario b", text: scenario)) }
+
+pub fn start_incident(tab: BrowserTab, name: Str) {
+  tab.click("Add incident")
+  tab.type("Name", name)
+}
 
 pub fn card_percents(tab: BrowserTab) -> Text {
   ["Asha", "Bela", "Chand"].map(name => tab.value("{name}’s card share in percent")).join(" ")

@@ -4,15 +4,20 @@ import icons { Icon }
 import extra/data_table { column }
 import widgets/toasts
 import ../rules/incidents { Incident }
+import ../rules/plan { max_incidents }
 import ../story { fault_label }
 import ../workspace
+import ./incident_dialog { IncidentDialog }
 
 data Row { at: Size, name: Text }
 Row is fields.Fields
 
+type Editing = new | existing(name: Text)
+
 live incidents = workspace.plan.incidents
 
 pub view IncidentTable() {
+  var editing: Editing? = none
   live rows = List.filled_by(@incidents.size, at => Row { at, name: @incidents[at].name })
   live columns = [
     column("name", "Incident", sortable: false, cell_class: "wrap"),
@@ -21,6 +26,7 @@ pub view IncidentTable() {
     data_table.actions_column("Edit or delete", width: 96),
   ]
   live table = data_table.table(@rows, row => row.name, @columns)
+  is_full = @incidents.size == max_incidents
 
   <section id="incidents" class="panel" aria-labelledby="incidents-title">
     <header>
@@ -30,6 +36,9 @@ pub view IncidentTable() {
           "Each is one more scenario for every split. They don’t change your gateways or shares."
         </p>
       </hgroup>
+      <button disabled={is_full} on.click={@editing = :new}>
+        <Icon name={icons.plus}/>"Add incident"
+      </button>
     </header>
     if @incidents.is_empty() {
       <p class="no-incidents">
@@ -46,6 +55,13 @@ pub view IncidentTable() {
             else => <div class="row-buttons">
               <button
                 class="ghost icon"
+                aria-label="Edit incident {row.name}"
+                on.click={@editing = :existing(row.name)}
+              >
+                <Icon name={icons.pencil}/>
+              </button>
+              <button
+                class="ghost icon"
                 aria-label="Delete incident {row.name}"
                 on.click={await delete(row.at)}
               >
@@ -56,7 +72,15 @@ pub view IncidentTable() {
         }
       </data_table.Table>
     }
+    if is_full {
+      <p class="footnote">"A plan holds {max_incidents} incidents. Delete one to add another."</p>
+    }
   </section>
+  if @editing is some(:new) and not is_full {
+    <IncidentDialog at={none} on.close={@editing = none}/>
+  } else if @editing is some(:existing(name)) and workspace.plan.find_incident(name) is some(at) {
+    <IncidentDialog at={at} on.close={@editing = none}/>
+  }
 }
 
 view Faults(incident: Incident) {
