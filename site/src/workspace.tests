@@ -1,9 +1,14 @@
 // Browser tabs share one plan, so neither may undo the other's work unasked.
 import json
 import test_tabs { BrowserTab, css, open_tab, wait }
-import ./page_helpers { open_plan, open_small, question, say_yes, small_plan, stored_plan }
+import ./page_helpers {
+  open_plan, open_small, question, say_yes, small_plan, start_incident, stored_plan,
+}
+import ./rules/faults { Fault, no_fault }
 import ./rules/gateways { Gateway }
-import ./rules/helpers { gateway, shares_of }
+import ./rules/helpers { abc_plan, cards_out, flaky, gateway, impaired, same_bank, shares_of }
+import ./rules/incidents { Incident }
+import ./rules/lineup { GatewayChange }
 
 with test_tabs
 
@@ -202,4 +207,111 @@ test "a yes changes nothing if a suggestion arrived while the question was open"
   say_yes(tab)
   expect stored_plan(tab) == suggested
   expect tab.is_visible("The plan changed while the question was open, so that wasn’t done.")
+}
+
+// The form for a new incident, with B's cards out and C down, once another tab has made this change
+// and Save has been pressed.
+fn incident_saved_after(change: GatewayChange) -> BrowserTab {
+  tab = open_plan(abc_plan())
+  start_incident(tab, "Mine")
+  for box in ["B’s card payments are out", "C is down"] { tab.click(box) }
+
+  var theirs = abc_plan()
+  theirs.change_gateways(change)
+  tab.store(:local, "plan", json.encode(theirs))
+  tab.click("Save incident")
+  tab
+}
+
+fn saved_faults(tab: BrowserTab) -> List<(Text, Fault)> {
+  stored = stored_plan(tab)
+  stored.incidents.flat_map(incident => incident.affected(stored.gateways))
+}
+
+test "an incident's form stays with its gateways when another tab changes the rest" {
+  set_time_limit(120s)
+  tab = incident_saved_after(
+    each(
+      GatewayChange.remove(0),
+      GatewayChange.add(gateway("D", 5, [:card])),
+      GatewayChange.update(1, gateway("B", 5, [:card])),
+    )
+  )
+  expect saved_faults(tab) == [("B", impaired(out: [:card])), ("C", :down)]
+}
+
+test "an incident's form warns if another tab changes a gateway that it has filled in" {
+  set_time_limit(120s)
+  (change, listed) = each(
+    (GatewayChange.remove(1), "C: down"),
+    (GatewayChange.update(1, gateway("B", 5, [:bank])), "C: down"),
+    (GatewayChange.update(1, gateway("Bela", 5, [:card])), "Bela: card out C: down"),
+  )
+  tab = incident_saved_after(change)
+  expect tab.has_text(css("dialog [role=alert]"), "has changed a gateway in this incident")
+  expect saved_faults(tab).is_empty()
+  tab.click("Save incident")
+  expect tab.texts(css(".faults")) == [listed]
+}
+
+test "an incident's form warns before it replaces another tab's change to that incident" {
+  set_time_limit(120s)
+  (first, second) = (open_plan(abc_plan(incidents: [cards_out(), flaky()])), open_tab("/"))
+  first.click("Edit incident Flaky")
+  first.type("A’s success fall, in points", "95")
+  second.click("Must survive Flaky")
+  second.click("Delete incident Cards out")
+  say_yes(second)
+  first.click("Save incident")
+  expect first.has_text(
+    css("dialog [role=alert]"),
+    "Another browser tab has changed this incident.",
+  )
+  expect stored_plan(second).incidents == [Incident { ..flaky(), must_survive: false }]
+  first.click("Save incident")
+  expect stored_plan(second).incidents
+    == [Incident { ..flaky(), faults: [impaired(falls: 95), no_fault, no_fault] }]
+}
+
+test "an incident's form closes if another tab renames or deletes its incident" {
+  tab = open_plan(abc_plan(incidents: [flaky(), same_bank()]))
+  tab.click("Edit incident Flaky")
+  expect tab.is_visible("Save incident")
+  incidents = if each(true, false) {
+    [same_bank()]
+  } else {
+    [Incident { ..flaky(), name: "Theirs" }]
+  }
+
+  tab.store(:local, "plan", json.encode(abc_plan(incidents: incidents)))
+  expect not tab.is_visible("Save incident")
+}
+
+test "no change to an incident writes over a save that its tab missed" {
+  set_time_limit(120s)
+  tab = open_plan(abc_plan(incidents: [flaky()]))
+  theirs = abc_plan(incidents: [same_bank(), flaky()])
+  save_unheard(tab, theirs)
+  clicks = each(
+    "Must survive Flaky",
+    "Delete incident Flaky",
+    "Edit incident Flaky > C is down > Save incident",
+    "Add incident > C is down > Save incident",
+  )
+  for button in clicks.split_text(" > ") {
+    if button == "Save incident" { tab.type("Name", "Mine") }
+    tab.click(button)
+  }
+
+  expect_caught_up(tab, theirs)
+  expect tab.count(css(".must-survive :checked")) == 2
+}
+
+test "a yes deletes no incident if another tab changed the plan while the question was open" {
+  tab = open_plan(abc_plan(incidents: [flaky()]))
+  tab.click("Delete incident Flaky")
+  theirs = abc_plan(incidents: [same_bank(), flaky()])
+  tab.store(:local, "plan", json.encode(theirs))
+  say_yes(tab)
+  expect_caught_up(tab, theirs)
 }

@@ -26,19 +26,46 @@ fn FaultForm.fault(self) -> Fault {
   if @is_down { :down } else { Fault.up(@impairment).limited_to(@gateway) }
 }
 
+// Lines the form up with the gateways, which another tab may have changed while it was open. A
+// name that's been replaced by another in the same place counts as renamed.
+fn following(forms: [FaultForm], gateways: [Gateway]) -> List<FaultForm> {
+  List.filled_by(gateways.size, i => {
+    gateway = gateways[i]
+    is_renamed =
+      forms.size == gateways.size and gateways.all(other => other.name != forms[i].gateway.name)
+    form = forms.first_where(it => it.gateway.name == gateway.name)
+      else if is_renamed { forms[i] } else { FaultForm { gateway } }
+    FaultForm { ..form, gateway }
+  })
+}
+
+fn filled_in(forms: [FaultForm]) -> List<(Text, Fault)> {
+  forms.map(form => (Text(form.gateway.name), form.fault())).filter(it => it.1 != no_fault)
+}
+
 // `at` is the incident's position, or none for a new one.
 pub view IncidentDialog(at: Size?, on.close) {
   live current = at.map(i => copy workspace.plan.incidents[i])
   live old_name = @current.map(incident => Text(incident.name))
+  live saved = @current.map(it => (it.must_survive, it.affected(workspace.plan.gateways)))
+  var last_seen = @saved
   var name: Text = @old_name else ""
   var must_survive = @current?.must_survive else true
   var forms = forms_for(at)
   var problem: Text? = none
 
-  fn find_problem() -> Text? {
+  fn find_problem(typed: [(Text, Fault)]) -> Text? {
+    if @saved != @last_seen {
+      return "Another browser tab has changed this incident. Cancel to keep that change, or save again to replace it."
+    }
+
+    if filled_in(@forms) != typed {
+      return "Another browser tab has changed a gateway in this incident. Check the form, and save again."
+    }
+
     taken = workspace.plan.incident_names().filter(other => other != @old_name)
     if name_problem(@name, taken, max_split_name) is some(problem) { return problem }
-    if @forms.all(form => form.fault() == no_fault) {
+    if typed.is_empty() {
       return "This incident affects nothing. Say what goes wrong at one or more gateways."
     }
 
@@ -46,7 +73,10 @@ pub view IncidentDialog(at: Size?, on.close) {
   }
 
   fn submit() {
-    @problem = find_problem()
+    typed = filled_in(@forms)
+    @forms = following(@forms, workspace.plan.gateways)
+    @problem = find_problem(typed)
+    @last_seen = @saved
     if @problem is not none { return }
 
     faults = @forms.map(form => form.fault())
