@@ -46,6 +46,10 @@ html, body { background: light-dark(#f4f3f9, #111016); }
 
 main { display: grid; grid-template-columns: minmax(0, 1fr); gap: 1.25rem; padding: 1rem var(--gutter) 3rem; }
 
+/* A press ends a typed entry, which can add a row above. The browser then holds still the part
+   that's being pressed, so that the click lands. */
+main > :has(~ :active) { overflow-anchor: none; }
+
 .panel {
   display: grid;
   grid-template-columns: minmax(0, 1fr);
@@ -59,6 +63,8 @@ main { display: grid; grid-template-columns: minmax(0, 1fr); gap: 1.25rem; paddi
 .panel > header { display: flex; flex-wrap: wrap; align-items: center; justify-content: space-between; gap: 0.5rem 1rem; }
 .panel h2 { margin: 0; font-size: 1.1rem; }
 .panel h3 { margin: 0; font-size: 0.95rem; }
+
+dialog.confirm { overflow-wrap: anywhere; }
 
 .footnote { margin: 0; color: var(--muted-foreground); font-size: 0.8rem; }
 

@@ -1,8 +1,13 @@
-import test_tabs { css, open_tab }
-import ./page_helpers { all_within, diwali_plan, open_plan, open_small }
+import json
+import test_tabs { css, open_tab, wait }
+import ./page_helpers {
+  all_within, choose, diwali_plan, open_plan, open_small, start_incident, stored_plan,
+  with_six_incidents,
+}
 import ./rules/example { example_plan }
 import ./rules/gateways { Terms }
-import ./rules/helpers { gateway, shares_of }
+import ./rules/helpers { abc_plan, card_trouble, gateway, same_bank, shares_of }
+import ./rules/incidents { Incident }
 import ./rules/methods { Method, by_method }
 import ./rules/plan { Plan, Split, max_gateways, max_splits }
 import ./rules/search { Search }
@@ -81,6 +86,83 @@ test "at any width, nothing is off to one side unless the table says that it has
   }
 }
 
+test "the largest plan's incidents fit at any width, and so does their form" {
+  set_time_limit(240s)
+  tab = open_plan(with_six_incidents(largest_plan()))
+  choose(tab, "Incident: The outage we had at last year’s sale, 0")
+  for width in [360, 740, 1100, 1280] {
+    tab.resize(width, 800)
+    expect not tab.overflows_horizontally(css("html, .panel, #incidents div:has(> table)"))
+
+    // The longest account of a fault, under the longest name, stays within its gateway's box.
+    box = tab.bounding_box(css(".load:first-child"))
+    for part in tab.bounding_boxes(css(".load:first-child > *")) {
+      expect part.y >= box.y and part.y + part.height <= box.y + box.height
+    }
+  }
+
+  expect all_within(tab, css("#compare :is(.name, .worst, .headroom)"), css(".pin-first"))
+  tab.click("Edit incident The outage we had at last year’s sale, 0")
+  for width in [360, 390, 740, 1280] {
+    tab.resize(width, 800)
+    expect not tab.overflows_horizontally(css("dialog, .fault-form, .types-out label"))
+    expect all_within(tab, css("dialog, dialog :is(input, button)"), css("html"))
+  }
+}
+
+test "an incident's name fits a phone even if it has no spaces" {
+  name = "W".repeat(40)
+  tab = open_plan(abc_plan(incidents: [Incident { ..same_bank(), name }]))
+  tab.resize(360, 800)
+  expect tab.has_text(css(".verdict"), name) and not tab.overflows_horizontally(css("html, .panel"))
+  for (opener, closer) in [
+    ("Edit incident {name}", "Cancel"),
+    ("Delete incident {name}", "Go back"),
+  ] {
+    tab.click(opener)
+    expect not tab.overflows_horizontally(css("dialog"))
+    tab.click(closer)
+  }
+}
+
+test "a large file from before incidents opens with none, and takes six but not a seventh" {
+  set_time_limit(240s)
+  older = json.encode(diwali_plan()).replace(`,"incidents":[]`, "")
+  expect not older.contains("incidents")
+  tab = open_tab("/")
+  tab.add_file("plan.json", "application/json", older.bytes)
+  tab.type("Open a plan", "plan.json")
+  tab.click("Download CSV")
+  lines = tab.downloads()[0].text().lines().map(line => Text(line.trim()))
+  expect lines.size == 1 + 12 * 11 and lines[0].ends_with("Fees (INR),Saved")
+  expect lines[1..3] == [
+    "Diwali plan 1,Normal running,100,111600,8400,0,2551455.00,Yes",
+    "Diwali plan 1,Kaveri down,100,104634,7866,7500,2392080.75,Yes",
+  ]
+
+  // On a phone, the notice that the file was opened would cover the form's buttons.
+  wait(10s)
+  tab.resize(390, 800)
+  why = "A plan holds 6 incidents. Delete one to add another."
+  for number in 1..=6 {
+    expect not tab.is_visible(why)
+    start_incident(tab, "No{number}")
+    tab.click("Krishna’s wallet payments are out")
+    tab.click("Save incident")
+  }
+
+  expect stored_plan(tab).incidents.size == 6
+    and tab.is_disabled("Add incident")
+    and tab.is_visible(why)
+}
+
+test "a click below the table lands, though it ends a typed share and so adds a row" {
+  tab = open_small()
+  tab.type("Asha’s card share in percent", "7")
+  tab.click(each("Edit Asha", "Add incident"))
+  expect tab.is_visible("Cancel") and tab.count(css("#compare .name")) == 3
+}
+
 test "whatever has a tooltip can be reached by Tab" {
   tab = open_small()
   expect tab.count(css("[data-tip]")) > 0
@@ -93,7 +175,12 @@ fn add_up(figures: [Text]) -> Int {
 
 test "whatever someone does, what's offered equals what's accounted for" {
   set_time_limit(120s)
-  tab = open_small()
+  tab = if each(true, false) {
+    open_small()
+  } else {
+    open_plan(abc_plan(incidents: [card_trouble(), same_bank()]))
+  }
+
   for _ in 0..15 {
     tab.run_random_steps(10)
     expect tab.count(css(".fates dd")) == 3

@@ -156,7 +156,7 @@ fn what_went_wrong(gateway: Gateway, fault: Fault, own: Offer) -> List<Text> {
 pub fn fault_label(fault: Fault) -> Text {
   :up(impairment) = fault else return "down"
   var parts = List<Text>()
-  if impairment.capacity_percent is some(percent) { parts.push("{percent}% of capacity") }
+  if impairment.capacity_percent is some(percent) { parts.push("keeps {percent}% of capacity") }
   if impairment.types_out != no_methods { parts.push("{type_names(impairment.types_out)} out") }
   if impairment.success_fall is some(points) {
     parts.push("success −{points.with_noun("point", "points")}")

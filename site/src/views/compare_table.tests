@@ -1,5 +1,7 @@
 import test_tabs { BrowserTab, css, open_tab, role }
-import ../page_helpers { all_within, diwali_plan, open_plan, open_small, small_plan }
+import ../page_helpers {
+  all_within, diwali_plan, open_plan, open_small, small_plan, with_six_incidents,
+}
 import ../rules/helpers { abc_plan, card_trouble, flaky, same_bank }
 
 with test_tabs
@@ -138,8 +140,9 @@ fn first_row_result(position: Int) -> Text {
 }
 
 test "the signs scroll through every scenario, and each goes at its end of the table" {
-  set_time_limit(120s)
-  tab = open_plan(diwali_plan())
+  set_time_limit(240s)
+  (plan, columns) = each((diwali_plan(), 11), (with_six_incidents(diwali_plan()), 17))
+  tab = open_plan(plan)
   tab.resize(each(1280, 360), 800)
   (left, right) = ("More columns to the left", "More columns to the right")
   for (sign, other) in [(right, left), (left, right)] {
@@ -151,7 +154,7 @@ test "the signs scroll through every scenario, and each goes at its end of the t
       tab.click(sign)
     }
 
-    expect Set.of(seen).size == 11 and not tab.is_visible(sign)
+    expect Set.of(seen).size == columns and not tab.is_visible(sign)
   }
 }
 

@@ -5,7 +5,7 @@
 /* When the table scrolls up to here, the tabs above stay in sight. */
 #drill { scroll-margin-top: 4.5rem; }
 
-.verdict { display: flex; align-items: center; gap: 0.5rem; }
+.verdict { display: flex; align-items: center; gap: 0.5rem; overflow-wrap: anywhere; }
 .verdict :global(svg) { flex: none; width: 1.4rem; height: 1.4rem; color: var(--mark); }
 
 .scenarios { display: grid; grid-template-columns: repeat(auto-fit, minmax(8.5rem, 1fr)); gap: 0.5rem; }
@@ -15,6 +15,7 @@
   gap: 0;
   justify-content: start;
   justify-items: start;
+  align-content: start;
   padding: 0.45rem 0.7rem;
   border: 1px solid var(--border);
   border-radius: 8px;

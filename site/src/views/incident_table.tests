@@ -14,7 +14,7 @@ test "each incident is listed in the order added, with what goes wrong" {
   tab = open_plan(abc_plan(incidents: [same_bank(), card_trouble()]))
   expect tab.texts(css(".incident-name")) == ["Same bank", "Card trouble"]
   expect tab.texts(css(".faults"))
-    == ["A: down B: down", "A: card out B: card out C: 50% of capacity"]
+    == ["A: down B: down", "A: card out B: card out C: keeps 50% of capacity"]
   expect tab.count(css(".no-incidents")) == 0
 }
 
