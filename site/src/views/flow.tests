@@ -108,7 +108,7 @@ test "the diagram says what's wrong with each gateway, only in that incident" {
   expect tab.count(css(".fault")) == 0
   choose(tab, "Incident: All at once")
   expect tab.texts(css(".load:nth-of-type(1) .fault"))
-    == ["keeps 50% of capacity · card and bank out · success −40 points"]
+    == ["Keeps 50% of capacity · card and bank out · success −40 points"]
   expect tab.count(css(".fault")) == 1
     and tab.texts(css(".load .badge")) == ["0%", "Down", "Swamped"]
 }
