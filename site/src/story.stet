@@ -241,10 +241,16 @@ fn incident_warning(plan: Plan, change: GatewayChange) -> Text? {
   cut = plan.incidents.filter(it => change.cuts(it))
   if cut.is_empty() { return none }
 
-  kept = cut.filter(it => change.rest_of(it, plan.gateways).affects_something())
   emptied = cut.filter(it => not change.rest_of(it, plan.gateways).affects_something())
+  kept = cut.filter(it => not emptied.has(it))
   changes = "{quoted_incidents(kept)} will change."
   deletions = "{quoted_incidents(emptied)} would affect nothing, and will be deleted."
+  prove every it in kept { changes.contains("“{it.name}”") }
+  prove every it in emptied { deletions.contains("“{it.name}”") }
+  prove every it in cut {
+    changes.contains("“{it.name}”") or deletions.contains("“{it.name}”")
+  }
+
   if emptied.is_empty() {
     changes
   } else if kept.is_empty() {

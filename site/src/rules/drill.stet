@@ -44,7 +44,12 @@ pub fn run_drill(
       and result.incidents[i].outcome == play(traffic, surge, gateways, shares, incident.faults)
   }
 
-  Drill {
+  // What "Holds to" and the search go by includes all that a counted incident turns away.
+  claim every it in result.incidents {
+    not it.is_counted or result.turned_away() >= total(it.outcome.turned_away)
+  }
+
+  drill = Drill {
     normal: play(traffic, surge, gateways, shares, only_down(none, gateways)),
     outages: List.filled_by(
       gateways.size,
@@ -56,6 +61,9 @@ pub fn run_drill(
       outcome: play(traffic, surge, gateways, shares, incident.faults),
     }),
   }
+
+  proof total_covers(drill)
+  drill
 }
 
 // A scenario has the position of the gateway that's down, or of the incident.
@@ -96,6 +104,15 @@ pub fn Drill.fewest_completed(self) -> Int {
   }
 
   fewest
+}
+
+proof fn total_covers(drill: Drill) {
+  require total(drill.normal.turned_away) >= 0
+  require every outage in drill.outages { total(outage.turned_away) >= 0 }
+  require every it in drill.incidents { total(it.outcome.turned_away) >= 0 }
+  claim every it in drill.incidents {
+    not it.is_counted or drill.turned_away() >= total(it.outcome.turned_away)
+  }
 }
 
 // Raises the traffic a step at a time, and gives the last level before any counted scenario turns a

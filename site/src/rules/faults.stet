@@ -51,6 +51,18 @@ pub fn Fault.types_out(self) -> Methods {
 
 // A gateway can't have a type out that it doesn't support.
 pub fn Fault.limited_to(self, gateway: Gateway) -> Fault {
+  claim every method: Method {
+    result.types_out().at(method) == (@types_out().at(method) and gateway.supports(method))
+  }
+
+  // The rest of the fault stays as it was.
+  claim match self {
+    :down => result == :down
+    :up(was) => result is :up(now)
+      and now.capacity_percent == was.capacity_percent
+      and now.success_fall == was.success_fall
+  }
+
   :up(impairment) = self else return :down
   types_out = by_method(method => impairment.types_out.at(method) and gateway.supports(method))
   :up(Impairment { ..impairment, types_out })

@@ -3,7 +3,7 @@ import json { Json }
 import ./faults { Fault, no_fault }
 import ./gateways { Gateway }
 import ./methods { Method }
-import ./names { Name }
+import ./names { Name, are_distinct }
 
 // It counts toward a split's verdict and figures only if it must be survived.
 pub data Incident { key name: Name, must_survive: Bool = true, faults: List<Fault> }
@@ -27,4 +27,12 @@ pub fn Incident.lines_up_with(self, gateways: [Gateway]) -> Bool {
 
 pub fn Incident.fits(self, gateways: [Gateway]) -> Bool {
   @lines_up_with(gateways) and @affects_something()
+}
+
+// Leaving some incidents out can't make two names the same.
+pub proof fn stay_distinct(incidents: [Incident]) {
+  require are_distinct(incidents, it => it.name)
+  claim are_distinct(incidents.filter(it => it.affects_something()), it => it.name)
+
+  if incidents.size > 0 { stay_distinct(incidents[..incidents.size - 1]) }
 }

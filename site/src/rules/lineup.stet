@@ -122,12 +122,13 @@ fn GatewayChange.adapt_one(
 
 // The gateway that's removed has a fault, or a type that's dropped is out there.
 pub fn GatewayChange.cuts(self, incident: Incident) -> Bool {
-  match self {
-    :add(_) => false
-    :update(at, gateway) => Method.all.any(
-      method => incident.faults[at].types_out().at(method) and not gateway.supports(method)
-    )
-    :remove(at) => incident.faults[at] != no_fault
+  any i, fault in incident.faults {
+    match self {
+      :add(_) => false
+      :update(at, gateway) => i == at
+        and Method.all.any(method => fault.types_out().at(method) and not gateway.supports(method))
+      :remove(at) => i == at and fault != no_fault
+    }
   }
 }
 
@@ -145,6 +146,10 @@ pub fn GatewayChange.rest_of(self, incident: Incident, gateways: [Gateway]) -> I
       :update(at, _) => (i == at and @cuts(incident)) or result.faults[i] == fault
       :remove(at) => i == at or result.faults[if i < at { i } else { i - 1 }] == fault
     }
+  }
+
+  claim if self is :update(at, gateway) {
+    result.faults[at] == incident.faults[at].limited_to(gateway)
   }
 
   claim @cuts(incident) or result.affects_something() == incident.affects_something()

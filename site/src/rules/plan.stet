@@ -1,7 +1,7 @@
 // A plan is all that the page saves: the traffic, the gateways, the splits and the incidents.
 import json { Json }
 import ./gateways { Gateway }
-import ./incidents { Incident }
+import ./incidents { Incident, stay_distinct }
 import ./names { Name, are_distinct }
 import ./shares { Shares, all_fit }
 import ./traffic { Traffic }
@@ -192,7 +192,9 @@ pub fn Plan.change_gateways(edit self, change: GatewayChange) {
     .filter(it => it.affects_something())
 
   before = copy @gateways
-  @incidents = @incidents.map(it => change.rest_of(it, before)).filter(it => it.affects_something())
+  rests = @incidents.map(it => change.rest_of(it, before))
+  proof stay_distinct(rests)
+  @incidents = rests.filter(it => it.affects_something())
   @splits = @splits.map(split => Split {
     name: split.name,
     saved: change.adapt(split.saved, before),

@@ -52,6 +52,15 @@ fn report(asked: Search, found: Shares, start: Shares) {
     }
   }
 
+  // It never says that shares survive while a counted scenario turns a payment away.
+  claim before toasts.show(text, kind) {
+    if asked.figures(found).turned_away > 0 {
+      kind != :success
+        and (text.ends_with("they still turn payments away.")
+          or text == "No better shares were found.")
+    }
+  }
+
   if found == start { return toasts.show("No better shares were found.") }
 
   (now, was) = (asked.figures(found), asked.figures(start))
