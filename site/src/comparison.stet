@@ -2,9 +2,9 @@
 import csv
 import fields
 import ./format { hundredths }
-import ./rules/drill { Scenario, headroom, run_drill }
+import ./rules/drill { Drill, Scenario, headroom, run_drill }
 import ./rules/faults { only_down }
-import ./rules/outcome { Totals, play }
+import ./rules/outcome { Totals, all_offered, play }
 import ./rules/plan { Plan, Split }
 import ./rules/traffic { Surge }
 
@@ -96,9 +96,7 @@ spec fn describes(entry: Entry, split: Split, plan: Plan, surge: Surge) -> Bool 
 
 spec fn accounts_for_all(entry: Entry, plan: Plan, surge: Surge) -> Bool {
   opaque
-  offered = plan.traffic.card.offered(surge)
-    + plan.traffic.bank.offered(surge)
-    + plan.traffic.wallet.offered(surge)
+  offered = all_offered(plan.traffic, surge)
   every cell in entry.totals { cell.completed + cell.failed + cell.turned_away == offered }
 }
 
@@ -118,8 +116,27 @@ fn entry_for(plan: Plan, surge: Surge, split: Split, at: Size, is_draft: Bool) -
       else 0,
   }
 
-  totals = scenarios(plan).map(scenario => results.scenario(scenario).totals())
-  Entry { split: split.name, is_draft, summary, totals }
+  Entry { split: split.name, is_draft, summary, totals: all_totals(plan, results) }
+}
+
+fn all_totals(plan: Plan, drill: Drill) -> List<Totals> {
+  proved require drill.outages.size == plan.gateways.size
+    and drill.incidents.size == plan.incidents.size
+  claim result.size == 1 + drill.outages.size + drill.incidents.size
+  claim result[0] == drill.normal.totals()
+  claim every at, outage in drill.outages { result[at + 1] == outage.totals() }
+  claim every at, it in drill.incidents {
+    result[1 + drill.outages.size + at] == it.outcome.totals()
+  }
+
+  claim every cell in result {
+    payments = cell.completed + cell.failed + cell.turned_away
+    payments == drill.normal.payments()
+      or (any outage in drill.outages { payments == outage.payments() })
+      or any it in drill.incidents { payments == it.outcome.payments() }
+  }
+
+  scenarios(plan).map(scenario => drill.scenario(scenario).totals())
 }
 
 // The table with exact figures, as a line for each scenario of each split.

@@ -4,7 +4,7 @@ import ./faults { only_down }
 import ./gateways { Gateway }
 import ./incidents { Incident }
 import ./methods { total }
-import ./outcome { Outcome, keeps_the_brief, play }
+import ./outcome { Outcome, all_offered, keeps_the_brief, play }
 import ./shares { Shares, all_fit }
 import ./traffic { Surge, Traffic, max_surge, min_surge, surge_step }
 
@@ -30,6 +30,10 @@ pub fn run_drill(
   claim keeps_the_brief(result.normal, gateways)
   claim every outage in result.outages { keeps_the_brief(outage, gateways) }
   claim every rehearsal in result.incidents { keeps_the_brief(rehearsal.outcome, gateways) }
+  spec offered = all_offered(traffic, surge)
+  claim result.normal.payments() == offered
+    and (every outage in result.outages { outage.payments() == offered })
+    and every rehearsal in result.incidents { rehearsal.outcome.payments() == offered }
 
   // Each scenario is just what `play` gives, so all that's claimed there holds of it, and no
   // incident changes another scenario.

@@ -43,6 +43,10 @@ pub type Methods = ByMethod<Bool>
 pub const no_methods: Methods = ByMethod { card: false, bank: false, wallet: false }
 
 pub fn leaving_out(counts: Counts, left_out: Methods) -> Counts {
+  claim every method: Method {
+    result.at(method) == if left_out.at(method) { 0 } else { counts.at(method) }
+  }
+
   Counts {
     card: if left_out.card { 0 } else { counts.card },
     bank: if left_out.bank { 0 } else { counts.bank },

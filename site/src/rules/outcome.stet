@@ -36,7 +36,20 @@ pub data Outcome {
 
 pub data Totals { completed: Int, failed: Int, turned_away: Int, cost: Int }
 
+// All the payments that completed, failed or were turned away.
+pub spec fn Outcome.payments(self) -> Int {
+  opaque
+  @work.sum(it => it.card.completed + it.bank.completed + it.wallet.completed)
+    + @work.sum(it => it.card.failed + it.bank.failed + it.wallet.failed)
+    + (@turned_away.card + @turned_away.bank + @turned_away.wallet)
+}
+
+pub spec fn all_offered(traffic: Traffic, surge: Surge) -> Int {
+  traffic.card.offered(surge) + traffic.bank.offered(surge) + traffic.wallet.offered(surge)
+}
+
 pub fn Outcome.totals(self) -> Totals {
+  claim result.completed + result.failed + result.turned_away == @payments()
   claim result.completed
     == @work.sum(it => it.card.completed + it.bank.completed + it.wallet.completed)
   claim result.failed == @work.sum(it => it.card.failed + it.bank.failed + it.wallet.failed)
@@ -71,6 +84,7 @@ pub fn play(
 
   claim result.totals().completed + result.totals().failed + result.totals().turned_away
     == total(result.offered)
+  claim result.payments() == all_offered(traffic, surge)
   claim every method: Method {
     result.turned_away.at(method) >= 0 and every work in result.work {
       work.at(method).completed >= 0 and work.at(method).failed >= 0

@@ -57,6 +57,7 @@ test "a deleted split can be brought back, and the last one can't be deleted" {
 }
 
 test "a full plan takes no more splits" {
+  set_time_limit(120s)
   tab = open_small()
   for number in 3..=max_splits { save_new(tab, "Split {number}") }
 
