@@ -83,6 +83,8 @@ pub fn route(offered: Counts, empty_lanes: [Lane]) -> Routing {
     // The rounds so far have gone by weight, and the running totals are what they add up to.
     invariant go_by_weight([first_round] + spills, offered, empty_lanes)
     invariant are_filled_by(lanes, [first_round] + spills)
+
+    // What's waiting is just what those rounds left.
     invariant every method: Method {
       waiting.at(method) == waiting_after([first_round] + spills, offered, method)
     }
