@@ -38,7 +38,7 @@ test "an edit starts from the incident as it is, and keeps it open under a new n
   expect tab.texts(css(".load .amount")) == ["2,000 of 8,000", "3,600 of 3,600", "4,400 of 6,000"]
   expect tab.texts(css(".result span"))[4..] == ["₹13,300", "₹20,160"]
   tab.click("Undo")
-  expect stored_plan(tab) == before
+  expect stored_plan(tab) == before and not tab.is_visible("Save incident")
 }
 
 test "a gateway that's down has no other fault, and Cancel saves nothing" {

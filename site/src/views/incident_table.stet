@@ -40,6 +40,9 @@ pub view IncidentTable() {
         <Icon name={icons.plus}/>"Add incident"
       </button>
     </header>
+    if is_full {
+      <p class="footnote">"A plan holds {max_incidents} incidents. Delete one to add another."</p>
+    }
     if @incidents.is_empty() {
       <p class="no-incidents">
         "Gateways seldom fail cleanly, one at a time. Add an incident to rehearse one that throttles you, drops its cards, or stays up and fails payments, or two that go down together."
@@ -71,9 +74,6 @@ pub view IncidentTable() {
           }
         }
       </data_table.Table>
-    }
-    if is_full {
-      <p class="footnote">"A plan holds {max_incidents} incidents. Delete one to add another."</p>
     }
   </section>
   if @editing is some(:new) and not is_full {
