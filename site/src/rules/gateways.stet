@@ -13,10 +13,25 @@ pub type FlatFee = Hundredths where 0 <= it <= 10_000, "Enter an amount from 0 t
 pub data Terms { success_rate: Rate, fee_rate: Rate, flat_fee: FlatFee }
 
 // The one capacity is shared by all payment types. A type that has no terms isn't supported.
-pub data Gateway { key name: Name, capacity: PerMinute, terms: ByMethod<Terms?> }
+pub data Gateway {
+  key name: Name,
+  capacity: PerMinute,
+  terms: ByMethod<Terms?>,
+  is_last_resort: Bool = false,
+}
 pub Gateway is Json
 
 pub fn Gateway.supports(self, method: Method) -> Bool { @terms.at(method) is not none }
+
+pub fn at_most_one_last_resort(gateways: [Gateway]) -> Bool {
+  every later, gateway in gateways {
+    every earlier in 0..later { not (gateways[earlier].is_last_resort and gateway.is_last_resort) }
+  }
+}
+
+pub fn without_last_resort(gateways: [Gateway]) -> List<Gateway> {
+  gateways.map(gateway => Gateway { ..gateway, is_last_resort: false })
+}
 
 // How many of the payments that a gateway receives go through, to the nearest whole payment.
 pub fn Terms.completed(self, received: Int) -> Int {

@@ -106,3 +106,25 @@ pub fn card_trouble() -> Incident {
     faults: [impaired(out: [:card]), impaired(out: [:card]), impaired(keeps: 50)],
   }
 }
+
+// The plan that the tests of the last resort start from. D and E are idle, at 0%.
+pub fn standby_plan(incidents: List<Incident> = []) -> Plan {
+  var plan = abc_plan(incidents: incidents)
+  for (name, fee) in [("D", 5), ("E", 4)] {
+    terms = Terms { success_rate: 90, fee_rate: 0, flat_fee: Hundredths.units(fee * 100) }
+    plan.change_gateways(:add(gateway(name, 10_000, [:card, :bank], terms: terms)))
+  }
+
+  plan
+}
+
+pub fn with_last_resort(plan: Plan, name: Str) -> Plan {
+  at = plan.find_gateway(name) else panic("the test's plan has no such gateway")
+  var changed = plan
+  changed.change_gateways(:update(at, Gateway { ..plan.gateways[at], is_last_resort: true }))
+  changed
+}
+
+pub fn last_resorts(plan: Plan) -> List<Text> {
+  plan.gateways.filter(it => it.is_last_resort).map(it => Text(it.name))
+}

@@ -1,14 +1,27 @@
 // Changes to the list of gateways, and how shares and incidents follow them.
 import ./faults { no_fault }
-import ./gateways { Gateway }
+import ./gateways { Gateway, without_last_resort }
 import ./incidents { Incident }
 import ./methods { Method, by_method }
 import ./shares { Share, Shares, all_fit, fits, refit, total_percent }
 
 pub type GatewayChange = add(Gateway) | update(Size, Gateway) | remove(Size)
 
+fn GatewayChange.names_last_resort(self) -> Bool {
+  match self {
+    :add(gateway) | :update(_, gateway) => gateway.is_last_resort
+    :remove(_) => false
+  }
+}
+
+// A gateway that's saved as the last resort takes that from any other.
 pub fn GatewayChange.applied_to(self, gateways: [Gateway]) -> List<Gateway> {
-  var changed: List<Gateway> = gateways
+  var changed: List<Gateway> = if @names_last_resort() {
+    without_last_resort(gateways)
+  } else {
+    gateways
+  }
+
   match self {
     :add(gateway) => changed.push(gateway)
     :update(at, gateway) => changed[at] = gateway

@@ -1,6 +1,6 @@
 // A plan is all that the page saves: the traffic, the gateways, the splits and the incidents.
 import json { Json }
-import ./gateways { Gateway }
+import ./gateways { Gateway, at_most_one_last_resort }
 import ./incidents { Incident, stay_distinct }
 import ./names { Name, are_distinct }
 import ./shares { Shares, all_fit }
@@ -32,12 +32,14 @@ pub type Plan {
   claim are_distinct(@gateways, it => it.name) and are_distinct(@splits, it => it.name)
   claim @incidents.size <= max_incidents and are_distinct(@incidents, it => it.name)
   claim every incident in @incidents { incident.fits(@gateways) }
+  claim at_most_one_last_resort(@gateways)
 
 pub Plan is Json
 
 pub fn Plan.of(traffic: Traffic, gateways: [Gateway], splits: [Split]) -> Plan? {
   if not (1 <= gateways.size <= max_gateways and 1 <= splits.size <= max_splits) { return none }
   if not splits.all(split => split.fits(gateways)) { return none }
+  if not at_most_one_last_resort(gateways) { return none }
   if not (are_distinct(gateways, it => it.name) and are_distinct(splits, it => it.name)) {
     return none
   }

@@ -1,5 +1,8 @@
 import ./faults { no_fault }
-import ./helpers { abc_plan, card_trouble, cards_out, gateway, impaired, same_bank }
+import ./helpers {
+  abc_plan, card_trouble, cards_out, gateway, impaired, last_resorts, same_bank, standby_plan,
+  with_last_resort,
+}
 
 fn incidents_after(change: GatewayChange, incidents: [Incident]) -> List<Incident> {
   var plan = abc_plan(incidents: incidents)
@@ -30,4 +33,31 @@ test "unticking a type takes away that gateway's outage of it, and nothing else"
       Incident { ..mixed, faults: [impaired(keeps: 5, out: [:bank], falls: 7), everything, :down] },
       same_bank(),
     ]
+}
+
+fn last_resorts_after(change: GatewayChange) -> List<Text> {
+  var plan = with_last_resort(standby_plan(), "D")
+  plan.change_gateways(change)
+  last_resorts(plan)
+}
+
+test "a gateway that's saved as the last resort takes that from any other" {
+  ticked = Gateway { ..gateway("F", 5, [:card]), is_last_resort: true }
+  change = each(GatewayChange.add(ticked), :update(0, ticked), :update(3, ticked))
+  expect last_resorts_after(change) == ["F"]
+}
+
+test "the last resort stays until it's unticked or removed" {
+  plain = gateway("F", 5, [:card])
+  for change in [GatewayChange.add(plain), :update(4, plain), :remove(0), :remove(4)] {
+    expect last_resorts_after(change) == ["D"]
+  }
+
+  expect last_resorts_after(each(GatewayChange.update(3, plain), :remove(3))).is_empty()
+}
+
+test "naming a last resort changes no split and no incident" {
+  before = standby_plan(incidents: [card_trouble()])
+  after = with_last_resort(before, each("A", "D"))
+  expect after.splits == before.splits and after.incidents == before.incidents
 }

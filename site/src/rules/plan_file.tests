@@ -1,5 +1,8 @@
 import ./example { example_plan }
-import ./helpers { abc_plan, cards_out, flaky, gateway, same_bank, throttled }
+import ./gateways { Gateway }
+import ./helpers {
+  abc_plan, cards_out, flaky, gateway, last_resorts, same_bank, throttled, with_last_resort,
+}
 import ./incidents { Incident }
 
 fn renamed(from: Str, to: Str) -> Text { json.encode(example_plan()).replace(from, to) }
@@ -78,4 +81,20 @@ test "a file can have six incidents, and no more" {
   incidents = List.filled_by(count, i => Incident { ..flaky(), name: "No{i}" })
   text = json.encode(abc_plan()).replace(`"incidents":[]`, "\"incidents\":{json.encode(incidents)}")
   expect (refusal(text) is none) == (count == 6)
+}
+
+test "the last resort reads back as it was written, and a file from before that has none" {
+  plan = with_last_resort(example_plan(), "Chenab")
+  expect last_resorts(read_plan(json.encode(plan))) == ["Chenab"]
+  older = json.encode(example_plan()).replace(`,"is_last_resort":false`, "")
+  expect not older.contains("last_resort") and read_plan(older) == example_plan()
+  expect last_resorts(example_plan()).is_empty()
+}
+
+test "a file can't have two last resorts" {
+  one = json.encode(with_last_resort(example_plan(), "Chenab"))
+  kaveri = example_plan().gateways[0]
+  two = one.replace(json.encode(kaveri), json.encode(Gateway { ..kaveri, is_last_resort: true }))
+  expect refusal(one) is none
+  expect read_plan(two) fails NotAPlan { .. }
 }
