@@ -29,6 +29,10 @@ pub fn at_most_one_last_resort(gateways: [Gateway]) -> Bool {
   }
 }
 
+pub fn find_last_resort(gateways: [Gateway]) -> Size? {
+  gateways.find_where(gateway => gateway.is_last_resort)
+}
+
 pub fn without_last_resort(gateways: [Gateway]) -> List<Gateway> {
   gateways.map(gateway => Gateway { ..gateway, is_last_resort: false })
 }

@@ -1,8 +1,9 @@
 // What becomes of a minute's payments, whatever faults the gateways have. All the figures on the
 // page come from `play`, so the rules of the specification are claimed there.
-import ./by_weight { go_by_weight, taken_by }
+import ./by_weight { go_by_weight, is_admitted, room_after, taken_by, waiting_after }
 import ./faults { Fault }
-import ./gateways { Gateway }
+import ./gateways { Gateway, find_last_resort }
+import ./last_resort { LastResort, send_to_last_resort }
 import ./methods { ByMethod, Counts, Method, by_method, leaving_out, no_payments, plus, total }
 import ./routing { Lane, Round, accounted, route }
 import ./shares { Shares, all_fit }
@@ -32,6 +33,7 @@ pub data Outcome {
   lanes: List<Lane>,
   first_round: Round,
   spills: List<Round>,
+  last_resort: LastResort?,
 }
 
 pub data Totals { completed: Int, failed: Int, turned_away: Int, cost: Int }
@@ -109,11 +111,11 @@ pub fn play(
   // Together, those are the brief's rules.
   claim keeps_the_brief(result, gateways)
 
-  // No customer is turned away while a working gateway that has a share of their type, and doesn't
-  // have it out, has room.
+  // No customer is turned away, or left to the last resort, while a working gateway that has a
+  // share of their type, and doesn't have it out, has room.
   claim every i, gateway in gateways {
     every method: Method {
-      if result.turned_away.at(method) > 0
+      if (result.turned_away.at(method) > 0 or result.caught().at(method) > 0)
           and not faults[i].types_out().at(method)
           and shares.at(method)[i].percent > 0 {
         all_types(result.work[i]).received() == faults[i].capacity_left(gateway.capacity)
@@ -121,15 +123,30 @@ pub fn play(
     }
   }
 
-  // Nor is a gateway used for a type of which it was given no share.
-  claim every i, work in result.work {
+  // Nor is anyone turned away while the last resort could take them, whatever its shares.
+  claim if find_last_resort(gateways) is some(i) {
     every method: Method {
-      shares.at(method)[i].percent > 0 or work.at(method).received() == 0
+      if result.turned_away.at(method) > 0
+          and not faults[i].types_out().at(method)
+          and gateways[i].supports(method) {
+        all_types(result.work[i]).received() == faults[i].capacity_left(gateways[i].capacity)
+      }
     }
   }
 
-  // Payments and their overflow are divided by the shares, and a gateway gets nothing else.
+  // No other gateway is used for a type of which it was given no share.
+  claim every i, work in result.work {
+    every method: Method {
+      gateways[i].is_last_resort
+        or shares.at(method)[i].percent > 0
+        or work.at(method).received() == 0
+    }
+  }
+
+  // Payments and their overflow are divided by the shares. A gateway gets nothing else, but for
+  // what the last resort catches after the rounds.
   claim follows_shares(result, gateways, shares)
+  claim catches_what_is_left(result, gateways)
 
   // Each gateway completes payments, and charges for them, by its own terms for their type, less
   // any fall in its success.
@@ -143,7 +160,8 @@ pub fn play(
   })
 
   prove lanes == lanes_for(gateways, shares, faults)
-  routing = route(offered, lanes)
+  var routing = route(offered, lanes)
+  last_resort = send_to_last_resort(edit routing, gateways)
   work = process_all(gateways, faults, routing.lanes, traffic)
   proof totals_agree(work)
 
@@ -155,6 +173,7 @@ pub fn play(
     lanes: routing.lanes,
     first_round: routing.first_round,
     spills: routing.spills,
+    last_resort,
   }
 }
 
@@ -201,8 +220,28 @@ pub spec fn follows_shares(outcome: Outcome, gateways: [Gateway], shares: Shares
   rounds = [outcome.first_round] + outcome.spills
   go_by_weight(rounds, outcome.offered, lanes_for(gateways, shares, outcome.faults))
     and every i, work in outcome.work {
-      every method: Method { received_of(work, method) == taken_by(rounds, i, method) }
+      every method: Method {
+        received_of(work, method) == taken_by(rounds, i, method) + outcome.caught_by(i).at(method)
+      }
     }
+}
+
+// The last resort is sent all that the rounds left of the types that it can take, and takes what it
+// still has room for. With no last resort, nothing is caught.
+pub spec fn catches_what_is_left(outcome: Outcome, gateways: [Gateway]) -> Bool {
+  opaque
+  rounds = [outcome.first_round] + outcome.spills
+  at = find_last_resort(gateways) else return outcome.last_resort is none
+  LastResort { at: catcher, offer } = outcome.last_resort
+    else return every method: Method { waiting_after(rounds, outcome.offered, method) == 0 }
+
+  fault = outcome.faults[at]
+  room = room_after(rounds, fault.capacity_left(gateways[at].capacity), at)
+  catcher == at and is_admitted(offer.taken, offer.sent, room) and every method: Method {
+    can_take = gateways[at].supports(method) and not fault.types_out().at(method)
+    offer.sent.at(method)
+      == if can_take { waiting_after(rounds, outcome.offered, method) } else { 0 }
+  }
 }
 
 // A gateway's weights are its shares, locked or not, whatever its fault.
@@ -300,9 +339,16 @@ fn process(gateway: Gateway, fault: Fault, received: Counts, traffic: Traffic) -
   })
 }
 
+// What would have been turned away, but for the last resort.
+pub fn Outcome.caught(self) -> Counts { @last_resort.map(it => it.offer.taken) else no_payments }
+
+pub fn Outcome.caught_by(self, gateway: Size) -> Counts {
+  if @last_resort is some(it) and it.at == gateway { it.offer.taken } else { no_payments }
+}
+
 // How much of a gateway's load came to it from the others.
 pub fn Outcome.spilled_in(self, gateway: Size) -> Int {
-  @spills.sum(round => total(round[gateway].taken))
+  @spills.sum(round => total(round[gateway].taken)) + total(@caught_by(gateway))
 }
 
 pub fn Outcome.is_down(self, gateway: Size) -> Bool { @faults[gateway] == :down }
@@ -315,7 +361,8 @@ pub fn Outcome.own_excess(self, gateway: Size) -> Int {
 
 // How much was sent its way that it had no room for.
 pub fn Outcome.refused(self, gateway: Size) -> Int {
-  @own_excess(gateway) + @spills.sum(round => round[gateway].refused())
+  at_last = if @last_resort is some(it) and it.at == gateway { it.offer.refused() } else { 0 }
+  @own_excess(gateway) + @spills.sum(round => round[gateway].refused()) + at_last
 }
 
 // Overflow isn't sent to a full gateway. So one that fills exactly refuses nothing, even if more of
@@ -324,7 +371,10 @@ pub fn Outcome.is_passed_by(self, gateway: Size) -> Bool {
   lane = @lanes[gateway]
   if @is_down(gateway) or lane.room() > 0 or @refused(gateway) > 0 { return false }
 
-  var left = @turned_away
+  // A last resort that caught anything had room all through the rounds.
+  if total(@caught_by(gateway)) > 0 { return false }
+
+  var left = plus(@turned_away, @caught())
   for round in reverse @spills {
     if total(round[gateway].taken) > 0 { break }
     for offer in round { left = plus(left, offer.taken) }

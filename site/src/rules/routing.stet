@@ -218,7 +218,7 @@ fn divide(waiting: Counts, lanes: [Lane], is_spill: Bool) -> List<Counts> {
 }
 
 // A gateway that's sent too much takes the same fraction of each type, so no type goes first.
-fn admit(sent: Counts, room: Int) -> Counts {
+pub fn admit(sent: Counts, room: Int) -> Counts {
   proved require none_negative(sent) and room >= 0
   claim total(result) == min(total(sent), room)
   claim every method: Method { 0 <= result.at(method) <= sent.at(method) }
