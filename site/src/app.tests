@@ -6,7 +6,7 @@ import ./page_helpers {
 }
 import ./rules/example { example_plan }
 import ./rules/gateways { Terms }
-import ./rules/helpers { abc_plan, card_trouble, gateway, same_bank, shares_of }
+import ./rules/helpers { abc_plan, card_trouble, gateway, same_bank, shares_of, with_last_resort }
 import ./rules/incidents { Incident }
 import ./rules/methods { Method, by_method }
 import ./rules/plan { Plan, Split, max_gateways, max_splits }
@@ -107,6 +107,18 @@ test "the largest plan's incidents fit at any width, and so does their form" {
     tab.resize(width, 800)
     expect not tab.overflows_horizontally(css("dialog, .fault-form, .types-out label"))
     expect all_within(tab, css("dialog, dialog :is(input, button)"), css("html"))
+  }
+}
+
+test "the last resort's mark stays in its box, under the longest name and fault, at any width" {
+  set_time_limit(240s)
+  tab = open_plan(with_last_resort(with_six_incidents(largest_plan()), "Brahmaputra Payments No0"))
+  choose(tab, "Incident: The outage we had at last year’s sale, 0")
+  for width in [360, 740, 1280] {
+    tab.resize(width, 800)
+    expect not tab.overflows_horizontally(css("html, .panel, #gateways div:has(> table)"))
+    (box, mark) = (tab.bounding_box(css(".load:first-child")), tab.bounding_box(css(".load .last-resort")))
+    expect mark.y + mark.height <= box.y + box.height and mark.x + mark.width <= box.x + box.width
   }
 }
 

@@ -93,6 +93,14 @@ pub fn stored_plan(tab: BrowserTab) -> Plan {
   json.decode<Plan>(tab.stored(:local, "plan") else panic("no plan is stored"))
 }
 
+// The gateways that are marked as the last resort, on which the diagram and the table must agree.
+pub fn marked(tab: BrowserTab) -> List<Text> {
+  in_table = tab.texts(css("#gateways tr:has(.last-resort) .gateway-name"))
+  expect tab.texts(css(".load:has(.last-resort) b")) == in_table
+  expect tab.texts(css(".last-resort")) == List.filled(2 * in_table.size, Text("Last resort"))
+  in_table
+}
+
 // All that the open question says, including its buttons.
 pub fn question(tab: BrowserTab) -> Text? { copy tab.texts(css("dialog.confirm")).first() }
 

@@ -4,8 +4,9 @@ import ./rules/drill { Drill }
 import ./rules/faults { Fault }
 import ./rules/gateways { Gateway }
 import ./rules/incidents { Incident }
+import ./rules/last_resort { LastResort }
 import ./rules/lineup { GatewayChange }
-import ./rules/methods { Method, Methods, leaving_out, no_methods, total }
+import ./rules/methods { Method, Methods, by_method, leaving_out, no_methods, total }
 import ./rules/outcome { Outcome }
 import ./rules/plan { Plan, Split }
 import ./rules/routing { Offer, Round }
@@ -84,7 +85,32 @@ pub fn steps(gateways: [Gateway], outcome: Outcome) -> List<Text> {
     told.push("{names(full)} filled up exactly, and so had no room for the overflow that was left.")
   }
 
+  if outcome.last_resort is some(it) { told.push(last_step(gateways[it.at], outcome, it)) }
   told
+}
+
+// How many the last resort took, and why it didn't take the rest.
+fn last_step(gateway: Gateway, outcome: Outcome, last_resort: LastResort) -> Text {
+  LastResort { at, offer } = last_resort
+  amount = if total(offer.taken) == 0 { "none" } else { count(total(offer.taken)) }
+  took = "{gateway.name} took {amount} as the last resort"
+  if outcome.is_down(at) { return "{took}, since it’s down." }
+
+  var sentences: List<Text> = ["{took}."]
+  if offer.refused() > 0 {
+    sentences.push("It had no room for {count(offer.refused())} that it was sent.")
+  }
+
+  is_left = by_method(method => outcome.turned_away.at(method) > 0)
+  out = by_method(method => is_left.at(method) and outcome.lanes[at].types_out.at(method))
+  if out != no_methods { sentences.push("Its {type_names(out)} payments are out.") }
+
+  unsupported = by_method(method => is_left.at(method) and not gateway.supports(method))
+  if unsupported != no_methods {
+    sentences.push("It doesn’t support {type_names(unsupported)} payments.")
+  }
+
+  sentences.join(" ")
 }
 
 fn opening(gateways: [Gateway], outcome: Outcome) -> Text {

@@ -2,7 +2,7 @@ import ./rules/drill { run_drill }
 import ./rules/faults { no_fault }
 import ./rules/helpers {
   abc_gateways, abc_plan, abc_shares, abc_traffic, card_shares, card_traffic, card_trouble,
-  cards_out, flaky, gateway, impaired, same_bank, throttled,
+  cards_out, flaky, gateway, impaired, same_bank, standby_plan, throttled, with_last_resort,
 }
 import ./rules/incidents { Incident }
 import ./rules/shares { Shares }
@@ -142,6 +142,51 @@ test "the advice blames a share of 0% just where a share would have drawn overfl
     and not it.types_out.card
     and outcome.work[2].bank.received() < 60 * (it.capacity_percent else 100)
   expect said.contains("0%") == is_idle and said.contains("room at C,") == is_idle
+}
+
+// At 150% with A down, 1,800 card and 1,200 bank payments are left for D, the last resort.
+fn left_to_d(at_d: Fault, types: List<Method> = [:card, :bank]) -> (List<Gateway>, Outcome) {
+  var plan = standby_plan()
+  plan.change_gateways(:update(3, Gateway { ..gateway("D", 10_000, types), is_last_resort: true }))
+  incident = Incident { name: "Any", faults: [:down, no_fault, no_fault, at_d, no_fault] }
+  drill = run_drill(plan.traffic, 150, plan.gateways, [incident], plan.splits[0].saved)
+  (copy plan.gateways, copy drill.incidents[0].outcome)
+}
+
+fn step_of_d(at_d: Fault, types: List<Method> = [:card, :bank]) -> Text {
+  (gateways, outcome) = left_to_d(at_d, types: types)
+  told = steps(gateways, outcome)
+  expect told.size == 4
+    and told[1..3] == [
+      "An overflow of 7,500 spills to B and C. That swamps B, leaving 3,000.",
+      "C filled up exactly, and so had no room for the overflow that was left.",
+    ]
+  copy told[3]
+}
+
+test "a step of its own says how many the last resort took, and why not the rest" {
+  expect step_of_d(no_fault) == "D took 3,000 as the last resort."
+  expect step_of_d(impaired(keeps: 30)) == "D took 3,000 as the last resort."
+  expect step_of_d(:down) == "D took none as the last resort, since it’s down."
+  expect step_of_d(impaired(keeps: 10))
+    == "D took 1,000 as the last resort. It had no room for 2,000 that it was sent."
+  expect step_of_d(impaired(out: [:card]))
+    == "D took 1,200 as the last resort. Its card payments are out."
+  expect step_of_d(impaired(out: [:card]), types: [:card])
+    == "D took none as the last resort. Its card payments are out. It doesn’t support bank payments."
+}
+
+test "the advice offers no room that the last resort has used up" {
+  (gateways, outcome) = left_to_d(impaired(keeps: 10))
+  expect advice(gateways, outcome, :card)
+    == "There’s room at E, but a card share of 0% draws no overflow."
+}
+
+test "no step speaks of a last resort that nothing was left for, even if it's down" {
+  plan = with_last_resort(standby_plan(), "D")
+  drill = run_drill(plan.traffic, 150, plan.gateways, [], plan.splits[0].saved)
+  expect steps(plan.gateways, drill.normal) == ["Every gateway has room for its share."]
+  expect steps(plan.gateways, drill.outages[3]) == ["D is down, but had no traffic to lose."]
 }
 
 fn fee_trade_off(before: Fee, after: Fee?) -> Text {

@@ -56,7 +56,9 @@ path.flowing { stroke: var(--tone); stroke-width: 0.6; vector-effect: non-scalin
 .down b { text-decoration: line-through; }
 .loads .used { border: 1px solid var(--destructive); background: var(--destructive-soft); color: var(--destructive); }
 
-.gauge { display: flex; grid-column: 1 / -1; height: 12px; overflow: hidden; border-radius: 3px; background: var(--accent); }
+.gauge-line { display: flex; grid-column: 1 / -1; align-items: center; gap: 0.5rem; }
+.last-resort { margin-block: -2px; padding: 0 0.45rem; border-radius: 4px; background: var(--primary); color: var(--primary-foreground); font-size: 0.75rem; font-weight: 600; line-height: 16px; print-color-adjust: exact; }
+.gauge { display: flex; flex: 1; height: 12px; overflow: hidden; border-radius: 3px; background: var(--accent); }
 i { background-color: var(--tone, var(--muted-foreground)); print-color-adjust: exact; }
 .spilled { background-image: repeating-linear-gradient(135deg, transparent 0 3px, rgb(255 255 255 / 60%) 3px 5px); }
 

@@ -101,18 +101,21 @@ view Load(at: Size, gateway: Gateway) {
     </span>
     <span class="amount">"{format.count(load)} of {format.count(capacity)}"</span>
     if not is_down and fault != no_fault { <small class="fault">{fault_label(fault)}</small> }
-    <div class="gauge" role="img" aria-label={summary}>
-      for method in Method.all {
-        <Part method={method} amount={own.at(method)} capacity={capacity}/>
-      }
-      for method in Method.all {
-        <Part
-          class="spilled"
-          method={method}
-          amount={work.at(method).received() - own.at(method)}
-          capacity={capacity}
-        />
-      }
+    <div class="gauge-line">
+      <div class="gauge" role="img" aria-label={summary}>
+        for method in Method.all {
+          <Part method={method} amount={own.at(method)} capacity={capacity}/>
+        }
+        for method in Method.all {
+          <Part
+            class="spilled"
+            method={method}
+            amount={work.at(method).received() - own.at(method)}
+            capacity={capacity}
+          />
+        }
+      </div>
+      if gateway.is_last_resort { <small class="last-resort">"Last resort"</small> }
     </div>
   </li>
 }

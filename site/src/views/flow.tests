@@ -1,7 +1,7 @@
 import test_tabs { BrowserTab, css, role, wait }
-import ../page_helpers { choose, open_plan, open_small, small_plan }
+import ../page_helpers { choose, marked, open_plan, open_small, small_plan }
 import ../rules/faults { no_fault }
-import ../rules/helpers { abc_plan, impaired, throttled }
+import ../rules/helpers { abc_plan, impaired, standby_plan, throttled, with_last_resort }
 import ../rules/incidents { Incident }
 
 with test_tabs
@@ -111,4 +111,20 @@ test "the diagram says what's wrong with each gateway, only in that incident" {
     == ["Keeps 50% of capacity · card and bank out · success −40 points"]
   expect tab.count(css(".fault")) == 1
     and tab.texts(css(".load .badge")) == ["0%", "Down", "Swamped"]
+}
+
+test "the last resort is marked, and what it catches is drawn as overflow" {
+  tab = open_plan(with_last_resort(standby_plan(), "D"))
+  tab.type("Traffic", "150")
+  expect marked(tab) == ["D"] and tab.texts(css(".nowhere span")) == ["0"]
+  expect tab.texts(css(".load .badge")) == ["Down", "Swamped", "Swamped", "30%", "0%"]
+  gauge = ".load:nth-of-type(4) .gauge"
+  expect tab.name_of(css(gauge))
+    == "1,800 card, 1,200 bank and 0 wallet, of which 3,000 came as overflow"
+  whole = tab.bounding_box(css(gauge)).width
+  for (part, percent) in [
+    ("i:nth-of-type(1)", 0.0), (".spilled.tone-card", 18.0), (".spilled.tone-bank", 12.0),
+  ] {
+    expect (tab.bounding_box(css("{gauge} {part}")).width / whole * 100.0).round() == percent
+  }
 }

@@ -51,7 +51,12 @@ pub view GatewayTable() {
         if Method.from_name(field) is some(method) {
           <TermsCell terms={gateway.terms.at(method)}/>
         } else if field == "name" {
-          <strong class="gateway-name">{row.name}</strong>
+          <div>
+            <strong class="gateway-name">{row.name}</strong>
+            if gateway.is_last_resort {
+              <div><span class="badge primary last-resort">"Last resort"</span></div>
+            }
+          </div>
         } else if field == "capacity" {
           <span class="capacity">{format.count(row.capacity)}</span>
         } else {
