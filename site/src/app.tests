@@ -117,7 +117,8 @@ test "the last resort's mark stays in its box, under the longest name and fault,
   for width in [360, 740, 1280] {
     tab.resize(width, 800)
     expect not tab.overflows_horizontally(css("html, .panel, #gateways div:has(> table)"))
-    (box, mark) = (tab.bounding_box(css(".load:first-child")), tab.bounding_box(css(".load .last-resort")))
+    (box, mark) =
+      (tab.bounding_box(css(".load:first-child")), tab.bounding_box(css(".load .last-resort")))
     expect mark.y + mark.height <= box.y + box.height and mark.x + mark.width <= box.x + box.width
   }
 }

@@ -85,6 +85,12 @@ pub fn start_incident(tab: BrowserTab, name: Str) {
   tab.type("Name", name)
 }
 
+pub fn toggle_last_resort(tab: BrowserTab, name: Str) {
+  tab.click("Edit {name}")
+  tab.click("Last resort")
+  tab.click("Save gateway")
+}
+
 pub fn card_percents(tab: BrowserTab) -> Text {
   ["Asha", "Bela", "Chand"].map(name => tab.value("{name}’s card share in percent")).join(" ")
 }

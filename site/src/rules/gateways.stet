@@ -19,13 +19,16 @@ pub data Gateway {
   terms: ByMethod<Terms?>,
   is_last_resort: Bool = false,
 }
+
 pub Gateway is Json
 
 pub fn Gateway.supports(self, method: Method) -> Bool { @terms.at(method) is not none }
 
 pub fn at_most_one_last_resort(gateways: [Gateway]) -> Bool {
   every later, gateway in gateways {
-    every earlier in 0..later { not (gateways[earlier].is_last_resort and gateway.is_last_resort) }
+    every earlier in 0..later {
+      not (gateways[earlier].is_last_resort and gateway.is_last_resort)
+    }
   }
 }
 

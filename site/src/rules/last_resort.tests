@@ -6,7 +6,6 @@ import ./helpers {
 import ./methods { Counts, Method, no_payments }
 import ./outcome { Outcome, Totals, all_types, play }
 import ./shares { Share, Shares, all_fit }
-import ./traffic { Demand }
 
 // With A down at 150%, B and C are full, and 1,800 card and 1,200 bank payments are left for D.
 fn without_a(at_d: Fault, types: List<Method> = [:card, :bank]) -> Outcome {

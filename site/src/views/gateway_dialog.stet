@@ -3,7 +3,7 @@ import unicode
 import widgets/dialog
 import widgets/toasts
 import ../format
-import ../rules/gateways { FlatFee, Gateway, PerMinute, Rate, Terms }
+import ../rules/gateways { FlatFee, Gateway, PerMinute, Rate, Terms, find_last_resort }
 import ../rules/lineup { GatewayChange }
 import ../rules/methods { Method, by_method }
 import ../rules/names { max_gateway_name, name_problem }
@@ -34,6 +34,12 @@ fn TermsForm.terms(self) -> Terms? {
   Terms { success_rate: try @success_rate, fee_rate: try @fee_rate, flat_fee: try @flat_fee }
 }
 
+// The name of the last resort, unless that's the gateway at this position.
+fn other_last_resort(at: Size?) -> Text? {
+  holder = try find_last_resort(workspace.plan.gateways)
+  if at == holder { none } else { Text(workspace.plan.gateways[holder].name) }
+}
+
 // `at` is the gateway's position, or none for a new one.
 pub view GatewayDialog(at: Size?, on.close) {
   live current = at.map(i => copy workspace.plan.gateways[i])
@@ -42,6 +48,8 @@ pub view GatewayDialog(at: Size?, on.close) {
   var name: Text = @old_name else ""
   var capacity: PerMinute? = @current?.capacity
   var forms = Method.all.map(method => form_for(at, method))
+  var is_last_resort = @current?.is_last_resort else false
+  live losing_tick = if @is_last_resort { other_last_resort(at) } else { none }
   var problem: Text? = none
 
   fn find_problem() -> Text? {
@@ -64,7 +72,14 @@ pub view GatewayDialog(at: Size?, on.close) {
     @last_seen = @current
     if @problem is none and @capacity is some(capacity) {
       terms = by_method(method => @forms[Int(method)].terms())
-      if await save(at, Gateway { name: unicode.trim(@name), capacity, terms }) { await on.close() }
+      gateway = Gateway {
+        name: unicode.trim(@name),
+        capacity,
+        terms,
+        is_last_resort: @is_last_resort,
+      }
+
+      if await save(at, gateway) { await on.close() }
     }
   }
 
@@ -91,6 +106,17 @@ pub view GatewayDialog(at: Size?, on.close) {
       <p class="footnote">
         "Both fees are paid on each completed payment. A type that you tick starts with a share of 0%, unless no other gateway supports it."
       </p>
+      <div>
+        <label><input type="checkbox" checked={edit @is_last_resort}/>"Last resort"</label>
+        <p class="footnote">
+          "After all the overflow, it’s sent whatever would be turned away, even if its shares are 0%."
+        </p>
+        <p class="losing-tick warning" role="status">
+          if @losing_tick is some(holder) {
+            "{holder} will lose the tick, since a plan has only one last resort."
+          }
+        </p>
+      </div>
       if @problem is some(problem) { <p class="danger" role="alert">{problem}</p> }
       <footer>
         if at is some(position) and workspace.plan.gateways.size > 1 {
