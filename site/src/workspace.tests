@@ -2,11 +2,14 @@
 import json
 import test_tabs { BrowserTab, css, open_tab, wait }
 import ./page_helpers {
-  open_plan, open_small, question, say_yes, small_plan, start_incident, stored_plan,
+  marked, open_plan, open_small, question, say_yes, small_plan, start_incident, stored_plan,
+  toggle_last_resort,
 }
 import ./rules/faults { Fault, no_fault }
 import ./rules/gateways { Gateway }
-import ./rules/helpers { abc_plan, cards_out, flaky, gateway, impaired, same_bank, shares_of }
+import ./rules/helpers {
+  abc_plan, cards_out, flaky, gateway, impaired, same_bank, shares_of, with_last_resort,
+}
 import ./rules/incidents { Incident }
 import ./rules/lineup { GatewayChange }
 
@@ -207,6 +210,52 @@ test "a yes changes nothing if a suggestion arrived while the question was open"
   say_yes(tab)
   expect stored_plan(tab) == suggested
   expect tab.is_visible("The plan changed while the question was open, so that wasn’t done.")
+}
+
+test "an open form warns before it undoes another tab's change to its gateway's tick" {
+  set_time_limit(120s)
+  (at_first, theirs) =
+    each((small_plan(), "Bela"), (with_last_resort(small_plan(), "Bela"), "Chand"))
+  (first, second) = (open_plan(at_first), open_tab("/"))
+  first.click("Edit Bela")
+  toggle_last_resort(second, theirs)
+  first.click("Save gateway")
+  expect first.has_text(css("dialog [role=alert]"), "Another browser tab has changed this gateway.")
+  expect marked(second) == [theirs]
+  first.click("Save gateway")
+  expect stored_plan(second) == at_first
+}
+
+test "a form warns before it takes the tick from a gateway that another tab has just given it to" {
+  set_time_limit(120s)
+  tab = open_plan(each(small_plan(), with_last_resort(small_plan(), "Asha")))
+  form = each(Form.add_gateway, Form.edit_gateway)
+  form.fill_in(tab)
+  tab.click("Last resort")
+  theirs = with_last_resort(small_plan(), "Chand")
+  is_heard = each(true, false)
+  tab.store(:local, "plan", json.encode(theirs), is_heard: is_heard)
+  if not is_heard {
+    tab.click("Save gateway")
+    expect_caught_up(tab, theirs)
+  }
+
+  expect tab.has_text(css("dialog"), "Chand will lose the tick")
+  tab.click("Save gateway")
+  expect tab.has_text(css("dialog [role=alert]"), "the last resort, which is now Chand.")
+  expect stored_plan(tab) == theirs
+  tab.click("Save gateway")
+  expect marked(tab) == ["Mine"]
+}
+
+test "a form without the tick leaves another tab's last resort alone, and needs no warning" {
+  set_time_limit(120s)
+  (first, second) = (open_small(), open_tab("/"))
+  Form.edit_gateway.fill_in(first)
+  toggle_last_resort(second, "Chand")
+  first.click("Save gateway")
+  expect stored_plan(second).gateway_names() == ["Asha", "Mine", "Chand"]
+  expect marked(first) == ["Chand"] and marked(second) == ["Chand"]
 }
 
 // The form for a new incident, with B's cards out and C down, once another tab has made this change

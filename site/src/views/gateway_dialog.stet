@@ -50,11 +50,16 @@ pub view GatewayDialog(at: Size?, on.close) {
   var forms = Method.all.map(method => form_for(at, method))
   var is_last_resort = @current?.is_last_resort else false
   live losing_tick = if @is_last_resort { other_last_resort(at) } else { none }
+  var last_resort_seen = other_last_resort(at)
   var problem: Text? = none
 
   fn find_problem() -> Text? {
     if @current != @last_seen {
       return "Another browser tab has changed this gateway. Cancel to keep that change, or save again to replace it."
+    }
+
+    if @losing_tick is some(holder) and @last_resort_seen != holder {
+      return "Another browser tab has changed the last resort, which is now {holder}. Cancel to keep that, or save again to take the tick from it."
     }
 
     taken = workspace.plan.gateway_names().filter(other => other != @old_name)
@@ -70,6 +75,7 @@ pub view GatewayDialog(at: Size?, on.close) {
   fn submit() {
     @problem = find_problem()
     @last_seen = @current
+    if @is_last_resort { @last_resort_seen = @losing_tick }
     if @problem is none and @capacity is some(capacity) {
       terms = by_method(method => @forms[Int(method)].terms())
       gateway = Gateway {
