@@ -2,7 +2,9 @@ import json
 import test_tabs { css, open_tab, role, wait }
 import ../page_helpers { card_percents, open_plan, open_small, stored_plan }
 import ../rules/gateways { Gateway }
-import ../rules/helpers { abc_plan, card_gateway, card_shares, card_traffic, flaky, same_bank }
+import ../rules/helpers {
+  abc_plan, card_gateway, card_shares, card_traffic, flaky, same_bank, with_last_resort,
+}
 import ../rules/incidents { Incident }
 import ../rules/plan { Plan, Split }
 
@@ -219,5 +221,25 @@ test "a suggestion isn't used if an incident came to count during its search" {
   tab.store(:local, "plan", json.encode(abc_plan(incidents: [same_bank()])))
   wait(1s)
   expect stored_plan(tab) == abc_plan(incidents: [same_bank()])
+  expect tab.is_visible("Something changed during the search, so its result wasn’t used.")
+}
+
+test "a suggestion counts on the last resort, and so needn't give it a share" {
+  gateways = [
+    card_gateway("A", 10_000, 1), card_gateway("B", 10_000, 1), card_gateway("C", 10_000, 10),
+  ]
+  var plan = with_last_resort(card_plan(gateways, [50, 49, 1]), "C")
+  plan.add_incident(same_bank())
+  (found, said) = suggestion(plan, "Lower fees")
+  expect found.card[2].percent == 0
+  expect said == ["These shares survive every outage and counted incident. Save or discard them. ×"]
+}
+
+test "a suggestion isn't used if the last resort changed during its search" {
+  tab = open_plan(with_last_resort(abc_plan(), "C"))
+  tab.click("Lower fees")
+  tab.store(:local, "plan", json.encode(abc_plan()))
+  wait(1s)
+  expect stored_plan(tab) == abc_plan()
   expect tab.is_visible("Something changed during the search, so its result wasn’t used.")
 }
