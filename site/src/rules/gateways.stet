@@ -33,6 +33,10 @@ pub fn at_most_one_last_resort(gateways: [Gateway]) -> Bool {
 }
 
 pub fn find_last_resort(gateways: [Gateway]) -> Size? {
+  claim if at_most_one_last_resort(gateways) {
+    every i, gateway in gateways { gateway.is_last_resort == (result == i) }
+  }
+
   gateways.find_where(gateway => gateway.is_last_resort)
 }
 

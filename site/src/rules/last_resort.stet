@@ -1,7 +1,7 @@
 // After the last round of overflow, whatever is left is sent to the last resort, if there is one.
 import ./gateways { Gateway, find_last_resort }
-import ./methods { by_method, minus, none_negative, plus, total }
-import ./routing { Offer, Routing, admit }
+import ./methods { Counts, Method, by_method, minus, none_negative, plus, total }
+import ./routing { Lane, Offer, Routing, admit }
 
 // The last resort's position, what it was sent after the rounds, and how much of that it took.
 pub data LastResort { at: Size, offer: Offer }
@@ -11,6 +11,8 @@ pub data LastResort { at: Size, offer: Offer }
 pub fn send_to_last_resort(edit routing: Routing, gateways: [Gateway]) -> LastResort? {
   proved require routing.lanes.size == gateways.size and none_negative(routing.turned_away)
   proved require every lane in routing.lanes { lane.is_sound() }
+  claim routing.first_round == old routing.first_round and routing.spills == old routing.spills
+  claim follows_catch(routing.lanes, routing.turned_away, old routing, result, gateways)
 
   left = copy routing.turned_away
   if total(left) == 0 { return none }
@@ -26,4 +28,27 @@ pub fn send_to_last_resort(edit routing: Routing, gateways: [Gateway]) -> LastRe
   lane.received = plus(lane.received, taken)
   routing.turned_away = minus(left, taken)
   LastResort { at, offer: Offer { sent, taken } }
+}
+
+// What the last resort took has moved to its lane from those turned away, and nothing else has
+// moved.
+pub spec fn follows_catch(
+  lanes: [Lane],
+  turned_away: Counts,
+  rounds: Routing,
+  last_resort: LastResort?,
+  gateways: [Gateway],
+) -> Bool {
+  LastResort { at, offer } =
+    last_resort else return lanes == rounds.lanes and turned_away == rounds.turned_away
+  (was, now) = (rounds.lanes[at], lanes[at])
+  gateways[at].is_last_resort
+    and total(rounds.turned_away) > 0
+    and lanes == rounds.lanes.with_item_at(at, Lane { ..was, received: now.received })
+    and every method: Method {
+      taken = offer.taken.at(method)
+      0 <= taken <= rounds.turned_away.at(method)
+        and now.received.at(method) == was.received.at(method) + taken
+        and turned_away.at(method) == rounds.turned_away.at(method) - taken
+    }
 }

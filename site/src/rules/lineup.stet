@@ -16,6 +16,13 @@ fn GatewayChange.names_last_resort(self) -> Bool {
 
 // A gateway that's saved as the last resort takes that from any other.
 pub fn GatewayChange.applied_to(self, gateways: [Gateway]) -> List<Gateway> {
+  claim match self {
+    :add(gateway) => result == gateways.map(it => after_saving(it, gateway)) + [gateway]
+    :update(at, gateway) =>
+      result == gateways.map(it => after_saving(it, gateway)).with_item_at(at, gateway)
+    :remove(at) => result == gateways.without(at)
+  }
+
   var changed: List<Gateway> = if @names_last_resort() {
     without_last_resort(gateways)
   } else {
@@ -31,6 +38,11 @@ pub fn GatewayChange.applied_to(self, gateways: [Gateway]) -> List<Gateway> {
   changed
 }
 
+// Saving one gateway changes nothing about another, except that it may take its tick.
+spec fn after_saving(other: Gateway, saved: Gateway) -> Gateway {
+  Gateway { ..other, is_last_resort: other.is_last_resort and not saved.is_last_resort }
+}
+
 // A share above 0% is left with no gateway, or with one that doesn't support its type.
 pub spec fn GatewayChange.takes_from(self, shares: Shares) -> Bool {
   any method: Method {
@@ -44,6 +56,11 @@ spec fn GatewayChange.drops(self, position: Int, method: Method) -> Bool {
     :update(at, gateway) => position == at and not gateway.supports(method)
     :add(_) => false
   }
+}
+
+// It changes no more than a gateway's name, its capacity and whether it's the last resort.
+pub spec fn GatewayChange.keeps_terms(self, gateways: [Gateway]) -> Bool {
+  self is :update(at, gateway) and at < gateways.size and gateway.terms == gateways[at].terms
 }
 
 // A gateway that stays, and still supports the type, keeps its lock and loses none of its share.
@@ -72,6 +89,8 @@ pub fn GatewayChange.adapt(self, shares: Shares, gateways: [Gateway]) -> Shares 
   proved require all_fit(shares, gateways)
   claim all_fit(result, @applied_to(gateways))
   claim every method: Method { @carries_over(result.at(method), shares.at(method), method) }
+
+  claim if @keeps_terms(gateways) { result == shares }
 
   by_method(method => @adapt_one(shares.at(method), gateways, method))
 }
@@ -122,6 +141,7 @@ fn GatewayChange.adapt_one(
   proved require fits(shares, gateways, method)
   claim fits(result, @applied_to(gateways), method)
   claim @carries_over(result, shares, method)
+  claim if @keeps_terms(gateways) { result == shares }
 
   var aligned: List<Share> = shares
   match self {

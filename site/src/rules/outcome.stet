@@ -2,10 +2,10 @@
 // page come from `play`, so the rules of the specification are claimed there.
 import ./by_weight { go_by_weight, is_admitted, room_after, taken_by, waiting_after }
 import ./faults { Fault }
-import ./gateways { Gateway, find_last_resort }
-import ./last_resort { LastResort, send_to_last_resort }
+import ./gateways { Gateway, find_last_resort, without_last_resort }
+import ./last_resort { LastResort, follows_catch, send_to_last_resort }
 import ./methods { ByMethod, Counts, Method, by_method, leaving_out, no_payments, plus, total }
-import ./routing { Lane, Round, accounted, route }
+import ./routing { Lane, Round, Routing, accounted, route }
 import ./shares { Shares, all_fit }
 import ./traffic { Surge, Traffic }
 
@@ -152,15 +152,16 @@ pub fn play(
   // any fall in its success.
   claim every i, gateway in gateways { follows_terms(result.work[i], gateway, faults[i], traffic) }
 
-  offered = by_method(method => traffic.at(method).offered(surge))
-  lanes = List.filled_by(gateways.size, i => Lane {
-    capacity: faults[i].capacity_left(gateways[i].capacity),
-    weights: by_method(method => Int(shares.at(method)[i].percent)),
-    types_out: faults[i].types_out(),
-  })
+  // The rounds are played as if there were no last resort.
+  claim adds_only_the_catch(
+    result,
+    route(result.offered, empty_lanes(gateways, shares, faults)),
+    gateways,
+    traffic,
+  )
 
-  prove lanes == lanes_for(gateways, shares, faults)
-  var routing = route(offered, lanes)
+  offered = by_method(method => traffic.at(method).offered(surge))
+  var routing = route(offered, empty_lanes(gateways, shares, faults))
   last_resort = send_to_last_resort(edit routing, gateways)
   work = process_all(gateways, faults, routing.lanes, traffic)
   proof totals_agree(work)
@@ -175,6 +176,64 @@ pub fn play(
     spills: routing.spills,
     last_resort,
   }
+}
+
+fn empty_lanes(gateways: [Gateway], shares: Shares, faults: [Fault]) -> List<Lane> {
+  proved require all_fit(shares, gateways) and faults.size == gateways.size
+  claim result == lanes_for(gateways, shares, faults)
+
+  List.filled_by(gateways.size, i => Lane {
+    capacity: faults[i].capacity_left(gateways[i].capacity),
+    weights: by_method(method => Int(shares.at(method)[i].percent)),
+    types_out: faults[i].types_out(),
+  })
+}
+
+// What a last resort may change, compared with the same plan without one.
+pub proof fn last_resort_does_no_harm(
+  traffic: Traffic,
+  surge: Surge,
+  gateways: [Gateway],
+  shares: Shares,
+  faults: List<Fault>,
+) {
+  require all_fit(shares, gateways) and faults.size == gateways.size
+
+  spec before = play(traffic, surge, without_last_resort(gateways), shares, faults)
+  spec after = play(traffic, surge, gateways, shares, faults)
+
+  // No other gateway's load, results or fees change.
+  claim every i, gateway in gateways { gateway.is_last_resort or after.work[i] == before.work[i] }
+
+  // A scenario that turned nobody away keeps all its figures.
+  claim if total(before.turned_away) == 0 { after == before }
+
+  // It catches only what would have been turned away, so no more of any type is.
+  claim every method: Method {
+    after.caught().at(method) >= 0
+      and after.turned_away.at(method) == before.turned_away.at(method) - after.caught().at(method)
+  }
+
+  prove empty_lanes(without_last_resort(gateways), shares, faults)
+    == empty_lanes(gateways, shares, faults)
+  prove before.offered == after.offered
+  prove before.last_resort is none
+}
+
+// The outcome is what the rounds gave, but for the payments that the last resort then took.
+spec fn adds_only_the_catch(
+  outcome: Outcome,
+  rounds: Routing,
+  gateways: [Gateway],
+  traffic: Traffic,
+) -> Bool {
+  opaque
+  outcome.first_round == rounds.first_round
+    and outcome.spills == rounds.spills
+    and follows_catch(outcome.lanes, outcome.turned_away, rounds, outcome.last_resort, gateways)
+    and every i, work in outcome.work {
+      work == process(gateways[i], outcome.faults[i], outcome.lanes[i].received, traffic)
+    }
 }
 
 // The brief's three rules, and an incident's, under one name, for the callers of `play` to claim.
@@ -312,6 +371,9 @@ fn process_all(
   }
 
   claim every i, work in result { follows_terms(work, gateways[i], faults[i], traffic) }
+  claim every i, work in result {
+    work == process(gateways[i], faults[i], lanes[i].received, traffic)
+  }
 
   var works = List<Work>()
   for at, lane in lanes {

@@ -188,6 +188,9 @@ pub fn Plan.change_gateways(edit self, change: GatewayChange) {
       and @splits[i].draft == change.adapt(split.draft, old @gateways)
   }
 
+  // Ticking or unticking the last resort changes no shares.
+  claim if change.keeps_terms(old @gateways) { @splits == old @splits }
+
   // An incident goes just if it's left affecting nothing.
   claim @incidents == (old @incidents)
     .map(it => change.rest_of(it, old @gateways))

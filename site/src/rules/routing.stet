@@ -72,6 +72,10 @@ pub fn route(offered: Counts, empty_lanes: [Lane]) -> Routing {
 
   claim go_by_weight([result.first_round] + result.spills, offered, empty_lanes)
   claim are_filled_by(result.lanes, [result.first_round] + result.spills)
+  claim every method: Method {
+    result.turned_away.at(method)
+      == waiting_after([result.first_round] + result.spills, offered, method)
+  }
 
   var lanes: List<Lane> = empty_lanes, waiting = offered, spills = List<Round>()
   first_round = play_round(edit lanes, edit waiting, is_spill: false)
