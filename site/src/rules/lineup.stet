@@ -99,10 +99,15 @@ pub fn GatewayChange.lowers_a_share(self, shares: Shares, gateways: [Gateway]) -
   proved require all_fit(shares, gateways)
   claim result == @takes_from(shares)
 
-  Method.all.any(method => {
-    after = @lined_up(shares.at(method), gateways, method)
-    any i, share in shares.at(method) { after[i].percent < share.percent }
-  })
+  Method.all.any(method => @lowers_one(shares.at(method), gateways, method))
+}
+
+fn GatewayChange.lowers_one(self, shares: [Share], gateways: [Gateway], method: Method) -> Bool {
+  proved require fits(shares, gateways, method)
+  claim result == any i, share in shares { share.percent > 0 and @drops(i, method) }
+
+  after = @lined_up(shares, gateways, method)
+  any i, share in shares { after[i].percent < share.percent }
 }
 
 pub fn GatewayChange.raises_a_lock(self, shares: Shares, gateways: [Gateway]) -> Bool {
