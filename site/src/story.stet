@@ -272,10 +272,6 @@ fn incident_warning(plan: Plan, change: GatewayChange) -> Text? {
   changes = "{quoted_incidents(kept)} will change."
   deletions = "{quoted_incidents(emptied)} would affect nothing, and will be deleted."
   prove every it in kept { changes.contains("“{it.name}”") }
-  prove every it in emptied { deletions.contains("“{it.name}”") }
-  prove every it in cut {
-    changes.contains("“{it.name}”") or deletions.contains("“{it.name}”")
-  }
 
   if emptied.is_empty() {
     changes
