@@ -1,12 +1,14 @@
 import json
 import test_tabs { css, open_tab, role, wait }
 import ../page_helpers { card_percents, open_plan, open_small, stored_plan }
-import ../rules/gateways { Gateway }
+import ../rules/gateways { Gateway, Rate, Terms }
 import ../rules/helpers {
-  abc_plan, card_gateway, card_shares, card_traffic, flaky, same_bank, with_last_resort,
+  abc_plan, card_gateway, card_shares, card_traffic, flaky, gateway, same_bank, shares_of,
+  with_last_resort,
 }
 import ../rules/incidents { Incident }
 import ../rules/plan { Plan, Split }
+import ../rules/traffic { Demand }
 
 with test_tabs
 
@@ -242,4 +244,48 @@ test "a suggestion isn't used if the last resort changed during its search" {
   wait(1s)
   expect stored_plan(tab) == abc_plan()
   expect tab.is_visible("Something changed during the search, so its result wasn’t used.")
+}
+
+// A's percentages of the cards and of the bank payments. B has the rest.
+fn at_a(card: Int, bank: Int) -> Shares {
+  Shares { ..card_shares([card, 100 - card]), bank: shares_of([bank, 100 - bank]) }
+}
+
+// Cards cost far more than bank payments, so failing them lowers the fees for each that completes.
+fn two_gateways(shares: Shares, card_fee_of_b: Rate = 2) -> Plan {
+  var a = gateway("A", 200_000, []), b = gateway("B", 200_000, [])
+  a.terms.card = Terms { success_rate: 95, fee_rate: 1.9, flat_fee: 0 }
+  a.terms.bank = Terms { success_rate: 95, fee_rate: 0, flat_fee: 2 }
+  b.terms.card = Terms { success_rate: 85, fee_rate: card_fee_of_b, flat_fee: 0 }
+  b.terms.bank = Terms { success_rate: 90, fee_rate: 0, flat_fee: 3 }
+
+  var traffic = card_traffic(0)
+  traffic.card = Demand { per_minute: 42_000, average_rupees: 2400 }
+  traffic.bank.per_minute = 60_000
+  split = Split { name: "Only", saved: shares, draft: shares }
+  Plan.of(traffic, [a, b], [split]) else panic("the test's shares don't fit")
+}
+
+test "Lower fees doesn't move cards to a gateway that's dearer and less reliable" {
+  expect suggestion(two_gateways(at_a(99, 99)), "Lower fees")
+    == (at_a(99, 99), ["No better shares were found. ×"])
+
+  tab = open_plan(two_gateways(at_a(50, 50)))
+  tab.click("Lower fees")
+  wait(1s)
+  expect stored_plan(tab).splits[0].draft == at_a(99, 99)
+  expect tab.texts(css("tr:has(.draft) .result b"))[0] == "96,828"
+}
+
+test "Lower fees says so if the fees for each completed payment rise, though the price doesn't" {
+  (found, said) = suggestion(two_gateways(at_a(1, 99)), "Lower fees")
+  expect found == at_a(99, 99)
+  expect said == [
+    "The fees for each completed payment rose from ₹19.73 to ₹19.96, but the price hasn’t risen. These shares survive every outage. Save or discard them. ×",
+  ]
+}
+
+test "Lower fees takes the less reliable gateway only if it really is cheaper" {
+  expect suggestion(two_gateways(at_a(50, 50), card_fee_of_b: 1.9), "Lower fees").0 == at_a(99, 99)
+  expect suggestion(two_gateways(at_a(50, 50), card_fee_of_b: 1.8), "Lower fees").0 == at_a(1, 99)
 }
