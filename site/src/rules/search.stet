@@ -1,9 +1,10 @@
 // Looks for better shares, by moving a few points at a time from one gateway to another and keeping
 // each move that helps. That finds good shares, though not always the best.
 import ./drill { Drill, all_line_up, run_drill }
-import ./gateways { Gateway }
+import ./gateways { Gateway, Terms }
 import ./incidents { Incident }
 import ./methods { Method }
+import ./outcome { Tally, Work }
 import ./shares { Percent, Share, Shares, all_fit, fits, keeps_locks }
 import ./traffic { Surge, Traffic }
 
@@ -34,17 +35,37 @@ pub spec fn Search.is_fair_trade(self, found: Shares, start: Shares) -> Bool {
       and now.normal_overflow() <= was.normal_overflow())
 }
 
-// The figure on the goal's button has got worse, however slightly. Completing nothing counts as
-// dearer than any fee.
+// The figure on the goal's button has got worse, however slightly. Placing nothing counts as dearer
+// than any price.
 pub spec fn Search.goes_against_goal(self, found: Shares, start: Shares) -> Bool {
   now = run_drill(@traffic, @surge, @gateways, @incidents, found)
   was = run_drill(@traffic, @surge, @gateways, @incidents, start)
-  (after, before) = (now.normal.totals(), was.normal.totals())
+  (after, before) = (all_received(now.normal.work), all_received(was.normal.work))
   match @goal {
-    :cheap => before.completed > 0
-      and (after.completed == 0 or after.cost * before.completed > before.cost * after.completed)
+    :cheap => before > 0
+      and (after == 0 or @full_fees(now.normal.work) * before > @full_fees(was.normal.work) * after)
     :reliable => now.fewest_completed() < was.fewest_completed()
   }
+}
+
+spec fn all_received(works: [Work]) -> Int {
+  works.sum(work => work.card.completed + work.bank.completed + work.wallet.completed)
+    + works.sum(work => work.card.failed + work.bank.failed + work.wallet.failed)
+}
+
+// What the gateways would charge if all that they received completed, in hundredths of a paisa. The
+// price is this for each payment that they received.
+spec fn Search.full_fees(self, works: [Work]) -> Int {
+  range_list(0, works.size).sum(i => {
+    (work, terms) = (works[i], @gateways[i].terms)
+    full_fee(work.card, terms.card, @traffic.card.average_rupees)
+      + full_fee(work.bank, terms.bank, @traffic.bank.average_rupees)
+      + full_fee(work.wallet, terms.wallet, @traffic.wallet.average_rupees)
+  })
+}
+
+spec fn full_fee(tally: Tally, terms: Terms?, rupees: Int) -> Int {
+  if terms is some(it) { (tally.completed + tally.failed) * it.exact_fee(rupees) } else { 0 }
 }
 
 // The fees for each completed payment, as a fraction so that no rise is lost in rounding.

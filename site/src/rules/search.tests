@@ -1,5 +1,5 @@
-import ./gateways { Terms }
-import ./helpers { card_gateway, card_shares, card_traffic, gateway }
+import ./gateways { Hundredths }
+import ./helpers { card_gateway, card_shares, card_traffic, gateway, shares_of }
 
 // For 100 payments, A charges ₹150 and B ₹200. But A completes only half of them, so a completed
 // payment costs ₹3 there, and ₹2 at B.
@@ -86,4 +86,44 @@ test "the fees aren't raised even by less than a hundredth of a paisa" {
   (start, dearer) = (card_shares([5, 5, 90]), card_shares([6, 5, 89]))
   expect close.own_score(dearer) == Score { ..close.own_score(start), normal_overflow: 0 }
   expect close.own_score(start).normal_overflow == 1 and close.first_step(start, :card, 1) == start
+}
+
+type FlatPaise = Int where 0 <= it <= 5000
+type Whole = Int where 0 <= it <= 100
+
+// One gateway's terms for one type.
+data Deal { fee: FlatPaise, success: Whole }
+
+fn Deal.terms(self) -> Terms {
+  Terms {
+    success_rate: Hundredths.units(@success * 100),
+    fee_rate: 0,
+    flat_fee: Hundredths.units(@fee),
+  }
+}
+
+// Either gateway has room for everything, and both begin with a share of each type.
+test "a type moves to the gateway that charges less, and at equal fees to the more reliable" (
+  card: [Deal; 2],
+  bank: [Deal; 2],
+  has_equal_card_fees: Bool,
+) {
+  var cards = card
+  if has_equal_card_fees { cards[1].fee = cards[0].fee }
+
+  var gateways = [gateway("A", 100_000, []), gateway("B", 100_000, [])]
+  for i, edit it in gateways {
+    (it.terms.card, it.terms.bank) = (cards[i].terms(), bank[i].terms())
+  }
+
+  var traffic = card_traffic(40_000)
+  traffic.bank.per_minute = 60_000
+  roomy = Search { goal: :cheap, traffic, surge: 100, gateways, incidents: [] }
+  start = Shares { ..card_shares([50, 50]), bank: shares_of([50, 50]) }
+  for (method, deals) in [(Method.card, cards), (Method.bank, bank)] {
+    ranks = deals.map(deal => (Int(deal.fee), -deal.success))
+    share_of_a = if ranks[0] < ranks[1] { 70 } else if ranks[0] > ranks[1] { 30 } else { 50 }
+    expect roomy.first_step(start, method, 20).at(method)
+      == shares_of([share_of_a, 100 - share_of_a])
+  }
 }
