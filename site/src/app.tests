@@ -50,7 +50,8 @@ test "the largest plan's fees can be scored for a suggestion" {
   }
 
   shares = plan.splits[0].saved
-  expect search.score(shares, search.figures(shares)).shortfall == 1_010_000 * 100 * 100
+  expect search.score(shares, search.figures(shares)).shortfall
+    == i128(1_010_000 * 100) * 1_000_000_000_000_000_000
 }
 
 test "the largest plan follows a slider" {

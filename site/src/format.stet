@@ -29,9 +29,9 @@ pub fn money(paise: Int) -> Text {
 pub fn unit_price(paise: Int, payments: Int, places: Int) -> Text {
   require payments > 0 and places >= 2
 
-  scale = i128(10.pow(places))
+  scale = i128(10.pow(places - 2)) * 100
   units = (scale / 100 * paise + payments / 2) / payments
-  "₹{count(Int(units / scale))}.{Int(units % scale).zero_pad(places)}"
+  "₹{count(Int(units / scale))}.{(units % scale).text().pad_start(places, '0')}"
 }
 
 // A whole percentage, which is 0% or 100% only if that's exactly so.

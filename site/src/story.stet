@@ -317,16 +317,23 @@ fn quoted_names(splits: [Split]) -> Text {
 
 // What a suggestion that goes against its goal gave up, and what it got for that.
 pub fn trade_off(goal: Goal, now: Figures, was: Figures) -> Text {
-  given_up = match (goal, was.fee, now.fee) {
+  given_up = match (goal, was.price, now.price) {
     (:reliable, _, _) =>
       "The worst case fell from {count(was.worst_case)} to {count(now.worst_case)}"
-    (:cheap, some(before), some(after)) =>
-      "The fees for each completed payment rose from {fee_rise(before, after)}"
-    (:cheap, some(before), none) => "The fees for each completed payment were {unit_price(before.paise, before.payments, 2)}, and now nothing completes in normal running"
-    (:cheap, none, _) => panic("there were no fees to raise")
+    (:cheap, some(before), some(after)) => "The price rose from {fee_rise(before, after)}"
+    (:cheap, _, _) => panic("shares that place nothing have no price, and turn the most away")
   }
 
   "{given_up}, but the payments turned away, over all scenarios, fell from {count(was.turned_away)} to {count(now.turned_away)}."
+}
+
+// Completing more of a dear type raises the fees for each completed payment, even at a lower price.
+pub fn fee_note(now: Figures, was: Figures) -> Text? {
+  before = try was.fee
+  after = now.fee
+    else return "The fees for each completed payment were {unit_price(before.paise, before.payments, 2)}. The price hasn’t risen, but now nothing completes in normal running."
+  if not after.is_above(before) { return none }
+  "The fees for each completed payment rose from {fee_rise(before, after)}, but the price hasn’t risen."
 }
 
 // A rise of less than a paisa gets as many decimal places as it takes to show.

@@ -3,13 +3,13 @@
 import ./drill { Drill, all_line_up, run_drill }
 import ./gateways { Gateway, Terms }
 import ./incidents { Incident }
-import ./methods { Method }
-import ./outcome { Tally, Work }
+import ./methods { Method, by_method, total }
+import ./outcome { Tally, Work, all_types }
 import ./shares { Percent, Share, Shares, all_fit, fits, keeps_locks }
 import ./traffic { Surge, Traffic }
 
 pub table Goal | label: Str      | detail: Str {
-  cheap        | "Lower fees"    | "The lowest fees for each completed payment, in normal running"
+  cheap        | "Lower fees"    | "The lowest price: the average fee of the payments that gateways receive in normal running, as if all of those completed"
   reliable     | "Complete more" | "The most completed payments in the worst case"
 }
 
@@ -43,7 +43,7 @@ pub spec fn Search.goes_against_goal(self, found: Shares, start: Shares) -> Bool
   (after, before) = (all_received(now.normal.work), all_received(was.normal.work))
   match @goal {
     :cheap => before > 0
-      and (after == 0 or @full_fees(now.normal.work) * before > @full_fees(was.normal.work) * after)
+      and (after <= 0 or @full_fees(now.normal.work) * before > @full_fees(was.normal.work) * after)
     :reliable => now.fewest_completed() < was.fewest_completed()
   }
 }
@@ -68,15 +68,23 @@ spec fn full_fee(tally: Tally, terms: Terms?, rupees: Int) -> Int {
   if terms is some(it) { (tally.completed + tally.failed) * it.exact_fee(rupees) } else { 0 }
 }
 
-// The fees for each completed payment, as a fraction so that no rise is lost in rounding.
+// An average fee, as a fraction so that no rise is lost in rounding.
 pub data Fee { paise: Int, payments: Int } where payments > 0
 
 pub fn Fee.is_above(self, other: Fee) -> Bool {
   i128(@paise) * other.payments > i128(other.paise) * @payments
 }
 
-// What shares are judged by. `fee` is for normal running, and is none if nothing completes there.
-pub data Figures { turned_away: Int, normal_overflow: Int, fee: Fee?, worst_case: Int }
+// What shares are judged by. The last three are for normal running. `price` is none if no gateway
+// receives anything there, and `fee`, which is for each completed payment, if nothing completes.
+pub data Figures {
+  turned_away: Int,
+  normal_overflow: Int,
+  worst_case: Int,
+  completed: Int,
+  price: Fee?,
+  fee: Fee?,
+}
 
 pub fn Search.figures(self, shares: Shares) -> Figures {
   results = run_drill(@traffic, @surge, @gateways, @incidents, shares)
@@ -84,25 +92,61 @@ pub fn Search.figures(self, shares: Shares) -> Figures {
   Figures {
     turned_away: results.turned_away(),
     normal_overflow: results.normal_overflow(),
+    worst_case: results.fewest_completed(),
+    completed: normal.completed,
+    price: @price(results.normal.work),
     fee: if normal.completed > 0 {
       Fee { paise: normal.cost, payments: normal.completed }
     } else {
       none
     },
-    worst_case: results.fewest_completed(),
   }
+}
+
+// The average fee of the payments that gateways receive, as if all of those completed. Each counts
+// as a hundred, whose fees are whole paise, so nothing is rounded.
+fn Search.price(self, works: [Work]) -> Fee? {
+  require works.size == @gateways.size
+  claim (result is none) == (all_received(works) <= 0)
+  claim if result is some(price) {
+    price.paise == @full_fees(works) and price.payments == all_received(works) * 100
+  }
+
+  var received = 0, paise = 0
+  for i, work in works {
+    invariant received == all_received(works[..i]) and paise == @full_fees(works[..i])
+
+    received += all_types(work).received()
+    paise += total(by_method(method => {
+      terms = @gateways[i].terms.at(method) else return 0
+      work.at(method).received() * terms.cost(100, @traffic.at(method).average_rupees)
+    }))
+  }
+
+  if received > 0 { Fee { paise, payments: received * 100 } } else { none }
 }
 
 pub fn Figures.go_against(self, goal: Goal, start: Figures) -> Bool {
   match goal {
-    :cheap => start.fee is some(before) and (@fee.map(fee => fee.is_above(before)) else true)
+    :cheap => start.price is some(before) and (@price.map(it => it.is_above(before)) else true)
     :reliable => @worst_case < start.worst_case
   }
 }
 
 // Lower is better, and an earlier field outweighs all the later ones.
-pub data Score { turned_away: Int, is_against_goal: Bool, normal_overflow: Int, shortfall: Int }
+pub data Score {
+  turned_away: Int,
+  is_against_goal: Bool,
+  normal_overflow: Int,
+  shortfall: i128,
+  tie_break: Int,
+}
+
 pub Score is Ordered
+
+// Gateways receive at most 6 crore payments, so two prices that differ do so by more than one part
+// in this many of a paisa. Only equal prices then get equal scores.
+const parts_of_a_paisa = 1_000_000_000_000_000_000
 
 // `start` has the figures of the shares that the whole search began with.
 pub fn Search.score(self, shares: Shares, start: Figures) -> Score {
@@ -115,9 +159,11 @@ pub fn Search.score(self, shares: Shares, start: Figures) -> Score {
     is_against_goal: figures.go_against(@goal, start),
     normal_overflow: figures.normal_overflow,
     shortfall: match @goal {
-      :cheap => figures.fee.map(fee => fee.paise * 100 / fee.payments) else Int.max_value()
+      :cheap => figures.price.map(it => i128(it.paise) * parts_of_a_paisa / it.payments)
+        else i128.max_value()
       :reliable => -figures.worst_case
     },
+    tie_break: if @goal == :cheap { -figures.completed } else { 0 },
   }
 }
 
@@ -126,6 +172,10 @@ pub proof fn score_is_fair(search: Search, found: Shares, start: Shares) {
   require all_fit(found, search.gateways) and all_fit(start, search.gateways)
   require search.score(found, search.figures(start)) <= search.score(start, search.figures(start))
   claim search.is_fair_trade(found, start)
+
+  prove search.figures(found).go_against(search.goal, search.figures(start))
+    == search.goes_against_goal(found, start)
+  prove not search.figures(start).go_against(search.goal, search.figures(start))
 }
 
 // Tries a move between each pair of gateways, for one payment type.

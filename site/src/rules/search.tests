@@ -26,8 +26,8 @@ test "lower fees aren't won by failing more payments" {
 }
 
 test "each goal is scored by what its button says" {
-  // 750 payments complete for ₹1,750, which is 23,333 hundredths of a paisa each.
-  expect search(:cheap).own_score(card_shares([50, 50])).shortfall == 23_333
+  // Half of the payments would cost ₹3 if they all completed, and half ₹2.
+  expect search(:cheap).own_score(card_shares([50, 50])).shortfall == 250 * i128(parts_of_a_paisa)
   expect search(:reliable).own_score(card_shares([50, 50])).shortfall == -500
 }
 
@@ -53,8 +53,36 @@ test "with no traffic, no shares are better than any others" {
 
 test "completing nothing isn't counted as cheap" {
   var failing = search(:cheap, per_minute: 1)
-  failing.gateways[0].terms.card = Terms { success_rate: 0, fee_rate: 0, flat_fee: 0 }
+  failing.gateways[0].terms.card = Terms { success_rate: 0, fee_rate: 0, flat_fee: each(2, 3) }
   expect failing.own_score(card_shares([0, 100])) < failing.own_score(card_shares([100, 0]))
+}
+
+test "the price counts what gateways receive, overflow included, and not what's turned away" {
+  // Of 1,400 payments, A receives 1,000 at ₹3 and B 300 at ₹2.
+  figures = search(:cheap, per_minute: 1400, capacity_of_b: 300).figures(card_shares([50, 50]))
+  expect figures.price == Fee { paise: 360_000 * 100, payments: 1300 * 100 }
+}
+
+test "equal percentages tie on price, though each gateway's fees round differently" {
+  gateways = [("A", 95), ("B", 55)].map(
+    ((name, success)) => gateway(name, 999, [:card], terms: Terms {
+      success_rate: Hundredths.units(success * 100),
+      fee_rate: 1.37,
+      flat_fee: 0,
+    })
+  )
+
+  var traffic = card_traffic(997)
+  traffic.card.average_rupees = 33
+  tied = Search { goal: :cheap, traffic, surge: 100, gateways, incidents: [] }
+  share = each(1..99)
+  expect tied.first_step(card_shares([share, 100 - share]), :card, 1)
+    == card_shares([share + 1, 99 - share])
+}
+
+test "Complete more takes no notice of the price, or of normal running beyond the worst case" {
+  // With B down, A completes 500 whatever the shares.
+  expect search(:reliable).first_step(card_shares([50, 50]), :card, 20) == card_shares([50, 50])
 }
 
 // At 90%, A is sent 50 payments too many.
@@ -84,7 +112,9 @@ test "the fees aren't raised even by less than a hundredth of a paisa" {
   ]
   close = Search { goal: :cheap, traffic: card_traffic(9999), surge: 100, gateways, incidents: [] }
   (start, dearer) = (card_shares([5, 5, 90]), card_shares([6, 5, 89]))
-  expect close.own_score(dearer) == Score { ..close.own_score(start), normal_overflow: 0 }
+  rise = close.own_score(dearer).shortfall - close.own_score(start).shortfall
+  expect 0 < rise < parts_of_a_paisa / 100 and close.own_score(dearer).normal_overflow == 0
+  expect close.own_score(dearer).turned_away == close.own_score(start).turned_away
   expect close.own_score(start).normal_overflow == 1 and close.first_step(start, :card, 1) == start
 }
 

@@ -4,7 +4,7 @@ import widgets/toasts
 import ../rules/methods { Method }
 import ../rules/search { Goal, Search, score_is_fair, strides }
 import ../rules/shares { Shares, all_fit, keeps_locks }
-import ../story { every_scenario, trade_off }
+import ../story { every_scenario, fee_note, trade_off }
 import ../workspace
 
 const max_passes = 25
@@ -70,14 +70,17 @@ fn report(asked: Search, found: Shares, start: Shares) {
     "These shares survive {every_scenario(asked.incidents.size)}. Save or discard them."
   }
 
+  kind: toasts.Kind = if now.turned_away > 0 { :warning } else { :success }
   if now.go_against(asked.goal, was) {
     toasts.show(
       "This goes against “{asked.goal.label}”. {trade_off(asked.goal, now, was)} {ending}",
       kind: :warning,
       duration: 20s,
     )
+  } else if asked.goal == :cheap and fee_note(now, was) is some(note) {
+    toasts.show("{note} {ending}", kind: kind, duration: 20s)
   } else {
-    toasts.show(ending, kind: if now.turned_away > 0 { :warning } else { :success })
+    toasts.show(ending, kind: kind)
   }
 }
 

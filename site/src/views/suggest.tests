@@ -139,7 +139,7 @@ test "a suggestion that raises the fees to turn fewer away says so" {
   expect stored_plan(tab).splits[0].draft == card_shares([99, 1])
   expect tab.has_text(
     css(".toast"),
-    "This goes against “Lower fees”. The fees for each completed payment rose from ₹1.00 to ₹1.09, but the payments turned away, over all scenarios, fell from 10,000 to 0. These shares survive every outage. Save or discard them.",
+    "This goes against “Lower fees”. The price rose from ₹1.00 to ₹1.09, but the payments turned away, over all scenarios, fell from 10,000 to 0. These shares survive every outage. Save or discard them.",
   )
   expect tab.attribute(css(".toast"), "data-kind") == "warning"
 }
