@@ -1,5 +1,8 @@
 import test_tabs { css, open_tab, role }
-import ../page_helpers { choose, open_small }
+import ../page_helpers { choose, open_plan, open_small, toggle_last_resort }
+import ../rules/helpers { card_shares, card_traffic, gateway, shares_of }
+import ../rules/plan { Plan, Split }
+import ../rules/shares { Shares }
 
 with test_tabs
 
@@ -65,4 +68,46 @@ test "a single payment that's turned away is shown everywhere" {
   expect tab.texts(css(".scenario small"))[1] == "1 turned away"
   expect tab.texts(css(".advice b")) == ["Wallet: 1 turned away."]
   expect tab.texts(css(".result.losing small")) == ["1 turned away"]
+}
+
+test "the steps tell of payments that can't spill, and lead up to the last resort's" {
+  set_time_limit(120s)
+  tab = open_tab("/")
+  tab.click(role(:tab, "Low fees"))
+  rounds: List<Text> = [
+    "Kaveri is down, so its share of 54,300 has to go elsewhere. Teesta’s own share is 5,300 over its capacity.",
+    "20,000 card payments can’t spill, since no gateway with room has a share of them.",
+    "An overflow of 39,600 spills to Godavari and Chenab. That swamps Godavari, leaving 14,000.",
+    "14,000 bank payments can’t spill, since no gateway with room has a share of them.",
+  ]
+  expect tab.texts(css(".story li"))
+    == rounds + ["In all, 34,000 are turned away (20,000 + 14,000)."]
+  toggle_last_resort(tab, "Chenab")
+  expect tab.texts(css(".story li"))
+    == rounds + [
+      "In all, 34,000 are left for the last resort (20,000 + 14,000).",
+      "Chenab was sent 34,000 as the last resort, and took 14,000. It had no room for 20,000.",
+      "In the end, 20,000 are turned away.",
+    ]
+}
+
+test "the steps don't end by saying that it all fits while some are turned away" {
+  gateways = [
+    gateway("A", 10_000, [:card, :bank]),
+    gateway("B", 3000, [:card, :bank]),
+    gateway("C", 10_000, [:bank]),
+  ]
+  shares = Shares { ..card_shares([50, 50, 0]), bank: shares_of([50, 25, 25]) }
+  var traffic = card_traffic(2000)
+  traffic.bank.per_minute = 4000
+  split = Split { name: "Only", saved: shares, draft: shares }
+  tab = open_plan(Plan.of(traffic, gateways, [split]) else panic("the test's shares don't fit"))
+  expect tab.texts(css(".story li")) == [
+    "A is down, so its share of 3,000 has to go elsewhere.",
+    "An overflow of 3,000 spills to B and C. That swamps B, leaving 1,000.",
+    "500 card payments can’t spill, since no gateway with room has a share of them.",
+    "An overflow of 500 spills to C. It all fits.",
+    "In all, 500 are turned away.",
+  ]
+  expect tab.texts(css(".nowhere span")) == ["500"]
 }
