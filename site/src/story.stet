@@ -6,7 +6,7 @@ import ./rules/gateways { Gateway }
 import ./rules/incidents { Incident }
 import ./rules/last_resort { LastResort }
 import ./rules/lineup { GatewayChange }
-import ./rules/methods { Method, Methods, by_method, leaving_out, no_methods, total }
+import ./rules/methods { Counts, Method, Methods, leaving_out, no_methods, total }
 import ./rules/outcome { Outcome }
 import ./rules/plan { Plan, Split }
 import ./rules/routing { Offer, Round }
@@ -75,39 +75,92 @@ pub fn every_scenario(counted_incidents: Int) -> Str {
   if counted_incidents == 0 { "every outage" } else { "every outage and counted incident" }
 }
 
-// A sentence or two for each round of routing.
+// A sentence or two for each round of routing, and for whatever a round leaves with nowhere to go.
 pub fn steps(gateways: [Gateway], outcome: Outcome) -> List<Text> {
   var told: List<Text> = [opening(gateways, outcome)]
-  for round in outcome.spills { told.push(spill(gateways, round)) }
+  stuck = outcome.stuck()
+  for at, round in outcome.spills {
+    told.append(cannot_spill(gateways, outcome, stuck[at]))
+    told.push(spill(gateways, round))
+  }
 
   full = names_where(gateways, i => outcome.is_passed_by(i))
   if not full.is_empty() {
     told.push("{names(full)} filled up exactly, and so had no room for the overflow that was left.")
   }
 
-  if outcome.last_resort is some(it) { told.push(last_step(gateways[it.at], outcome, it)) }
+  told.append(cannot_spill(gateways, outcome, stuck[outcome.spills.size]))
+  parts = stuck.flat_map(counts => Method.all.map(method => counts.at(method))).filter(it => it > 0)
+  if parts.is_empty() { return told }
+
+  (left, lost) = (parts.sum(), total(outcome.turned_away))
+  sum = if parts.size > 1 { " ({parts.map(count).join(" + ")})" } else { "" }
+  last_resort = outcome.last_resort else return told + ["In all, {are(left)} turned away{sum}."]
+
+  told.push("In all, {are(left)} left for the last resort{sum}.")
+  told.push(catching(gateways[last_resort.at], outcome, last_resort))
+  if lost > 0 { told.push("In the end, {are(lost)} turned away.") }
   told
 }
 
-// How many the last resort took, and why it didn't take the rest.
-fn last_step(gateway: Gateway, outcome: Outcome, last_resort: LastResort) -> Text {
-  LastResort { at, offer } = last_resort
-  amount = if total(offer.taken) == 0 { "none" } else { count(total(offer.taken)) }
-  took = "{gateway.name} took {amount} as the last resort"
-  if outcome.is_down(at) { return "{took}, since it’s down." }
+fn are(number: Int) -> Text {
+  if number == 1 { "1 is" } else { "{count(number)} are" }
+}
 
-  var sentences: List<Text> = ["{took}."]
-  if offer.refused() > 0 {
-    sentences.push("It had no room for {count(offer.refused())} that it was sent.")
+fn payments(number: Int, method: Method) -> Text {
+  "{count(number)} {method.name} {if number == 1 { "payment" } else { "payments" }}"
+}
+
+// A step for each type that's stuck, which says why.
+fn cannot_spill(gateways: [Gateway], outcome: Outcome, stuck: Counts) -> List<Text> {
+  Method.all.filter(method => stuck.at(method) > 0).map(method => {
+    what = payments(stuck.at(method), method)
+    if not gateways.any(gateway => gateway.supports(method)) {
+      return "{what} can’t be sent anywhere, since no gateway supports that type."
+    }
+
+    share = if stuck.at(method) == 1 { "a share of that type" } else { "a share of them" }
+    out = names_where(
+      gateways,
+      i => outcome.lanes[i].weights.at(method) > 0 and outcome.lanes[i].types_out.at(method),
+    )
+    if out.is_empty() {
+      return "{what} can’t spill, since no gateway with room has {share}."
+    }
+
+    "{what} can’t spill, since that type is out at {names(out)}, and no other gateway with room has {share}."
+  })
+}
+
+// How many the last resort took, and why it didn't take the rest.
+fn catching(gateway: Gateway, outcome: Outcome, last_resort: LastResort) -> Text {
+  LastResort { at, offer } = last_resort
+  name = gateway.name
+  if outcome.is_down(at) {
+    return "{name} took none as the last resort, since it’s down."
   }
 
-  is_left = by_method(method => outcome.turned_away.at(method) > 0)
-  out = by_method(method => is_left.at(method) and outcome.lanes[at].types_out.at(method))
-  if out != no_methods { sentences.push("Its {type_names(out)} payments are out.") }
+  taken = if total(offer.taken) == 0 { "none" } else { count(total(offer.taken)) }
+  var sentences = List<Text>()
+  if offer.refused() > 0 {
+    sentences.push(
+      "{name} was sent {count(total(offer.sent))} as the last resort, and took {taken}."
+    )
+    sentences.push("It had no room for {count(offer.refused())}.")
+  } else {
+    sentences.push("{name} took {taken} as the last resort.")
+  }
 
-  unsupported = by_method(method => is_left.at(method) and not gateway.supports(method))
-  if unsupported != no_methods {
-    sentences.push("It doesn’t support {type_names(unsupported)} payments.")
+  for method in Method.all {
+    left = outcome.turned_away.at(method)
+    if left == 0 or offer.sent.at(method) > 0 { continue }
+    why = if gateway.supports(method) {
+      "it has that type out"
+    } else {
+      "it doesn’t support that type"
+    }
+
+    sentences.push("It wasn’t sent {payments(left, method)}, since {why}.")
   }
 
   sentences.join(" ")

@@ -95,6 +95,26 @@ test "the steps tell each kind of fault" {
   expect abc_steps(same_bank().faults) == [
     "A is down, so its share of 5,000 has to go elsewhere. B is down, so its share of 3,000 has to go elsewhere.",
     "An overflow of 8,000 spills to C. That swamps C, leaving 4,000.",
+    "2,400 card payments can’t spill, since no gateway with room has a share of them.",
+    "1,600 bank payments can’t spill, since no gateway with room has a share of them.",
+    "In all, 4,000 are turned away (2,400 + 1,600).",
+  ]
+}
+
+test "the steps say why there's no spill at all" {
+  out = impaired(out: [:card])
+  expect abc_steps([out, out, out])[1..] == [
+    "6,000 card payments can’t spill, since that type is out at A, B and C, and no other gateway with room has a share of them.",
+    "In all, 6,000 are turned away.",
+  ]
+
+  var traffic = abc_traffic()
+  traffic.wallet.per_minute = 30
+  drill = run_drill(traffic, 100, abc_gateways(), [], abc_shares())
+  expect steps(abc_gateways(), drill.normal) == [
+    "Every gateway has room for its share.",
+    "30 wallet payments can’t be sent anywhere, since no gateway supports that type.",
+    "In all, 30 are turned away.",
   ]
 }
 
@@ -156,24 +176,27 @@ fn left_to_d(at_d: Fault, types: List<Method> = [:card, :bank]) -> (List<Gateway
 fn step_of_d(at_d: Fault, types: List<Method> = [:card, :bank]) -> Text {
   (gateways, outcome) = left_to_d(at_d, types: types)
   told = steps(gateways, outcome)
-  expect told.size == 4
-    and told[1..3] == [
-      "An overflow of 7,500 spills to B and C. That swamps B, leaving 3,000.",
-      "C filled up exactly, and so had no room for the overflow that was left.",
-    ]
-  copy told[3]
+  expect told[1..6] == [
+    "An overflow of 7,500 spills to B and C. That swamps B, leaving 3,000.",
+    "C filled up exactly, and so had no room for the overflow that was left.",
+    "1,800 card payments can’t spill, since no gateway with room has a share of them.",
+    "1,200 bank payments can’t spill, since no gateway with room has a share of them.",
+    "In all, 3,000 are left for the last resort (1,800 + 1,200).",
+  ]
+  told[6..].join(" / ")
 }
 
 test "a step of its own says how many the last resort took, and why not the rest" {
   expect step_of_d(no_fault) == "D took 3,000 as the last resort."
   expect step_of_d(impaired(keeps: 30)) == "D took 3,000 as the last resort."
-  expect step_of_d(:down) == "D took none as the last resort, since it’s down."
+  expect step_of_d(:down)
+    == "D took none as the last resort, since it’s down. / In the end, 3,000 are turned away."
   expect step_of_d(impaired(keeps: 10))
-    == "D took 1,000 as the last resort. It had no room for 2,000 that it was sent."
+    == "D was sent 3,000 as the last resort, and took 1,000. It had no room for 2,000. / In the end, 2,000 are turned away."
   expect step_of_d(impaired(out: [:card]))
-    == "D took 1,200 as the last resort. Its card payments are out."
+    == "D took 1,200 as the last resort. It wasn’t sent 1,800 card payments, since it has that type out. / In the end, 1,800 are turned away."
   expect step_of_d(impaired(out: [:card]), types: [:card])
-    == "D took none as the last resort. Its card payments are out. It doesn’t support bank payments."
+    == "D took none as the last resort. It wasn’t sent 1,800 card payments, since it has that type out. It wasn’t sent 1,200 bank payments, since it doesn’t support that type. / In the end, 3,000 are turned away."
 }
 
 test "the advice offers no room that the last resort has used up" {

@@ -408,6 +408,17 @@ pub fn Outcome.caught_by(self, gateway: Size) -> Counts {
   if @last_resort is some(it) and it.at == gateway { it.offer.taken } else { no_payments }
 }
 
+// What each round left that no spill could carry on, beginning with the first round. Gateways only
+// fill up, so a type that misses one spill misses the rest, and is stuck there with all that's left.
+pub fn Outcome.stuck(self) -> List<Counts> {
+  left = plus(@turned_away, @caught())
+  spills = by_method(method => @spills.count(round => round.any(it => it.sent.at(method) > 0)))
+  List.filled_by(
+    @spills.size + 1,
+    at => by_method(method => if at == spills.at(method) { left.at(method) } else { 0 }),
+  )
+}
+
 // How much of a gateway's load came to it from the others.
 pub fn Outcome.spilled_in(self, gateway: Size) -> Int {
   @spills.sum(round => total(round[gateway].taken)) + total(@caught_by(gateway))

@@ -19,8 +19,11 @@ test "the story follows the overflow, and says why payments were turned away" {
   tab = open_small()
   expect tab.texts(css(".story li")) == [
     "Asha is down, so its share of 800 has to go elsewhere.",
+    "100 wallet payments can’t spill, since no gateway with room has a share of them.",
     "An overflow of 700 spills to Bela and Chand. That swamps Bela, leaving 150.",
+    "60 bank payments can’t spill, since no gateway with room has a share of them.",
     "An overflow of 90 spills to Chand. It all fits.",
+    "In all, 160 are turned away (100 + 60).",
   ]
   expect tab.texts(css(".advice")) == [
     "Bank: 60 turned away. Every working gateway that supports this type is full.",
@@ -68,6 +71,10 @@ test "a single payment that's turned away is shown everywhere" {
   expect tab.texts(css(".scenario small"))[1] == "1 turned away"
   expect tab.texts(css(".advice b")) == ["Wallet: 1 turned away."]
   expect tab.texts(css(".result.losing small")) == ["1 turned away"]
+  told = tab.texts(css(".story li"))
+  expect told[1]
+    == "1 wallet payment can’t spill, since no gateway with room has a share of that type."
+  expect told.last() == "In all, 1 is turned away."
 }
 
 test "the steps tell of payments that can't spill, and lead up to the last resort's" {
