@@ -78,6 +78,41 @@ pub fn open_plan(plan: Plan) -> BrowserTab {
 
 pub fn open_small() -> BrowserTab { open_plan(small_plan()) }
 
+// The example, on a touch screen that's 390 wide.
+pub fn open_phone() -> BrowserTab {
+  tab = open_blank_tab()
+  tab.add_touch_screen()
+  tab.resize(390, 800)
+  tab.visit("/")
+  tab
+}
+
+// The point of a slider where its handle is, when that's this percentage of the way along.
+pub fn along(tab: BrowserTab, slider: Str, percent: Int) -> (F64, F64) {
+  (box, handle) = (tab.bounding_box(slider), 16.0)
+  (handle / 2.0 + (box.width - handle) * F64(percent) / 100.0, box.height / 2.0)
+}
+
+pub fn click_along(tab: BrowserTab, slider: Str, percent: Int) {
+  (x, y) = along(tab, slider, percent)
+  tab.point_at(slider, x, y)
+  tab.pointer_down()
+  tab.pointer_up()
+}
+
+pub fn drag_by_finger(tab: BrowserTab, slider: Str, from: Int, to: Int) {
+  (start, y) = along(tab, slider, from)
+  tab.finger_down(slider, start, y)
+  tab.finger_move(slider, along(tab, slider, to).0, y)
+  tab.finger_up()
+}
+
+// What one type's fields show, as in "50/35/15". It leaves out Chenab's 0% in the example.
+pub fn percents(tab: BrowserTab, method: Method) -> Text {
+  names = tab.texts(css(".method.tone-{method.name} .share > span"))[..3]
+  names.map(name => tab.value("{name}’s {method.name} share in percent")).join("/")
+}
+
 pub fn choose(tab: BrowserTab, scenario: Str) { tab.click(css(".scenario b", text: scenario)) }
 
 pub fn start_incident(tab: BrowserTab, name: Str) {

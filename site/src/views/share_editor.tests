@@ -1,5 +1,7 @@
 import test_tabs { css, open_tab, role }
-import ../page_helpers { card_percents, choose, open_small }
+import ../page_helpers {
+  card_percents, choose, click_along, drag_by_finger, open_phone, open_small, percents,
+}
 
 with test_tabs
 
@@ -173,4 +175,35 @@ test "a standby keeps its 1% when another share is nudged" {
   expect card_percents(tab) == "1 60 39"
   choose(tab, "Bela down")
   expect tab.texts(css(".nowhere span")) == ["0"]
+}
+
+test "a slider that's dragged by a finger comes after a share that's still being typed" {
+  set_time_limit(120s)
+  tab = open_phone()
+  tab.type("Kaveri’s card share in percent", "70")
+  drag_by_finger(tab, "Narmada’s card share", 35, 50)
+  expect percents(tab, :card) == "44/50/6"
+  tab.tap("Save")
+  expect percents(tab, :card) == "44/50/6" and tab.is_disabled("Discard")
+  tab.reload()
+  expect percents(tab, :card) == "44/50/6"
+}
+
+test "so does one that's clicked, and each is a step of Undo" {
+  tab = open_tab("/")
+  tab.type("Kaveri’s card share in percent", "70")
+  click_along(tab, "Narmada’s card share", 50)
+  expect percents(tab, :card) == "44/50/6"
+  tab.click("Undo")
+  expect percents(tab, :card) == "70/21/9"
+  tab.click("Undo")
+  expect percents(tab, :card) == "50/35/15"
+}
+
+test "a share's own slider overrides what was typed, even where its handle already was" {
+  (percent, shares) = each((84, "84/11/5"), (50, "50/35/15"))
+  tab = open_tab("/")
+  tab.type("Kaveri’s card share in percent", "20")
+  click_along(tab, "Kaveri’s card share", percent)
+  expect percents(tab, :card) == shares and tab.value("Kaveri’s card share") == "{percent}"
 }
