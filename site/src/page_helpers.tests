@@ -79,8 +79,8 @@ pub fn open_plan(plan: Plan) -> BrowserTab {
 pub fn open_small() -> BrowserTab { open_plan(small_plan()) }
 
 // The example, on a touch screen that's 390 wide.
-pub fn open_phone() -> BrowserTab {
-  tab = open_blank_tab()
+pub fn open_phone(browser: Str = "tab") -> BrowserTab {
+  tab = open_blank_tab(browser: browser)
   tab.add_touch_screen()
   tab.resize(390, 800)
   tab.visit("/")

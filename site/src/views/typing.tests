@@ -1,0 +1,61 @@
+// Whatever follows something that was typed has to do just what it would have done after Enter.
+import test_tabs { BrowserTab, css }
+import ../page_helpers { along, click_along, drag_by_finger, open_phone }
+
+with test_tabs
+
+// All that the page shows and has stored.
+fn state_of(tab: BrowserTab) -> List<Text> {
+  fields = ["Kaveri", "Narmada", "Teesta"].flat_map(name => [
+    "{name}’s card share",
+    "{name}’s card share in percent",
+  ])
+  fields.map(field => tab.value(field))
+    + tab.texts(css("[aria-selected=true], [aria-pressed=true]"))
+    + [tab.screen(), tab.stored(:local, "plan") else ""]
+}
+
+// The state after something is typed and `act` follows, and then after each of two steps of Undo.
+fn course(field: Str, text: Str, with_enter: Bool, act: fn(BrowserTab)) -> List<List<Text>> {
+  tab = open_phone(browser: if with_enter { "with Enter" } else { "without" })
+  tab.type(field, text)
+  if with_enter { tab.press("enter") }
+  act(tab)
+
+  var states: List<List<Text>> = [state_of(tab)]
+  for _ in 0..2 {
+    if tab.is_enabled("Undo") { tab.click("Undo") }
+    states.push(state_of(tab))
+  }
+
+  states
+}
+
+type Hand = mouse | tap | drag
+
+fn move_slider(tab: BrowserTab, slider: Str, hand: Hand) {
+  match hand {
+    :mouse => click_along(tab, slider, 80)
+    :drag => drag_by_finger(tab, slider, 40, 80)
+    :tap => {
+      (x, y) = along(tab, slider, 80)
+      tab.finger_down(slider, x, y)
+      tab.finger_up()
+    }
+  }
+
+  expect tab.value(slider) == if slider == "Traffic" { "170" } else { "80" }
+}
+
+test "any slider, however it's moved, does after typing what it does after Enter" {
+  set_time_limit(120s)
+  (field, text, slider) = each(
+    ("Kaveri’s card share in percent", "70", "Kaveri’s card share"),
+    ("Kaveri’s card share in percent", "70", "Narmada’s card share"),
+    ("Kaveri’s card share in percent", "70", "Traffic"),
+    ("Card payments a minute", "90000", "Godavari’s bank share"),
+  )
+  hand = Hand.all[each(0..3)]
+  expect course(field, text, with_enter: false, tab => move_slider(tab, slider, hand))
+    == course(field, text, with_enter: true, tab => move_slider(tab, slider, hand))
+}
