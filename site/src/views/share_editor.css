@@ -12,7 +12,7 @@ h3 small { color: var(--muted-foreground); font-weight: 400; }
 
 .percent { width: 100%; min-width: 0; height: 1.7rem; min-height: 0; padding: 0 0.35rem; text-align: end; font-variant-numeric: tabular-nums; }
 
-[type="range"] {
+.slider {
   width: 100%;
   height: 1.7rem;
   min-height: 0;
@@ -20,6 +20,6 @@ h3 small { color: var(--muted-foreground); font-weight: 400; }
   appearance: none;
   background: linear-gradient(to right, var(--tone) calc(8px + (100% - 16px) * var(--percent) / 100), var(--accent) 0) center / 100% 5px no-repeat;
 }
-[type="range"]::-webkit-slider-thumb { width: 16px; height: 16px; appearance: none; box-shadow: none; border: 3px solid var(--tone); border-radius: 50%; background: var(--card); }
-[type="range"]::-moz-range-thumb { width: 10px; height: 10px; border: 3px solid var(--tone); border-radius: 50%; background: var(--card); }
-[type="range"]:disabled { opacity: 0.45; }
+.slider::-webkit-slider-thumb { width: 16px; height: 16px; appearance: none; box-shadow: none; border: 3px solid var(--tone); border-radius: 50%; background: var(--card); }
+.slider::-moz-range-thumb { width: 10px; height: 10px; border: 3px solid var(--tone); border-radius: 50%; background: var(--card); }
+.slider:disabled { opacity: 0.45; }

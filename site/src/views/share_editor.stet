@@ -4,6 +4,7 @@ import ../format
 import ../rules/methods { Method }
 import ../rules/shares { Share, free_shares }
 import ../workspace
+import ./slider { Slider }
 import ./split_actions { SaveBar, SplitMenu }
 import ./suggest { Suggest }
 
@@ -34,7 +35,6 @@ view MethodShares(method: Method) {
       if gateway.supports(method) {
         <ShareRow
           method={method}
-          at={at}
           name={gateway.name}
           share={shares[at]}
           can_trade={free_count > 1}
@@ -51,21 +51,22 @@ view MethodShares(method: Method) {
   </div>
 }
 
-view ShareRow(method: Method, at: Size, name: Str, share: Share, can_trade: Bool) {
+view ShareRow(method: Method, name: Str, share: Share, can_trade: Bool) {
+  at = workspace.plan.find_gateway(name) else return
   label = "{name}’s {method.name} share"
   is_fixed = share.is_locked or not can_trade or workspace.hides_draft
 
   <div class="share" class.unused={share.percent == 0}>
     <span>{name}</span>
-    <input
-      type="range"
+    <Slider
+      class="slider"
       aria-label={label}
       min="0"
       max="100"
       disabled={is_fixed}
       style.--percent="{share.percent}"
-      value={share.percent}
-      on.input={workspace.set_share(method, at, value)}
+      position={share.percent}
+      on.move={workspace.set_share(method, at, value)}
     />
     <input
       class="percent"

@@ -7,6 +7,6 @@
 .unsaved { position: absolute; top: 0; right: -5px; width: 7px; height: 7px; border-radius: 50%; background: var(--ring); }
 
 .surge { display: flex; flex-wrap: wrap; align-items: center; gap: 0 0.75rem; }
-.surge input { flex: 1 0 10rem; width: 10rem; }
+.slider { flex: 1 0 10rem; width: 10rem; }
 .surge output { min-width: 17rem; color: var(--muted-foreground); font-variant-numeric: tabular-nums; }
 .surge b { color: var(--foreground); }

@@ -6,6 +6,7 @@ import ../rules/traffic { max_surge, min_surge, surge_step }
 import ../workspace
 import ./drill_panel { DrillPanel }
 import ./share_editor { ShareEditor }
+import ./slider { Slider }
 
 pub view Workbench() {
   live names = workspace.plan.split_names()
@@ -38,14 +39,14 @@ pub view Workbench() {
 view SurgeSlider() {
   <div class="surge">
     <label for="surge">"Traffic"</label>
-    <input
+    <Slider
+      class="slider"
       id="surge"
-      type="range"
       min={min_surge}
       max={max_surge}
       step={surge_step}
-      value={workspace.surge}
-      on.input={workspace.set_surge(value)}
+      position={workspace.surge}
+      on.move={workspace.set_surge(value)}
     />
     <output for="surge">
       <b>"{workspace.surge}% of forecast"</b>
