@@ -408,15 +408,16 @@ pub fn Outcome.caught_by(self, gateway: Size) -> Counts {
   if @last_resort is some(it) and it.at == gateway { it.offer.taken } else { no_payments }
 }
 
-// What each round left that no spill could carry on, beginning with the first round. Gateways only
-// fill up, so a type that misses one spill misses the rest, and is stuck there with all that's left.
+// What each round left with nowhere to go, beginning with the first. Gateways only fill up, so a
+// type that misses one spill misses the rest, and all that's left of it is stuck there.
 pub fn Outcome.stuck(self) -> List<Counts> {
-  left = plus(@turned_away, @caught())
-  spills = by_method(method => @spills.count(round => round.any(it => it.sent.at(method) > 0)))
-  List.filled_by(
-    @spills.size + 1,
-    at => by_method(method => if at == spills.at(method) { left.at(method) } else { 0 }),
-  )
+  var stuck = List.filled(@spills.size + 1, no_payments)
+  for method in Method.all {
+    last_round = @spills.count(round => round.any(offer => offer.sent.at(method) > 0))
+    stuck[last_round].at(method) = @turned_away.at(method) + @caught().at(method)
+  }
+
+  stuck
 }
 
 // How much of a gateway's load came to it from the others.
