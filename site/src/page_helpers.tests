@@ -100,6 +100,19 @@ pub fn click_along(tab: BrowserTab, slider: Str, percent: Int) {
   tab.pointer_up()
 }
 
+// Presses and lets go at one place on the screen, even if the page moves in between.
+pub fn press_on(tab: BrowserTab, target: Str, by_touch: Bool) {
+  box = tab.bounding_box(target)
+  if by_touch {
+    tab.finger_down(target, box.width / 2.0, box.height / 2.0)
+    tab.finger_up()
+  } else {
+    tab.point_at(target, box.width / 2.0, box.height / 2.0)
+    tab.pointer_down()
+    tab.pointer_up()
+  }
+}
+
 pub fn drag_by_finger(tab: BrowserTab, slider: Str, from: Int, to: Int) {
   (start, y) = along(tab, slider, from)
   tab.finger_down(slider, start, y)
