@@ -1,6 +1,6 @@
 // Whatever follows something that was typed has to do just what it would have done after Enter.
-import test_tabs { BrowserTab, css }
-import ../page_helpers { along, click_along, drag_by_finger, open_phone }
+import test_tabs { BrowserTab, css, wait }
+import ../page_helpers { along, click_along, drag_by_finger, open_phone, press_on }
 
 with test_tabs
 
@@ -16,13 +16,19 @@ fn state_of(tab: BrowserTab) -> List<Text> {
 }
 
 // The state after something is typed and `act` follows, and then after each of two steps of Undo.
+// If the text has several words, the earlier ones are entered first.
 fn course(field: Str, text: Str, with_enter: Bool, act: fn(BrowserTab)) -> List<List<Text>> {
   tab = open_phone(browser: if with_enter { "with Enter" } else { "without" })
-  tab.type(field, text)
+  for i, entry in text.words().list() {
+    if i > 0 { tab.press("enter") }
+    tab.type(field, entry)
+  }
+
   if with_enter { tab.press("enter") }
   act(tab)
 
   var states: List<List<Text>> = [state_of(tab)]
+  if tab.is_visible("Cancel") { tab.click("Cancel") }
   for _ in 0..2 {
     if tab.is_enabled("Undo") { tab.click("Undo") }
     states.push(state_of(tab))
@@ -58,4 +64,33 @@ test "any slider, however it's moved, does after typing what it does after Enter
   hand = Hand.all[each(0..3)]
   expect course(field, text, with_enter: false, tab => move_slider(tab, slider, hand))
     == course(field, text, with_enter: true, tab => move_slider(tab, slider, hand))
+}
+
+fn last_rows_cell() -> Text { css("#compare tbody tr:last-child > :nth-child(3) .result") }
+
+// Each entry moves what's then pressed. It adds a row to the table, takes one away, or changes the
+// length of the verdict and the steps.
+test "any press, by mouse or by touch, does after typing what it does after Enter" {
+  set_time_limit(120s)
+  (share, forecast) = ("Kaveri’s card share in percent", "Card payments a minute")
+  (field, text, target) = each(
+    (share, "70", last_rows_cell()),
+    (share, "70 50", css(".result b", text: "79,570")),
+    (share, "100", css(".scenario b", text: "Teesta down")),
+    (share, "100", "Worst case"),
+    (share, "100", "Edit Teesta"),
+    (share, "70", "Lower fees"),
+    (forecast, "0", css(".scenario b", text: "Teesta down")),
+    (forecast, "900000", last_rows_cell()),
+  )
+
+  // A window that holds the whole page can't scroll to keep anything still.
+  (by_touch, height) = each((true, 800), (false, 6000))
+  courses = [false, true].map(with_enter => course(field, text, with_enter, tab => {
+    tab.resize(390, height)
+    press_on(tab, target, by_touch)
+    wait(1s)
+  }))
+
+  expect courses[0] == courses[1]
 }
