@@ -46,10 +46,6 @@ html, body { background: light-dark(#f4f3f9, #111016); }
 
 main { display: grid; grid-template-columns: minmax(0, 1fr); gap: 1.25rem; padding: 1rem var(--gutter) 3rem; }
 
-/* A press ends a typed entry, which can add a row above. The browser then holds still the part
-   that's being pressed, so that the click lands. */
-main > :has(~ :active) { overflow-anchor: none; }
-
 .panel {
   display: grid;
   grid-template-columns: minmax(0, 1fr);

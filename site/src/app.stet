@@ -9,6 +9,7 @@ import ./views/forecast { Forecast }
 import ./views/gateway_table { GatewayTable }
 import ./views/incident_table { IncidentTable }
 import ./views/masthead { Masthead }
+import ./views/typing { finish_typing_on_click }
 import ./views/workbench { Workbench }
 import ./workspace
 
@@ -56,7 +57,10 @@ view Page() {
     Command { id: Shortcut.redo, label: "Redo", keys: "mod+shift+z" },
   ]
 
-  <div on.keydown={if @listener.press(event, @commands) is some(shortcut) { run(shortcut) }}>
+  <div
+    on.mount={finish_typing_on_click()}
+    on.keydown={if @listener.press(event, @commands) is some(shortcut) { run(shortcut) }}
+  >
     <Masthead/>
     <main>
       if workspace.is_unreadable {

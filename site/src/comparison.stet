@@ -8,8 +8,9 @@ import ./rules/outcome { Totals, all_offered, play }
 import ./rules/plan { Plan, Split }
 import ./rules/traffic { Surge }
 
-// What a row can be sorted by. Its headroom is 0 if it has none.
-pub data Summary { at: Size, label: Text, fewest_completed: Int, headroom: Int }
+// What a row can be sorted by. Its headroom is 0 if it has none. Its `id` stays the same as other
+// rows come and go.
+pub data Summary { id: Text, at: Size, label: Text, fewest_completed: Int, headroom: Int }
 pub Summary is fields.Fields
 
 // `totals` is in the order of `scenarios`.
@@ -109,6 +110,7 @@ fn entry_for(plan: Plan, surge: Surge, split: Split, at: Size, is_draft: Bool) -
   shares = if is_draft { split.draft } else { split.saved }
   results = run_drill(plan.traffic, surge, plan.gateways, plan.incidents, shares)
   summary = Summary {
+    id: "{if is_draft { "unsaved" } else { "saved" }} {split.name}",
     at,
     label: if is_draft { "{split.name} (unsaved)" } else { split.name },
     fewest_completed: results.fewest_completed(),

@@ -21,7 +21,7 @@ pub live plan = @store.value
 pub live is_unreadable = @store.is_unreadable
 var history = undo.History<Plan>.new(max_steps: 200)
 var slide: Slide? = none
-var outside_changes = 0
+pub var outside_changes = 0
 pub live can_undo = @history.can_undo()
 pub live can_redo = @history.can_redo()
 

@@ -364,3 +364,19 @@ test "a yes deletes no incident if another tab changed the plan while the questi
   say_yes(tab)
   expect_caught_up(tab, theirs)
 }
+
+test "a press that ends typing in a tab that missed a save does nothing to a gateway that has gone" {
+  tab = open_small()
+  tab.type("Asha’s card share in percent", "7")
+  theirs = Theirs.no_gateway.plan(2)
+  save_unheard(tab, theirs)
+  tab.click(
+    each(
+      Text("Lock Chand’s card share"),
+      css(".scenario b", text: "Chand down"),
+      css(".result b", text: "1,293"),
+      Text("Chand’s card share"),
+    )
+  )
+  expect_caught_up(tab, theirs)
+}

@@ -14,7 +14,7 @@ pub view CompareTable() {
   live entries = compare(workspace.plan, workspace.surge)
   live summaries = @entries.map(entry => entry.summary)
   live columns = columns_for(workspace.plan)
-  live table = data_table.table(@summaries, summary => "{summary.at}", @columns)
+  live table = data_table.table(@summaries, summary => summary.id, @columns)
 
   <section id="compare" class="panel" aria-labelledby="compare-title">
     <header>

@@ -232,3 +232,13 @@ test "the cell that's pressed opens, though the press ends a typed share and so 
   tab.click(css(".tab-label", text: "Last Diwali"))
   expect percents(tab, :card) == "70/21/9" and tab.is_enabled("Discard")
 }
+
+test "an unsaved row's cell opens its split, though what was typed takes that row away" {
+  tab = open_tab("/")
+  tab.type("Kaveri’s card share", "70")
+  tab.type("Kaveri’s card share in percent", "50")
+  press_on(tab, css("tr:has(.draft) > :nth-child(6) .result"), by_touch: each(false, true))
+  expect tab.count(css(".draft")) == 0 and percents(tab, :card) == "50/35/15"
+  expect tab.texts(css("[role=tab][aria-selected=true]")) == ["Last Diwali"]
+  expect tab.texts(css(".scenario[aria-pressed=true] b")) == ["Teesta down"]
+}
