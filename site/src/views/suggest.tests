@@ -285,6 +285,11 @@ test "Lower fees says so if the fees for each completed payment rise, though the
   ]
 }
 
+test "the tip on Lower fees explains the price" {
+  expect open_small().attribute("Lower fees", "data-tip")
+    == "The lowest price: the average fee of the payments that gateways receive in normal running, as if all of those completed"
+}
+
 test "Lower fees takes the less reliable gateway only if it really is cheaper" {
   expect suggestion(two_gateways(at_a(50, 50), card_fee_of_b: 1.9), "Lower fees").0 == at_a(99, 99)
   expect suggestion(two_gateways(at_a(50, 50), card_fee_of_b: 1.8), "Lower fees").0 == at_a(1, 99)
