@@ -1,7 +1,7 @@
 import json
 import test_tabs { css, open_tab, wait }
 import ./page_helpers {
-  all_within, choose, diwali_plan, open_plan, open_small, start_incident, stored_plan,
+  all_within, choose, diwali_plan, open_plan, open_small, percents, start_incident, stored_plan,
   with_six_incidents,
 }
 import ./rules/example { example_plan }
@@ -200,4 +200,21 @@ test "whatever someone does, what's offered equals what's accounted for" {
     expect tab.count(css(".fates dd")) == 3
     expect add_up(tab.texts(css(".sources dd"))) == add_up(tab.texts(css(".fates dd")))
   }
+}
+
+test "the README's example: giving Chenab a share makes Last Diwali survive" {
+  set_time_limit(120s)
+  tab = open_tab("/")
+  expect tab.texts(css(".scenario[aria-pressed=true]")) == ["Kaveri down 7,000 turned away"]
+  expect tab.texts(css(".verdict")) == ["Turns payments away in 2 of 5 outages"]
+  tab.type("Chenab’s card share in percent", "10")
+  tab.press("enter")
+  tab.type("Chenab’s bank share in percent", "10")
+  tab.press("enter")
+  expect percents(tab, :card) == "45/31/14" and tab.value("Chenab’s card share") == "10"
+  expect percents(tab, :bank) == "40/23/27" and tab.value("Chenab’s bank share") == "10"
+  expect tab.texts(css(".verdict")) == ["Survives every outage, but only by filling a gateway"]
+  expect tab.texts(css(".fates dd")) == ["1,12,899", "7,101", "0"]
+  expect tab.texts(css("tr:has(.draft) :is(.worst, .headroom)")) == ["1,11,178", "115%"]
+  expect tab.texts(css(".headroom"))[0] == "90%"
 }

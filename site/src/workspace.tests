@@ -380,3 +380,16 @@ test "a press that ends typing in a tab that missed a save does nothing to a gat
   )
   expect_caught_up(tab, theirs)
 }
+
+test "the form for a new incident closes if another tab adds the sixth" {
+  set_time_limit(120s)
+  five = List.filled_by(5, i => Incident { ..flaky(), name: "No{i + 1}" })
+  (first, second) = (open_plan(abc_plan(incidents: five)), open_tab("/"))
+  first.click("Add incident")
+  expect first.is_visible("Save incident")
+  start_incident(second, "No6")
+  second.click("A is down")
+  second.click("Save incident")
+  expect not first.is_visible("Save incident")
+  expect first.texts(css(".incident-name")) == ["No1", "No2", "No3", "No4", "No5", "No6"]
+}

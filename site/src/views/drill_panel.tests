@@ -1,6 +1,6 @@
 import test_tabs { css, open_tab, role }
 import ../page_helpers { choose, open_plan, open_small, toggle_last_resort }
-import ../rules/helpers { card_shares, card_traffic, gateway, shares_of }
+import ../rules/helpers { card_shares, card_traffic, gateway, shares_of, with_last_resort }
 import ../rules/plan { Plan, Split }
 import ../rules/shares { Shares }
 
@@ -117,4 +117,18 @@ test "the steps don't end by saying that it all fits while some are turned away"
     "In all, 500 are turned away.",
   ]
   expect tab.texts(css(".nowhere span")) == ["500"]
+}
+
+test "the steps follow a single payment to a last resort that has no room" {
+  gateways = [gateway("A", 100, [:card]), gateway("B", 99, [:card]), gateway("C", 0, [:card])]
+  split = Split { name: "Only", saved: card_shares([50, 50, 0]), draft: card_shares([50, 50, 0]) }
+  plan = Plan.of(card_traffic(100), gateways, [split]) else panic("the test's shares don't fit")
+  tab = open_plan(with_last_resort(plan, "C"))
+  choose(tab, "A down")
+  told = tab.texts(css(".story li"))
+  expect told[told.size - 3..] == [
+    "In all, 1 is left for the last resort.",
+    "C was sent 1 as the last resort, and took none. It had no room for 1.",
+    "In the end, 1 is turned away.",
+  ]
 }

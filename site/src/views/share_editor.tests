@@ -207,3 +207,19 @@ test "a share's own slider overrides what was typed, even where its handle alrea
   click_along(tab, "Kaveri’s card share", percent)
   expect percents(tab, :card) == shares and tab.value("Kaveri’s card share") == "{percent}"
 }
+
+test "Undo takes back the last 200 changes, and no more" {
+  set_time_limit(240s)
+  tab = open_tab("/")
+  tab.click("Edit Kaveri")
+  tab.type("Name", "Mine")
+  tab.click("Save gateway")
+  for _ in 0..200 { tab.click("Lock Mine’s card share") }
+
+  for _ in 0..200 {
+    expect tab.is_enabled("Undo")
+    tab.click("Undo")
+  }
+
+  expect tab.is_disabled("Undo") and tab.texts(css(".gateway-name"))[0] == "Mine"
+}

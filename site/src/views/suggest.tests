@@ -294,3 +294,17 @@ test "Lower fees takes the less reliable gateway only if it really is cheaper" {
   expect suggestion(two_gateways(at_a(50, 50), card_fee_of_b: 1.9), "Lower fees").0 == at_a(99, 99)
   expect suggestion(two_gateways(at_a(50, 50), card_fee_of_b: 1.8), "Lower fees").0 == at_a(1, 99)
 }
+
+test "Lower fees prefers a cheaper gateway, however often it fails" {
+  gateways = [
+    card_gateway("A", 10_000, 2, success_rate: 95),
+    card_gateway("B", 10_000, 1, success_rate: 60),
+  ]
+  tab = open_plan(card_plan(gateways, [50, 50]))
+  tab.click("Lower fees")
+  wait(1s)
+  expect stored_plan(tab).splits[0].draft == card_shares([1, 99])
+  expect tab.texts(css(".toast")) == ["These shares survive every outage. Save or discard them. ×"]
+  expect tab.texts(css("#compare tbody tr > :nth-child(2) .result"))
+    == ["7,750 ₹12,500", "6,035 ₹6,130"]
+}

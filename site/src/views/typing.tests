@@ -1,6 +1,9 @@
 // Whatever follows something that was typed has to do just what it would have done after Enter.
-import test_tabs { BrowserTab, css, wait }
-import ../page_helpers { along, click_along, drag_by_finger, open_phone, press_on }
+import json
+import test_tabs { BrowserTab, css, open_tab, wait }
+import ../page_helpers { along, click_along, drag_by_finger, open_phone, percents, press_on }
+import ../rules/helpers { card_shares }
+import ../rules/plan { Plan }
 
 with test_tabs
 
@@ -93,4 +96,36 @@ test "any press, by mouse or by touch, does after typing what it does after Ente
   }))
 
   expect courses[0] == courses[1]
+}
+
+test "a lock that's clicked after typing holds the new share, and each is a step of Undo" {
+  set_time_limit(120s)
+  (tab, lock) = (open_tab("/"), "Lock Teesta’s card share")
+  tab.type("Kaveri’s card share in percent", "70")
+  tab.click(lock)
+  expect percents(tab, :card) == "70/21/9" and tab.attribute(lock, "aria-pressed") == "true"
+  tab.type("Narmada’s card share in percent", "100")
+  tab.press("enter")
+  expect percents(tab, :card) == "0/91/9"
+  for (shares, is_locked) in [("70/21/9", "true"), ("70/21/9", "false"), ("50/35/15", "false")] {
+    tab.click("Undo")
+    expect percents(tab, :card) == shares and tab.attribute(lock, "aria-pressed") == is_locked
+  }
+}
+
+test "the CSV has a share that was still being typed" {
+  tab = open_tab("/")
+  tab.type("Kaveri’s card share in percent", "70")
+  tab.click("Download CSV")
+  lines = tab.downloads()[0].text().lines().map(line => Text(line.trim()))
+  expect lines.has("Last Diwali (unsaved),Normal running,100,112340,7660,0,1839387.05,No")
+}
+
+test "a plan's file has a share that was still being typed, as an unsaved one" {
+  tab = open_tab("/")
+  tab.type("Kaveri’s card share in percent", "70")
+  tab.click("Download this plan")
+  split = copy json.decode<Plan>(tab.downloads()[0].text()).splits[0]
+  expect split.saved.card == card_shares([50, 35, 0, 15, 0]).card
+  expect split.draft.card == card_shares([70, 21, 0, 9, 0]).card
 }
