@@ -44,6 +44,15 @@ pub fn without_last_resort(gateways: [Gateway]) -> List<Gateway> {
   gateways.map(gateway => Gateway { ..gateway, is_last_resort: false })
 }
 
+pub fn names_where(gateways: [Gateway], is_wanted: fn(Size) -> Bool) -> List<Text> {
+  var found = List<Text>()
+  for i, gateway in gateways {
+    if is_wanted(i) { found.push(gateway.name) }
+  }
+
+  found
+}
+
 // How many of the payments that a gateway receives go through, to the nearest whole payment.
 pub fn Terms.completed(self, received: Int) -> Int {
   proved require received >= 0
@@ -74,3 +83,5 @@ test "a fee is a percentage of the payment plus a flat amount" {
   expect terms.cost(1, 1) == 52
   expect terms.cost(0, 2000) == 0
 }
+
+

@@ -31,6 +31,11 @@ pub fn card_gateway(
   gateway(name, capacity, [:card], terms: Terms { success_rate, fee_rate: 0, flat_fee })
 }
 
+// Gateways A, B and C, which take only cards.
+pub fn with_capacities(capacities: [Int]) -> List<Gateway> {
+  List.filled_by(3, i => gateway(["A", "B", "C"][i], capacities[i], [:card]))
+}
+
 pub fn shares_of(percents: [Int], locked: List<Int> = []) -> List<Share> {
   List.filled_by(percents.size, i => Share { percent: percents[i], is_locked: locked.has(i) })
 }

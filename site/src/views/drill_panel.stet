@@ -4,17 +4,18 @@ import ../comparison { is_counted, scenario_name, scenarios }
 import ../format
 import ../rules/drill { Scenario }
 import ../rules/methods { Method }
-import ../story { Health }
+import ../steps { advice, steps }
+import ../verdict { Health, health, verdict }
 import ../workspace
 import ./flow { Flow }
 
 pub view DrillPanel() {
-  verdict = story.verdict(workspace.plan.gateways, workspace.results)
+  overall = verdict(workspace.plan.gateways, workspace.results)
 
   <section id="drill" class="panel" aria-label="Outage drill">
     <header>
-      <h2 class="verdict health-{verdict.health.name}">
-        <HealthIcon health={verdict.health}/>{verdict.text}
+      <h2 class="verdict health-{overall.health.name}">
+        <HealthIcon state={overall.health}/>{overall.text}
       </h2>
     </header>
     <div class="scenarios" role="group" aria-label="Scenario">
@@ -27,8 +28,8 @@ pub view DrillPanel() {
   </section>
 }
 
-view HealthIcon(health: Health) {
-  match health {
+view HealthIcon(state: Health) {
+  match state {
     :clear => <Icon name={icons.circle_check}/>
     :swamped => <Icon name={icons.triangle_alert}/>
     :losing => <Icon name={icons.octagon_x}/>
@@ -37,18 +38,18 @@ view HealthIcon(health: Health) {
 
 view ScenarioButton(scenario: Scenario) {
   outcome = workspace.results.scenario(scenario)
-  health = story.health(outcome)
+  state = health(outcome)
   is_uncounted = not is_counted(workspace.plan, scenario)
 
   <button
-    class="plain scenario health-{health.name}"
+    class="plain scenario health-{state.name}"
     class.uncounted={is_uncounted}
     aria-pressed={workspace.scenario == scenario}
     on.click={workspace.show_scenario(scenario)}
   >
     <b>{scenario_name(workspace.plan, scenario)}</b>
     <small>
-      match health {
+      match state {
         :clear => "All placed"
         :swamped => "{outcome.swamped_count()} swamped"
         :losing => "{format.count(outcome.totals().turned_away)} turned away"
@@ -65,14 +66,14 @@ view Story() {
   <div class="story">
     <h3>"What happens each minute"</h3>
     <ol>
-      for i, step in story.steps(gateways, outcome) key i { <li>{step}</li> }
+      for i, step in steps(gateways, outcome) key i { <li>{step}</li> }
     </ol>
     for method in Method.all {
       lost = outcome.turned_away.at(method)
       if lost > 0 {
         <p class="advice">
           <b>"{method.label}: {format.count(lost)} turned away. "</b>
-          {story.advice(gateways, outcome, method)}
+          {advice(gateways, outcome, method)}
         </p>
       }
     }

@@ -1,11 +1,11 @@
 // Where a minute's payments go in the scenario that's open.
 import ../diagram { Fate, Side, lay_out }
 import ../format
+import ../labels { fault_label }
 import ../rules/faults { no_fault }
 import ../rules/gateways { Gateway }
 import ../rules/methods { Method, total }
 import ../rules/outcome { all_types }
-import ../story { fault_label }
 import ../workspace
 
 const method_tones: [Literal; 3] = ["tone-card", "tone-bank", "tone-wallet"]

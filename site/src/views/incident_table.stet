@@ -3,9 +3,9 @@ import fields
 import icons { Icon }
 import extra/data_table { column }
 import widgets/toasts
+import ../labels { fault_label }
 import ../rules/incidents { Incident }
 import ../rules/plan { max_incidents }
-import ../story { fault_label }
 import ../workspace
 import ./incident_dialog { IncidentDialog }
 

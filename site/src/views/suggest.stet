@@ -4,7 +4,8 @@ import widgets/toasts
 import ../rules/methods { Method }
 import ../rules/search { Goal, Search, score_is_fair, strides }
 import ../rules/shares { Shares, all_fit, keeps_locks }
-import ../story { every_scenario, fee_note, trade_off }
+import ../story { fee_note, trade_off }
+import ../verdict { every_scenario }
 import ../workspace
 
 const max_passes = 25
