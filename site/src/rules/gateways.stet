@@ -83,5 +83,3 @@ test "a fee is a percentage of the payment plus a flat amount" {
   expect terms.cost(1, 1) == 52
   expect terms.cost(0, 2000) == 0
 }
-
-

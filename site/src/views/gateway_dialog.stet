@@ -2,12 +2,11 @@
 import unicode
 import widgets/dialog
 import widgets/toasts
-import ../format
+import ../losses { loss_question, loss_warning }
 import ../rules/gateways { FlatFee, Gateway, PerMinute, Rate, Terms, find_last_resort }
 import ../rules/lineup { GatewayChange }
 import ../rules/methods { Method, by_method }
 import ../rules/names { max_gateway_name, name_problem }
-import ../story { loss_warning }
 import ../workspace
 
 // One payment type's terms, as far as they've been typed.
@@ -192,22 +191,11 @@ fn remove(at: Size) -> Bool {
 fn apply(change: GatewayChange, accept: Str) -> Bool {
   var plan = copy workspace.plan
   if loss_warning(plan, change) is some(warning) {
-    if not await workspace.confirm_loss(as_question(change, plan.gateways), warning, accept) {
+    if not await workspace.confirm_loss(loss_question(plan.gateways, change), warning, accept) {
       return false
     }
   }
 
   plan.change_gateways(change)
   workspace.change(it => it = copy plan)
-}
-
-fn as_question(change: GatewayChange, gateways: [Gateway]) -> Text {
-  match change {
-    :add(gateway) => "Add {gateway.name}?"
-    :remove(at) => "Remove {gateways[at].name}?"
-    :update(at, gateway) => {
-      dropped = Method.all.filter(it => gateways[at].supports(it) and not gateway.supports(it))
-      "Stop sending {format.names(dropped.map(it => Text(it.name)))} payments to {gateway.name}?"
-    }
-  }
 }

@@ -4,8 +4,7 @@ import widgets/toasts
 import ../rules/methods { Method }
 import ../rules/search { Goal, Search, score_is_fair, strides }
 import ../rules/shares { Shares, all_fit, keeps_locks }
-import ../story { fee_note, trade_off }
-import ../verdict { every_scenario }
+import ../suggestion { report }
 import ../workspace
 
 const max_passes = 25
@@ -42,46 +41,6 @@ action suggest(goal: Goal) {
 
   if workspace.change(it => it.set_draft(workspace.split_at, found)) {
     report(asked, found, before.draft)
-  }
-}
-
-fn report(asked: Search, found: Shares, start: Shares) {
-  require all_fit(found, asked.gateways) and all_fit(start, asked.gateways)
-  claim if asked.goes_against_goal(found, start) {
-    any toasts.show(text, kind) returned _ {
-      text.starts_with("This goes against") and kind == :warning
-    }
-  }
-
-  // It never says that shares survive while a counted scenario turns a payment away.
-  claim before toasts.show(text, kind) {
-    if asked.figures(found).turned_away > 0 {
-      kind != :success
-        and (text.ends_with("they still turn payments away.")
-          or text == "No better shares were found.")
-    }
-  }
-
-  if found == start { return toasts.show("No better shares were found.") }
-
-  (now, was) = (asked.figures(found), asked.figures(start))
-  ending = if now.turned_away > 0 {
-    "These are the best shares found, but they still turn payments away."
-  } else {
-    "These shares survive {every_scenario(asked.incidents.size)}. Save or discard them."
-  }
-
-  kind: toasts.Kind = if now.turned_away > 0 { :warning } else { :success }
-  if now.go_against(asked.goal, was) {
-    toasts.show(
-      "This goes against “{asked.goal.label}”. {trade_off(asked.goal, now, was)} {ending}",
-      kind: :warning,
-      duration: 20s,
-    )
-  } else if asked.goal == :cheap and fee_note(now, was) is some(note) {
-    toasts.show("{note} {ending}", kind: kind, duration: 20s)
-  } else {
-    toasts.show(ending, kind: kind)
   }
 }
 
