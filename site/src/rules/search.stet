@@ -14,7 +14,8 @@ pub table Goal | label: Str      | detail: Str {
 }
 
 // Large moves get over bumps that small ones can't, and small ones finish the job.
-pub const strides: [Percent; 3] = [20, 5, 1]
+const strides: [Percent; 3] = [20, 5, 1]
+const max_passes = 25
 
 pub data Search {
   goal: Goal,
@@ -23,6 +24,37 @@ pub data Search {
   gateways: List<Gateway>,
   incidents: List<Incident>,
 } where all_line_up(incidents, gateways)
+
+// The whole search. It goes over every type with every stride, until a pass finds nothing better.
+// It calls `pause` between its steps.
+pub fn Search.climb(self, start: Shares, pause: fn()) -> Shares {
+  require all_fit(start, @gateways)
+  claim @is_fair_trade(result, start)
+  claim every method: Method { keeps_locks(result.at(method), start.at(method)) }
+
+  at_start = @figures(start)
+  var best = start, score = @score(start, at_start)
+  for _ in 0..max_passes {
+    // The score never rises, which is all that `score_is_fair` needs.
+    invariant all_fit(best, @gateways)
+      and score == @score(best, at_start)
+      and score <= @score(start, at_start)
+
+    before = score
+    for stride in strides {
+      for method in Method.all {
+        pause()
+        best = @improve(best, at_start, method, stride)
+      }
+    }
+
+    score = @score(best, at_start)
+    if score == before { break }
+  }
+
+  proof score_is_fair(self, best, start)
+  best
+}
 
 // What a suggestion may cost, compared with the shares that it started from. It never turns more
 // payments away, and only to turn fewer away may it go against its goal or add overflow.
@@ -168,7 +200,7 @@ pub fn Search.score(self, shares: Shares, start: Figures) -> Score {
 }
 
 // Any shares that score no worse than the start are a fair trade for it.
-pub proof fn score_is_fair(search: Search, found: Shares, start: Shares) {
+proof fn score_is_fair(search: Search, found: Shares, start: Shares) {
   require all_fit(found, search.gateways) and all_fit(start, search.gateways)
   require search.score(found, search.figures(start)) <= search.score(start, search.figures(start))
   claim search.is_fair_trade(found, start)
@@ -179,13 +211,7 @@ pub proof fn score_is_fair(search: Search, found: Shares, start: Shares) {
 }
 
 // Tries a move between each pair of gateways, for one payment type.
-pub fn Search.improve(
-  self,
-  shares: Shares,
-  start: Figures,
-  method: Method,
-  stride: Percent,
-) -> Shares {
+fn Search.improve(self, shares: Shares, start: Figures, method: Method, stride: Percent) -> Shares {
   require all_fit(shares, @gateways)
   claim all_fit(result, @gateways)
   claim every each: Method { keeps_locks(result.at(each), shares.at(each)) }

@@ -8,6 +8,7 @@ import ../rules/helpers {
 }
 import ../rules/incidents { Incident }
 import ../rules/plan { Plan, Split }
+import ../rules/shares { Shares }
 import ../rules/traffic { Demand }
 
 with test_tabs
