@@ -39,7 +39,7 @@ test "the largest plan's figures don't overflow" {
   expect tab.texts(css(".result")) == List.filled(12 * 11, Text("6,00,00,000 ₹60,60,000.00 crore"))
 }
 
-test "the largest plan's fees can be scored for a suggestion" {
+test "the largest plan's price can be scored for a suggestion" {
   plan = largest_plan()
   search = Search {
     goal: :cheap,
@@ -50,7 +50,7 @@ test "the largest plan's fees can be scored for a suggestion" {
   }
 
   shares = plan.splits[0].saved
-  expect search.score(shares, search.figures(shares)).shortfall
+  expect search.score(shares, search.figures(shares)).scaled_price
     == i128(1_010_000 * 100) * 1_000_000_000_000_000_000
 }
 

@@ -1,4 +1,5 @@
 // Figures as they're written in India, in lakhs and crores, whatever the browser's language.
+import ./rules/fees { ExactPaise }
 
 const lakh = 100_000
 const crore = 10_000_000
@@ -25,13 +26,25 @@ pub fn money(paise: Int) -> Text {
   "₹{count(lakhs / 100)}.{(lakhs % 100).zero_pad(2)} crore"
 }
 
-// What each of some payments costs, in rupees to this many decimal places.
-pub fn unit_price(paise: Int, payments: Int, places: Int) -> Text {
-  require payments > 0 and places >= 2
+// In rupees, to this many decimal places.
+pub fn exact_money(amount: ExactPaise, places: Int = 2) -> Text {
+  require places >= 2
 
   scale = i128(10.pow(places - 2)) * 100
-  units = (scale / 100 * paise + payments / 2) / payments
+  units = (scale / 100 * amount.numerator + amount.denominator / 2) / amount.denominator
   "₹{count(Int(units / scale))}.{(units % scale).text().pad_start(places, '0')}"
+}
+
+// As in "₹1.00 to ₹1.09". A rise of less than a paisa gets as many places as it takes to show.
+pub fn rise(before: ExactPaise, after: ExactPaise) -> Text {
+  require after.is_above(before)
+
+  var places = 2
+  loop {
+    (from, to) = (exact_money(before, places), exact_money(after, places))
+    if from != to { return "{from} to {to}" }
+    places += 1
+  }
 }
 
 // A whole percentage, which is 0% or 100% only if that's exactly so.
@@ -63,7 +76,8 @@ expect [0, 999, 1000, 100_005, 12_345_678].map(count)
 expect [5, 99_999, 798_050].map(money) == ["₹0.05", "₹999.99", "₹7,981"]
 expect [9_999_950, 187_177_905].map(money) == ["₹1.00 lakh", "₹18.72 lakh"]
 expect money(999_999_999) == "₹1.00 crore"
-expect unit_price(299_999, 3, 2) == "₹1,000.00" and unit_price(200, 3, 4) == "₹0.6667"
+expect exact_money(ExactPaise { numerator: 299_999, denominator: 3 }) == "₹1,000.00"
+expect exact_money(ExactPaise { numerator: 200, denominator: 3 }, places: 4) == "₹0.6667"
 
 expect [0, 1, 555, 999, 1000].map(part => percent(part, 1000))
   == ["0%", "<1%", "56%", ">99%", "100%"]

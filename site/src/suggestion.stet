@@ -1,7 +1,7 @@
 // Says what a suggestion found, and what it gave up for that.
 import widgets/toasts
-import ./format { count, unit_price }
-import ./rules/search { Fee, Figures, Goal, Search }
+import ./format { count, exact_money, rise }
+import ./rules/search { Figures, Goal, Search }
 import ./rules/shares { Shares, all_fit }
 import ./verdict { every_scenario }
 
@@ -50,7 +50,8 @@ fn trade_off(goal: Goal, now: Figures, was: Figures) -> Text {
   given_up = match (goal, was.price, now.price) {
     (:reliable, _, _) =>
       "The worst case fell from {count(was.worst_case)} to {count(now.worst_case)}"
-    (:cheap, some(before), some(after)) => "The price rose from {fee_rise(before, after)}"
+    (:cheap, some(before), some(after)) =>
+      "The price rose from {rise(before.amount(), after.amount())}"
     (:cheap, _, _) => panic("shares that place nothing have no price, and turn the most away")
   }
 
@@ -59,22 +60,9 @@ fn trade_off(goal: Goal, now: Figures, was: Figures) -> Text {
 
 // Completing more of a dear type raises the fees for each completed payment, even at a lower price.
 fn fee_note(now: Figures, was: Figures) -> Text? {
-  before = try was.fee
-  after = now.fee
-    else return "The fees for each completed payment were {unit_price(before.paise, before.payments, 2)}. The price hasn’t risen, but now nothing completes in normal running."
+  before = try was.fee_per_completed?.amount()
+  after = now.fee_per_completed?.amount()
+    else return "The fees for each completed payment were {exact_money(before)}. The price hasn’t risen, but now nothing completes in normal running."
   if not after.is_above(before) { return none }
-  "The fees for each completed payment rose from {fee_rise(before, after)}, but the price hasn’t risen."
-}
-
-// A rise of less than a paisa gets as many decimal places as it takes to show.
-fn fee_rise(before: Fee, after: Fee) -> Text {
-  require after.is_above(before)
-
-  var places = 2
-  loop {
-    from = unit_price(before.paise, before.payments, places)
-    to = unit_price(after.paise, after.payments, places)
-    if from != to { return "{from} to {to}" }
-    places += 1
-  }
+  "The fees for each completed payment rose from {rise(before, after)}, but the price hasn’t risen."
 }

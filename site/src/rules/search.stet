@@ -1,10 +1,10 @@
 // Looks for better shares, by moving a few points at a time from one gateway to another and keeping
 // each move that helps. That finds good shares, though not always the best.
 import ./drill { Drill, all_line_up, run_drill }
-import ./gateways { Gateway, Terms }
+import ./fees { FeePerCompleted, Price, all_received, fee_per_completed, full_fees, price_of }
+import ./gateways { Gateway }
 import ./incidents { Incident }
-import ./methods { Method, by_method, total }
-import ./outcome { Tally, Work, all_types }
+import ./methods { Method }
 import ./shares { Percent, Share, Shares, all_fit, fits, keeps_locks }
 import ./traffic { Surge, Traffic }
 
@@ -73,49 +73,22 @@ pub spec fn Search.goes_against_goal(self, found: Shares, start: Shares) -> Bool
   now = run_drill(@traffic, @surge, @gateways, @incidents, found)
   was = run_drill(@traffic, @surge, @gateways, @incidents, start)
   (after, before) = (all_received(now.normal.work), all_received(was.normal.work))
+  fees_after = full_fees(now.normal.work, @gateways, @traffic)
+  fees_before = full_fees(was.normal.work, @gateways, @traffic)
   match @goal {
-    :cheap => before > 0
-      and (after <= 0 or @full_fees(now.normal.work) * before > @full_fees(was.normal.work) * after)
+    :cheap => before > 0 and (after <= 0 or fees_after * before > fees_before * after)
     :reliable => now.fewest_completed() < was.fewest_completed()
   }
 }
 
-spec fn all_received(works: [Work]) -> Int {
-  works.sum(work => work.card.completed + work.bank.completed + work.wallet.completed)
-    + works.sum(work => work.card.failed + work.bank.failed + work.wallet.failed)
-}
-
-// What the gateways would charge if all that they received completed, in hundredths of a paisa. The
-// price is this for each payment that they received.
-spec fn Search.full_fees(self, works: [Work]) -> Int {
-  range_list(0, works.size).sum(i => {
-    (work, terms) = (works[i], @gateways[i].terms)
-    full_fee(work.card, terms.card, @traffic.card.average_rupees)
-      + full_fee(work.bank, terms.bank, @traffic.bank.average_rupees)
-      + full_fee(work.wallet, terms.wallet, @traffic.wallet.average_rupees)
-  })
-}
-
-spec fn full_fee(tally: Tally, terms: Terms?, rupees: Int) -> Int {
-  if terms is some(it) { (tally.completed + tally.failed) * it.exact_fee(rupees) } else { 0 }
-}
-
-// An average fee, as a fraction so that no rise is lost in rounding.
-pub data Fee { paise: Int, payments: Int } where payments > 0
-
-pub fn Fee.is_above(self, other: Fee) -> Bool {
-  i128(@paise) * other.payments > i128(other.paise) * @payments
-}
-
-// What shares are judged by. The last three are for normal running. `price` is none if no gateway
-// receives anything there, and `fee`, which is for each completed payment, if nothing completes.
+// What shares are judged by. The last three are for normal running.
 pub data Figures {
   turned_away: Int,
   normal_overflow: Int,
   worst_case: Int,
   completed: Int,
-  price: Fee?,
-  fee: Fee?,
+  price: Price?,
+  fee_per_completed: FeePerCompleted?,
 }
 
 pub fn Search.figures(self, shares: Shares) -> Figures {
@@ -126,52 +99,32 @@ pub fn Search.figures(self, shares: Shares) -> Figures {
     normal_overflow: results.normal_overflow(),
     worst_case: results.fewest_completed(),
     completed: normal.completed,
-    price: @price(results.normal.work),
-    fee: if normal.completed > 0 {
-      Fee { paise: normal.cost, payments: normal.completed }
-    } else {
-      none
-    },
+    price: price_of(results.normal.work, @gateways, @traffic),
+    fee_per_completed: fee_per_completed(normal),
   }
-}
-
-// The average fee of the payments that gateways receive, as if all of those completed. Each counts
-// as a hundred, whose fees are whole paise, so nothing is rounded.
-fn Search.price(self, works: [Work]) -> Fee? {
-  require works.size == @gateways.size
-  claim (result is none) == (all_received(works) <= 0)
-  claim if result is some(price) {
-    price.paise == @full_fees(works) and price.payments == all_received(works) * 100
-  }
-
-  var received = 0, paise = 0
-  for i, work in works {
-    invariant received == all_received(works[..i]) and paise == @full_fees(works[..i])
-
-    received += all_types(work).received()
-    paise += total(by_method(method => {
-      terms = @gateways[i].terms.at(method) else return 0
-      work.at(method).received() * terms.cost(100, @traffic.at(method).average_rupees)
-    }))
-  }
-
-  if received > 0 { Fee { paise, payments: received * 100 } } else { none }
 }
 
 pub fn Figures.go_against(self, goal: Goal, start: Figures) -> Bool {
   match goal {
-    :cheap => start.price is some(before) and (@price.map(it => it.is_above(before)) else true)
+    :cheap => start.price is some(before)
+      and (@price.map(it => it.amount().is_above(before.amount())) else true)
     :reliable => @worst_case < start.worst_case
   }
 }
 
-// Lower is better, and an earlier field outweighs all the later ones.
+// Lower is better, and an earlier field outweighs all the later ones. So a count that should be
+// high is negated.
 pub data Score {
   turned_away: Int,
   is_against_goal: Bool,
   normal_overflow: Int,
-  shortfall: i128,
-  tie_break: Int,
+
+  // Only "Lower fees" goes by these two.
+  scaled_price: i128 = 0,
+  minus_completed: Int = 0,
+
+  // Only "Complete more" goes by this.
+  minus_worst_case: Int = 0,
 }
 
 pub Score is Ordered
@@ -180,22 +133,31 @@ pub Score is Ordered
 // in this many of a paisa. Only equal prices then get equal scores.
 const parts_of_a_paisa = 1_000_000_000_000_000_000
 
+// The price in parts of a paisa. Having none is dearer than any.
+fn scaled(price: Price?) -> i128 {
+  amount = price?.amount() else return i128.max_value()
+  i128(amount.numerator) * parts_of_a_paisa / amount.denominator
+}
+
 // `start` has the figures of the shares that the whole search began with.
 pub fn Search.score(self, shares: Shares, start: Figures) -> Score {
   claim result.turned_away
     == run_drill(@traffic, @surge, @gateways, @incidents, shares).turned_away()
 
   figures = @figures(shares)
-  Score {
+  common = Score {
     turned_away: figures.turned_away,
     is_against_goal: figures.go_against(@goal, start),
     normal_overflow: figures.normal_overflow,
-    shortfall: match @goal {
-      :cheap => figures.price.map(it => i128(it.paise) * parts_of_a_paisa / it.payments)
-        else i128.max_value()
-      :reliable => -figures.worst_case
-    },
-    tie_break: if @goal == :cheap { -figures.completed } else { 0 },
+  }
+
+  match @goal {
+    :cheap => Score {
+      ..common,
+      scaled_price: scaled(figures.price),
+      minus_completed: -figures.completed,
+    }
+    :reliable => Score { ..common, minus_worst_case: -figures.worst_case }
   }
 }
 

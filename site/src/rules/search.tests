@@ -1,8 +1,8 @@
-import ./gateways { Hundredths }
+import ./gateways { Hundredths, Terms }
 import ./helpers { card_gateway, card_shares, card_traffic, gateway, shares_of }
 
-// For 100 payments, A charges ₹150 and B ₹200. But A completes only half of them, so a completed
-// payment costs ₹3 there, and ₹2 at B.
+// A's price is ₹3 and B's is ₹2. A completes only half of its payments, which lowers its bill but
+// not its price.
 fn search(goal: Goal, per_minute: Int = 1000, capacity_of_b: Int = 1000) -> Search {
   gateways = [
     gateway("A", 1000, [:card], terms: Terms { success_rate: 50, fee_rate: 0, flat_fee: 3 }),
@@ -21,14 +21,15 @@ fn Search.first_step(self, start: Shares, method: Method, stride: Percent) -> Sh
 
 fn Search.own_score(self, shares: Shares) -> Score { @score(shares, @figures(shares)) }
 
-test "lower fees aren't won by failing more payments" {
+test "failing more payments doesn't lower the price" {
   expect search(:cheap).first_step(card_shares([50, 50]), :card, 20) == card_shares([30, 70])
 }
 
 test "each goal is scored by what its button says" {
   // Half of the payments would cost ₹3 if they all completed, and half ₹2.
-  expect search(:cheap).own_score(card_shares([50, 50])).shortfall == 250 * i128(parts_of_a_paisa)
-  expect search(:reliable).own_score(card_shares([50, 50])).shortfall == -500
+  expect search(:cheap).own_score(card_shares([50, 50])).scaled_price
+    == 250 * i128(parts_of_a_paisa)
+  expect search(:reliable).own_score(card_shares([50, 50])).minus_worst_case == -500
 }
 
 test "a score counts what's turned away in every scenario, and what overflows in normal running" {
@@ -37,7 +38,7 @@ test "a score counts what's turned away in every scenario, and what overflows in
   expect score.turned_away == 1600 and score.normal_overflow == 400
 }
 
-test "a standby isn't given up for lower fees" {
+test "a standby isn't given up for a lower price" {
   expect search(:cheap).first_step(card_shares([1, 99]), :card, 1) == card_shares([1, 99])
 }
 
@@ -60,7 +61,7 @@ test "completing nothing isn't counted as cheap" {
 test "the price counts what gateways receive, overflow included, and not what's turned away" {
   // Of 1,400 payments, A receives 1,000 at ₹3 and B 300 at ₹2.
   figures = search(:cheap, per_minute: 1400, capacity_of_b: 300).figures(card_shares([50, 50]))
-  expect figures.price == Fee { paise: 360_000 * 100, payments: 1300 * 100 }
+  expect figures.price == Price { hundredths_of_paise: 36_000_000, received: 1300 }
 }
 
 test "equal percentages tie on price, though each gateway's fees round differently" {
@@ -93,26 +94,26 @@ fn nearly_full() -> Search {
   Search { goal: :cheap, traffic: card_traffic(10_000), surge: 100, gateways, incidents: [] }
 }
 
-test "overflow is still avoided where the fees stay below those that the search began with" {
+test "overflow is still avoided where the price stays below the one that the search began with" {
   start = nearly_full().figures(card_shares([50, 25, 25]))
   expect nearly_full().improve(card_shares([90, 5, 5]), start, :card, 1).card[0].percent == 89
 }
 
-test "having turned fewer away is no excuse for raising the fees to avoid overflow" {
+test "having turned fewer away is no excuse for raising the price to avoid overflow" {
   start = nearly_full().figures(card_shares([90, 10, 0]))
   safe = card_shares([90, 9, 1])
   expect start.turned_away == 1050 and nearly_full().figures(safe).turned_away == 0
   expect nearly_full().improve(safe, start, :card, 1) == safe
 }
 
-test "the fees aren't raised even by less than a hundredth of a paisa" {
+test "the price isn't raised even by less than a hundredth of a paisa" {
   // Here 90% sends A one payment too many, and 89% costs 99 paise more in all.
   gateways = [
     card_gateway("B", 10_000, 1.01), card_gateway("C", 10_000, 1.01), card_gateway("A", 8999, 1),
   ]
   close = Search { goal: :cheap, traffic: card_traffic(9999), surge: 100, gateways, incidents: [] }
   (start, dearer) = (card_shares([5, 5, 90]), card_shares([6, 5, 89]))
-  rise = close.own_score(dearer).shortfall - close.own_score(start).shortfall
+  rise = close.own_score(dearer).scaled_price - close.own_score(start).scaled_price
   expect 0 < rise < parts_of_a_paisa / 100 and close.own_score(dearer).normal_overflow == 0
   expect close.own_score(dearer).turned_away == close.own_score(start).turned_away
   expect close.own_score(start).normal_overflow == 1 and close.first_step(start, :card, 1) == start

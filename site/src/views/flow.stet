@@ -3,6 +3,7 @@ import ../diagram { Fate, Side, lay_out }
 import ../format
 import ../labels { fault_label }
 import ../rules/faults { no_fault }
+import ../rules/fees { fee_per_completed }
 import ../rules/gateways { Gateway }
 import ../rules/methods { Method, total }
 import ../rules/outcome { all_types }
@@ -42,9 +43,9 @@ pub view Flow() {
     <p class="legend"><i></i>"Own share"<i class="spilled"></i>"Overflow from others"</p>
     <p class="fees">
       "Fees " <b>{format.money(totals.cost)}</b> " a minute"
-      if totals.completed > 0 {
+      if fee_per_completed(totals) is some(fee) {
         ", or "
-        <b>{format.money((totals.cost + totals.completed / 2) / totals.completed)}</b>
+        <b>{format.money(fee.amount().rounded())}</b>
         " a completed payment"
       }
     </p>

@@ -42,7 +42,7 @@ test "each goal pulls its own way" {
   expect card_percents(tab) == "0 1 99"
 }
 
-test "lower fees aren't won by swamping the cheapest gateway in normal running" {
+test "a lower price isn't won by swamping the cheapest gateway in normal running" {
   tab = if each(true, false) { open_small() } else { open_tab("/") }
   tab.click("Lower fees")
   wait(1s)
@@ -105,7 +105,7 @@ fn card_plan(gateways: [Gateway], percents: [Int]) -> Plan {
   Plan.of(card_traffic(10_000), gateways, [split]) else panic("the test's shares don't fit")
 }
 
-test "Lower fees doesn't raise them to avoid overflow" {
+test "Lower fees doesn't raise the price to avoid overflow" {
   plan = card_plan(
     [card_gateway("A", 8999, 1), card_gateway("B", 10_000, 10), card_gateway("C", 10_000, 10)],
     [90, 5, 5],
@@ -131,7 +131,7 @@ test "Complete more doesn't lower the worst case to avoid overflow" {
   expect tab.texts(css(".worst")).last() == "8,010"
 }
 
-test "a suggestion that raises the fees to turn fewer away says so" {
+test "a suggestion that raises the price to turn fewer away says so" {
   tab = open_plan(
     card_plan([card_gateway("A", 10_000, 1), card_gateway("B", 10_000, 10)], [100, 0])
   )
