@@ -4,8 +4,10 @@ import fields
 import ./format { hundredths }
 import ./rules/drill { Drill, Scenario, headroom, run_drill }
 import ./rules/faults { only_down }
-import ./rules/outcome { Totals, all_offered, play }
+import ./rules/outcome { Totals }
 import ./rules/plan { Plan, Split }
+import ./rules/play { play }
+import ./rules/play_spec { all_offered }
 import ./rules/traffic { Surge }
 
 // What a row can be sorted by. Its headroom is 0 if it has none. Its `id` stays the same as other

@@ -6,7 +6,8 @@ import ./rules/helpers {
 }
 import ./rules/incidents { Incident }
 import ./rules/methods { by_method, no_payments, plus }
-import ./rules/outcome { all_types, play }
+import ./rules/outcome { all_types }
+import ./rules/play { play }
 import ./rules/shares { Share, Shares, all_fit, refit }
 
 test "an idle gateway that goes down loses nothing" {

@@ -4,7 +4,9 @@ import ./faults { only_down }
 import ./gateways { Gateway }
 import ./incidents { Incident }
 import ./methods { total }
-import ./outcome { Outcome, all_offered, keeps_the_brief, play }
+import ./outcome { Outcome }
+import ./play { play }
+import ./play_spec { all_offered, keeps_the_brief }
 import ./shares { Shares, all_fit }
 import ./traffic { Surge, Traffic, max_surge, min_surge, surge_step }
 

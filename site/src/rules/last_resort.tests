@@ -4,7 +4,8 @@ import ./helpers {
   card_shares, card_traffic, gateway, impaired, shares_of, standby_plan, with_last_resort,
 }
 import ./methods { Counts, Method, no_payments }
-import ./outcome { Outcome, Totals, all_types, play }
+import ./outcome { Outcome, Totals, all_types }
+import ./play { play }
 import ./shares { Share, Shares, all_fit }
 
 // With A down at 150%, B and C are full, and 1,800 card and 1,200 bank payments are left for D.

@@ -4,6 +4,8 @@ import ./gateways { Terms }
 import ./helpers {
   abc_gateways, abc_shares, abc_traffic, card_traffic, gateway, impaired, shares_of,
 }
+import ./methods { ByMethod }
+import ./outcome { Totals }
 import ./shares { Share }
 import ./traffic { Demand }
 
