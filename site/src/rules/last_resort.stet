@@ -1,10 +1,17 @@
 // After the last round of overflow, whatever is left is sent to the last resort, if there is one.
 import ./gateways { Gateway, find_last_resort }
-import ./methods { Counts, Method, by_method, minus, none_negative, plus, total }
-import ./routing { Lane, Offer, Routing, admit }
+import ./methods { Counts, Method, by_method, minus, no_payments, none_negative, plus, total }
+import ./routing { Lane, Offer, Round, Routing, admit }
 
 // The last resort's position, what it was sent after the rounds, and how much of that it took.
 pub data LastResort { at: Size, offer: Offer }
+
+// A round in which no other gateway is sent anything.
+pub fn LastResort.as_round(self, gateway_count: Size) -> Round {
+  var round = List.filled(gateway_count, Offer { sent: no_payments, taken: no_payments })
+  round[@at] = @offer
+  round
+}
 
 // It's sent only the types that it can take, so the others don't swamp it or use up its room.
 // Returns none if there's no last resort, or nothing was left.

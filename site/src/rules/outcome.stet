@@ -27,8 +27,11 @@ pub data Outcome {
   work: List<Work>,
   turned_away: Counts,
   lanes: List<Lane>,
+
+  // How the payments got there. What the rounds left was then caught or turned away.
   first_round: Round,
   spills: List<Round>,
+  left_by_rounds: Counts,
   last_resort: LastResort?,
 }
 
@@ -61,25 +64,26 @@ pub fn Outcome.totals(self) -> Totals {
 // What would have been turned away, but for the last resort.
 pub fn Outcome.caught(self) -> Counts { @last_resort.map(it => it.offer.taken) else no_payments }
 
-pub fn Outcome.caught_by(self, gateway: Size) -> Counts {
-  if @last_resort is some(it) and it.at == gateway { it.offer.taken } else { no_payments }
-}
-
 // What each round left with nowhere to go, beginning with the first. Gateways only fill up, so a
 // type that misses one spill misses the rest, and all that's left of it is stuck there.
 pub fn Outcome.stuck(self) -> List<Counts> {
   var stuck = List.filled(@spills.size + 1, no_payments)
   for method in Method.all {
     last_round = @spills.count(round => round.any(offer => offer.sent.at(method) > 0))
-    stuck[last_round].at(method) = @turned_away.at(method) + @caught().at(method)
+    stuck[last_round].at(method) = @left_by_rounds.at(method)
   }
 
   stuck
 }
 
+// The spills, and then the last resort's catch as one more round.
+fn Outcome.overflow_rounds(self) -> List<Round> {
+  if @last_resort is some(it) { @spills + [it.as_round(@lanes.size)] } else { @spills }
+}
+
 // How much of a gateway's load came to it from the others.
 pub fn Outcome.spilled_in(self, gateway: Size) -> Int {
-  @spills.sum(round => total(round[gateway].taken)) + total(@caught_by(gateway))
+  @overflow_rounds().sum(round => total(round[gateway].taken))
 }
 
 pub fn Outcome.is_down(self, gateway: Size) -> Bool { @faults[gateway] == :down }
@@ -92,8 +96,7 @@ pub fn Outcome.own_excess(self, gateway: Size) -> Int {
 
 // How much was sent its way that it had no room for.
 pub fn Outcome.refused(self, gateway: Size) -> Int {
-  at_last = if @last_resort is some(it) and it.at == gateway { it.offer.refused() } else { 0 }
-  @own_excess(gateway) + @spills.sum(round => round[gateway].refused()) + at_last
+  @own_excess(gateway) + @overflow_rounds().sum(round => round[gateway].refused())
 }
 
 // Overflow isn't sent to a full gateway. So one that fills exactly refuses nothing, even if more of
@@ -102,11 +105,9 @@ pub fn Outcome.is_passed_by(self, gateway: Size) -> Bool {
   lane = @lanes[gateway]
   if @is_down(gateway) or lane.room() > 0 or @refused(gateway) > 0 { return false }
 
-  // A last resort that caught anything had room all through the rounds.
-  if total(@caught_by(gateway)) > 0 { return false }
-
-  var left = plus(@turned_away, @caught())
-  for round in reverse @spills {
+  // This goes back to the round that filled it, to find what was still to be placed after that.
+  var left = @turned_away
+  for round in reverse @overflow_rounds() {
     if total(round[gateway].taken) > 0 { break }
     for offer in round { left = plus(left, offer.taken) }
   }

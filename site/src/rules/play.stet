@@ -111,6 +111,7 @@ pub fn play(
 
   offered = by_method(method => traffic.at(method).offered(surge))
   var routing = route(offered, empty_lanes(gateways, shares, faults))
+  left_by_rounds = copy routing.turned_away
   last_resort = send_to_last_resort(edit routing, gateways)
   work = process_all(gateways, faults, routing.lanes, traffic)
   proof totals_agree(work)
@@ -123,6 +124,7 @@ pub fn play(
     lanes: routing.lanes,
     first_round: routing.first_round,
     spills: routing.spills,
+    left_by_rounds,
     last_resort,
   }
 }

@@ -57,9 +57,13 @@ pub spec fn follows_shares(outcome: Outcome, gateways: [Gateway], shares: Shares
   go_by_weight(rounds, outcome.offered, lanes_for(gateways, shares, outcome.faults))
     and every i, work in outcome.work {
       every method: Method {
-        received_of(work, method) == taken_by(rounds, i, method) + outcome.caught_by(i).at(method)
+        received_of(work, method) == taken_by(rounds, i, method) + caught_by(outcome, i, method)
       }
     }
+}
+
+spec fn caught_by(outcome: Outcome, at: Int, method: Method) -> Int {
+  if outcome.last_resort is some(it) and it.at == at { it.offer.taken.at(method) } else { 0 }
 }
 
 // A gateway's weights are its shares, locked or not, whatever its fault.

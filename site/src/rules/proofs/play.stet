@@ -41,6 +41,7 @@ spec fn adds_only_the_catch(
   opaque
   outcome.first_round == rounds.first_round
     and outcome.spills == rounds.spills
+    and outcome.left_by_rounds == rounds.turned_away
     and follows_catch(outcome.lanes, outcome.turned_away, rounds, outcome.last_resort, gateways)
     and every i, work in outcome.work {
       work == process(gateways[i], outcome.faults[i], outcome.lanes[i].received, traffic)
