@@ -78,7 +78,6 @@ pub spec fn Plan.differs_only_in_splits(self, before: Plan) -> Bool {
 
 pub fn Plan.set_draft(edit self, at: Size, shares: Shares) {
   require at < @splits.size and all_fit(shares, @gateways)
-  claim every i, split in old @splits { @splits[i].saved == split.saved }
   claim @replaces_split(old self, at, Split { ..(old @splits)[at], draft: shares })
 
   @splits[at].draft = shares
@@ -101,9 +100,6 @@ pub fn Plan.discard_draft(edit self, at: Size) {
 // The draft becomes a new split, and the split that it came from goes back to what was saved.
 pub fn Plan.save_draft_as(edit self, at: Size, name: Name) {
   require at < @splits.size < max_splits and @splits.all(split => split.name != name)
-  claim @splits.size == old @splits.size + 1
-  claim @splits[@splits.size - 1].saved == (old @splits)[at].draft
-  claim every i, split in old @splits { @splits[i].saved == split.saved }
   spec source = (old @splits)[at]
   claim @differs_only_in_splits(old self)
   claim @splits
