@@ -162,7 +162,7 @@ pub fn Search.score(self, shares: Shares, start: Figures) -> Score {
 }
 
 // Any shares that score no worse than the start are a fair trade for it.
-proof fn score_is_fair(search: Search, found: Shares, start: Shares) {
+pub proof fn score_is_fair(search: Search, found: Shares, start: Shares) {
   require all_fit(found, search.gateways) and all_fit(start, search.gateways)
   require search.score(found, search.figures(start)) <= search.score(start, search.figures(start))
   claim search.is_fair_trade(found, start)
