@@ -1,37 +1,15 @@
 import json
 import test_tabs { css, open_tab, wait }
-import ./page_helpers {
-  all_within, choose, diwali_plan, open_plan, open_small, percents, start_incident, stored_plan,
-  with_six_incidents,
-}
 import ./rules/example { example_plan }
-import ./rules/gateways { Terms }
-import ./rules/helpers { abc_plan, card_trouble, gateway, same_bank, shares_of, with_last_resort }
+import ./rules/helpers { abc_plan, card_trouble, same_bank, with_last_resort }
 import ./rules/incidents { Incident }
-import ./rules/methods { Method, by_method }
-import ./rules/plan { Plan, Split, max_gateways, max_splits }
+import ./rules/plan { max_splits }
 import ./rules/search { Search }
-import ./rules/traffic { Demand }
+import ./testing/controls { choose, open_plan, open_small, start_incident }
+import ./testing/plans { diwali_plan, largest_plan, with_six_incidents }
+import ./testing/readings { all_within, percents, stored_plan }
 
 with test_tabs
-
-// Every count, amount and name is as large as the page allows.
-fn largest_plan() -> Plan {
-  terms = Terms { success_rate: 100, fee_rate: 100, flat_fee: 10_000 }
-  gateways = List.filled_by(
-    max_gateways,
-    i => gateway("Brahmaputra Payments No{i}", 10_000_000, Method.all, terms: terms),
-  )
-  shares = by_method(_ => shares_of([30, 20, 15, 10, 8, 6, 5, 3, 2, 1]))
-  splits = List.filled_by(max_splits, i => Split {
-    name: "The split agreed at Tuesday’s meeting {i}",
-    saved: shares,
-    draft: shares,
-  })
-
-  traffic = by_method(_ => Demand { per_minute: 10_000_000, average_rupees: 1_000_000 })
-  Plan.of(traffic, gateways, splits) else panic("the test's shares don't fit")
-}
 
 test "the largest plan's figures don't overflow" {
   tab = open_plan(largest_plan())

@@ -1,11 +1,10 @@
 // The last resort, from its tick in a gateway's form to the figures on the page.
 import test_tabs { BrowserTab, css, open_tab }
-import ./page_helpers {
-  all_within, choose, marked, open_plan, question, start_incident, stored_plan, toggle_last_resort,
-}
 import ./rules/example { example_plan }
 import ./rules/helpers { shares_of, standby_plan, with_last_resort }
 import ./rules/shares { Shares }
+import ./testing/controls { choose, open_plan, start_incident, toggle_last_resort }
+import ./testing/readings { all_within, marked, question, stored_plan }
 
 with test_tabs
 

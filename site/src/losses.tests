@@ -1,9 +1,5 @@
 import ./rules/faults { Fault, no_fault }
-import ./rules/helpers { abc_plan, gateway, impaired }
-
-fn quoted_in(sentence: Str) -> List<Text> {
-  sentence.split_text("“").list()[1..].map(part => Text(part.cut_text("”").0))
-}
+import ./rules/helpers { abc_plan, gateway, impaired, quoted_in }
 
 // An incident's faults at the gateways that have any.
 fn affected(plan: Plan, incident: Incident) -> List<(Text, Fault)> {

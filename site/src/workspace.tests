@@ -1,10 +1,6 @@
 // Browser tabs share one plan, so neither may undo the other's work unasked.
 import json
 import test_tabs { BrowserTab, css, open_tab, wait }
-import ./page_helpers {
-  marked, open_plan, open_small, question, say_yes, small_plan, start_incident, stored_plan,
-  toggle_last_resort,
-}
 import ./rules/faults { Fault, no_fault }
 import ./rules/gateways { Gateway }
 import ./rules/helpers {
@@ -12,6 +8,9 @@ import ./rules/helpers {
 }
 import ./rules/incidents { Incident }
 import ./rules/lineup { GatewayChange }
+import ./testing/controls { open_plan, open_small, say_yes, start_incident, toggle_last_resort }
+import ./testing/plans { small_plan }
+import ./testing/readings { marked, question, stored_plan }
 
 with test_tabs
 

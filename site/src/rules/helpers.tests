@@ -1,4 +1,4 @@
-// Small gateways and shares for the tests to build on.
+// Small gateways, shares, faults and plans for the tests to build on.
 import ./faults { Fault, Impairment, KeptPercent, Points, no_fault }
 import ./gateways { FlatFee, Gateway, Hundredths, PerMinute, Rate, Terms }
 import ./incidents { Incident }
@@ -50,6 +50,19 @@ pub fn card_traffic(per_minute: PerMinute) -> Traffic {
   Traffic { card: Demand { ..idle, per_minute }, bank: idle, wallet: idle }
 }
 
+pub fn saved_split(name: Str, shares: Shares) -> Split {
+  Split { name, saved: shares, draft: shares }
+}
+
+pub fn plan_of(traffic: Traffic, gateways: [Gateway], splits: [Split]) -> Plan {
+  Plan.of(traffic, gateways, splits) else panic("the test's plan breaks a rule")
+}
+
+// A plan whose one split is called "Only".
+pub fn one_split_plan(traffic: Traffic, gateways: [Gateway], shares: Shares) -> Plan {
+  plan_of(traffic, gateways, [saved_split("Only", shares)])
+}
+
 pub fn impaired(
   keeps: KeptPercent? = none,
   out: List<Method> = [],
@@ -81,9 +94,7 @@ pub fn abc_traffic() -> Traffic {
 }
 
 pub fn abc_plan(incidents: List<Incident> = []) -> Plan {
-  split = Split { name: "Only", saved: abc_shares(), draft: abc_shares() }
-  var plan =
-    Plan.of(abc_traffic(), abc_gateways(), [split]) else panic("the test's shares don't fit")
+  var plan = one_split_plan(abc_traffic(), abc_gateways(), abc_shares())
   for incident in incidents { plan.add_incident(incident) }
 
   plan
@@ -132,4 +143,9 @@ pub fn with_last_resort(plan: Plan, name: Str) -> Plan {
 
 pub fn last_resorts(plan: Plan) -> List<Text> {
   plan.gateways.filter(it => it.is_last_resort).map(it => Text(it.name))
+}
+
+// The names that a sentence has in quotation marks.
+pub fn quoted_in(sentence: Str) -> List<Text> {
+  sentence.split_text("“").list()[1..].map(part => Text(part.cut_text("”").0))
 }

@@ -1,9 +1,9 @@
 import test_tabs { BrowserTab, css, open_tab, role }
-import ../page_helpers {
-  all_within, diwali_plan, open_phone, open_plan, open_small, percents, press_on, small_plan,
-  with_six_incidents,
-}
 import ../rules/helpers { abc_plan, card_trouble, flaky, same_bank }
+import ../testing/controls { open_phone, open_plan, open_small }
+import ../testing/gestures { press_on }
+import ../testing/plans { diwali_plan, small_plan, with_six_incidents }
+import ../testing/readings { all_within, percents }
 
 with test_tabs
 

@@ -1,8 +1,9 @@
 import test_tabs { css, open_tab, role }
-import ../page_helpers { choose, open_plan, open_small, toggle_last_resort }
-import ../rules/helpers { card_shares, card_traffic, gateway, shares_of, with_last_resort }
-import ../rules/plan { Plan, Split }
+import ../rules/helpers {
+  card_shares, card_traffic, gateway, one_split_plan, shares_of, with_last_resort,
+}
 import ../rules/shares { Shares }
+import ../testing/controls { choose, open_plan, open_small, toggle_last_resort }
 
 with test_tabs
 
@@ -107,8 +108,7 @@ test "the steps don't end by saying that it all fits while some are turned away"
   shares = Shares { ..card_shares([50, 50, 0]), bank: shares_of([50, 25, 25]) }
   var traffic = card_traffic(2000)
   traffic.bank.per_minute = 4000
-  split = Split { name: "Only", saved: shares, draft: shares }
-  tab = open_plan(Plan.of(traffic, gateways, [split]) else panic("the test's shares don't fit"))
+  tab = open_plan(one_split_plan(traffic, gateways, shares))
   expect tab.texts(css(".story li")) == [
     "A is down, so its share of 3,000 has to go elsewhere.",
     "An overflow of 3,000 spills to B and C. That swamps B, leaving 1,000.",
@@ -121,8 +121,7 @@ test "the steps don't end by saying that it all fits while some are turned away"
 
 test "the steps follow a single payment to a last resort that has no room" {
   gateways = [gateway("A", 100, [:card]), gateway("B", 99, [:card]), gateway("C", 0, [:card])]
-  split = Split { name: "Only", saved: card_shares([50, 50, 0]), draft: card_shares([50, 50, 0]) }
-  plan = Plan.of(card_traffic(100), gateways, [split]) else panic("the test's shares don't fit")
+  plan = one_split_plan(card_traffic(100), gateways, card_shares([50, 50, 0]))
   tab = open_plan(with_last_resort(plan, "C"))
   choose(tab, "A down")
   told = tab.texts(css(".story li"))

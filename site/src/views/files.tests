@@ -1,8 +1,10 @@
 import test_tabs { BrowserTab, css, open_tab }
-import ../page_helpers { card_percents, open_plan, open_small, question, small_plan }
 import ../rules/example { example_plan }
 import ../rules/faults { only_down }
 import ../rules/incidents { Incident }
+import ../testing/controls { open_plan, open_small }
+import ../testing/plans { small_plan }
+import ../testing/readings { card_percents, question }
 
 with test_tabs
 

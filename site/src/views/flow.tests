@@ -1,8 +1,10 @@
 import test_tabs { BrowserTab, css, role, wait }
-import ../page_helpers { choose, marked, open_plan, open_small, small_plan }
 import ../rules/faults { no_fault }
 import ../rules/helpers { abc_plan, impaired, standby_plan, throttled, with_last_resort }
 import ../rules/incidents { Incident }
+import ../testing/controls { choose, open_plan, open_small }
+import ../testing/plans { small_plan }
+import ../testing/readings { marked }
 
 with test_tabs
 

@@ -1,5 +1,5 @@
 import test_tabs { css }
-import ../page_helpers { open_small }
+import ../testing/controls { open_small }
 
 with test_tabs
 

@@ -1,13 +1,14 @@
 import test_tabs { BrowserTab, css, role }
-import ../page_helpers { choose, open_plan, question, say_no, say_yes, stored_plan }
 import ../rules/example { example_plan }
 import ../rules/faults { no_fault }
 import ../rules/helpers {
-  abc_plan, card_traffic, cards_out, gateway, impaired, same_bank, shares_of,
+  abc_plan, card_traffic, cards_out, gateway, impaired, plan_of, quoted_in, same_bank, shares_of,
 }
 import ../rules/incidents { Incident }
 import ../rules/plan { Plan, Split }
 import ../rules/shares { Share, Shares }
+import ../testing/controls { choose, open_plan, say_no, say_yes }
+import ../testing/readings { question, stored_plan }
 
 with test_tabs
 
@@ -161,7 +162,7 @@ fn drawn_plan(draws: [[Draw; 4]; 3]) -> Plan {
   })
 
   gateways = ["A", "B", "C"].map(name => gateway(name, 9, [:card, :bank]))
-  Plan.of(card_traffic(10), gateways, splits) else panic("the test's shares don't fit")
+  plan_of(card_traffic(10), gateways, splits)
 }
 
 // The splits in which some share has moved in this way, found by comparing the two plans.
@@ -181,10 +182,6 @@ fn splits_where(before: Plan, after: Plan, has_moved: fn(Share, Int) -> Bool) ->
   }
 
   found
-}
-
-fn quoted_in(text: Str) -> List<Text> {
-  text.split_text("“").list()[1..].map(part => Text(part.cut_text("”").0))
 }
 
 test "the question names just the splits that yes then changes" (

@@ -1,6 +1,7 @@
 import test_tabs { css, open_tab }
-import ../page_helpers { choose, open_plan, open_small, say_yes, small_plan }
 import ../rules/helpers { gateway }
+import ../testing/controls { choose, open_plan, open_small, say_yes }
+import ../testing/plans { small_plan }
 
 with test_tabs
 

@@ -1,7 +1,8 @@
 import test_tabs { css, open_tab }
-import ../page_helpers { choose, open_plan, start_incident, stored_plan }
 import ../rules/faults { no_fault }
 import ../rules/helpers { abc_plan, cards_out, flaky, impaired, same_bank, throttled }
+import ../testing/controls { choose, open_plan, start_incident }
+import ../testing/readings { stored_plan }
 
 with test_tabs
 

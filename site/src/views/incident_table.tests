@@ -1,6 +1,7 @@
 import test_tabs { css, open_tab }
-import ../page_helpers { choose, open_plan, question, say_no, say_yes, stored_plan }
 import ../rules/helpers { abc_plan, card_trouble, flaky, same_bank }
+import ../testing/controls { choose, open_plan, say_no, say_yes }
+import ../testing/readings { question, stored_plan }
 
 with test_tabs
 

@@ -1,7 +1,7 @@
 import test_tabs { css, open_tab, role }
-import ../page_helpers {
-  card_percents, choose, click_along, drag_by_finger, open_phone, open_small, percents,
-}
+import ../testing/controls { choose, open_phone, open_small }
+import ../testing/gestures { click_along, drag_by_finger }
+import ../testing/readings { card_percents, percents }
 
 with test_tabs
 

@@ -1,5 +1,7 @@
 import test_tabs { BrowserTab, css }
-import ../page_helpers { along, click_along, drag_by_finger, open_phone, percents }
+import ../testing/controls { open_phone }
+import ../testing/gestures { along, click_along, drag_by_finger }
+import ../testing/readings { percents }
 
 with test_tabs
 

@@ -1,5 +1,6 @@
 import test_tabs { BrowserTab, css, open_tab, role }
-import ../page_helpers { card_percents, open_small, say_yes }
+import ../testing/controls { open_small, say_yes }
+import ../testing/readings { card_percents }
 
 with test_tabs
 

@@ -1,15 +1,16 @@
 import json
 import test_tabs { css, open_tab, role, wait }
-import ../page_helpers { card_percents, open_plan, open_small, stored_plan }
 import ../rules/gateways { Gateway, Rate, Terms }
 import ../rules/helpers {
-  abc_plan, card_gateway, card_shares, card_traffic, flaky, gateway, same_bank, shares_of,
-  with_last_resort,
+  abc_plan, card_gateway, card_shares, card_traffic, flaky, gateway, one_split_plan, same_bank,
+  shares_of, with_last_resort,
 }
 import ../rules/incidents { Incident }
-import ../rules/plan { Plan, Split }
+import ../rules/plan { Plan }
 import ../rules/shares { Shares }
 import ../rules/traffic { Demand }
+import ../testing/controls { open_plan, open_small }
+import ../testing/readings { card_percents, stored_plan }
 
 with test_tabs
 
@@ -101,8 +102,7 @@ test "a suggestion isn't used if the traffic changed during its search" {
 }
 
 fn card_plan(gateways: [Gateway], percents: [Int]) -> Plan {
-  split = Split { name: "Only", saved: card_shares(percents), draft: card_shares(percents) }
-  Plan.of(card_traffic(10_000), gateways, [split]) else panic("the test's shares don't fit")
+  one_split_plan(card_traffic(10_000), gateways, card_shares(percents))
 }
 
 test "Lower fees doesn't raise the price to avoid overflow" {
@@ -263,8 +263,7 @@ fn two_gateways(shares: Shares, card_fee_of_b: Rate = 2) -> Plan {
   var traffic = card_traffic(0)
   traffic.card = Demand { per_minute: 42_000, average_rupees: 2400 }
   traffic.bank.per_minute = 60_000
-  split = Split { name: "Only", saved: shares, draft: shares }
-  Plan.of(traffic, [a, b], [split]) else panic("the test's shares don't fit")
+  one_split_plan(traffic, [a, b], shares)
 }
 
 test "Lower fees doesn't move cards to a gateway that's dearer and less reliable" {

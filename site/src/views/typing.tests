@@ -1,9 +1,11 @@
 // Whatever follows something that was typed has to do just what it would have done after Enter.
 import json
 import test_tabs { BrowserTab, css, open_tab, wait }
-import ../page_helpers { along, click_along, drag_by_finger, open_phone, percents, press_on }
 import ../rules/helpers { card_shares }
 import ../rules/plan { Plan }
+import ../testing/controls { open_phone }
+import ../testing/gestures { along, click_along, drag_by_finger, press_on }
+import ../testing/readings { percents }
 
 with test_tabs
 

@@ -1,6 +1,8 @@
 import test_tabs { css, role }
-import ../page_helpers { all_within, diwali_plan, open_plan, small_plan }
 import ../rules/names { max_split_name }
+import ../testing/controls { open_plan }
+import ../testing/plans { diwali_plan, small_plan }
+import ../testing/readings { all_within }
 
 with test_tabs
 
