@@ -5,9 +5,9 @@ import ./rules/helpers { abc_plan, card_trouble, same_bank, with_last_resort }
 import ./rules/incidents { Incident }
 import ./rules/plan { max_splits }
 import ./rules/search { Search }
-import ./testing/controls { choose, open_plan, open_small, start_incident }
+import ./testing/controls { choose, open_file, open_plan, open_small, start_incident }
 import ./testing/plans { diwali_plan, largest_plan, with_six_incidents }
-import ./testing/readings { all_within, percents, stored_plan }
+import ./testing/readings { all_within, downloaded_csv, percents, stored_plan }
 
 with test_tabs
 
@@ -122,10 +122,8 @@ test "a large file from before incidents opens with none, and takes six but not 
   older = json.encode(diwali_plan()).replace(`,"incidents":[]`, "")
   expect not older.contains("incidents")
   tab = open_tab("/")
-  tab.add_file("plan.json", "application/json", older.bytes)
-  tab.type("Open a plan", "plan.json")
-  tab.click("Download CSV")
-  lines = tab.downloads()[0].text().lines().map(line => Text(line.trim()))
+  open_file(tab, older)
+  lines = downloaded_csv(tab)
   expect lines.size == 1 + 12 * 11 and lines[0].ends_with("Fees (INR),Saved")
   expect lines[1..3] == [
     "Diwali plan 1,Normal running,100,111600,8400,0,2551455.00,Yes",
@@ -189,8 +187,7 @@ test "the README's example: giving Chenab a share makes Last Diwali survive" {
   tab.press("enter")
   tab.type("Chenab’s bank share in percent", "10")
   tab.press("enter")
-  expect percents(tab, :card) == "45/31/14" and tab.value("Chenab’s card share") == "10"
-  expect percents(tab, :bank) == "40/23/27" and tab.value("Chenab’s bank share") == "10"
+  expect percents(tab, :card) == "45/31/14/10" and percents(tab, :bank) == "40/23/27/10"
   expect tab.texts(css(".verdict")) == ["Survives every outage, but only by filling a gateway"]
   expect tab.texts(css(".fates dd")) == ["1,12,899", "7,101", "0"]
   expect tab.texts(css("tr:has(.draft) :is(.worst, .headroom)")) == ["1,11,178", "115%"]

@@ -3,8 +3,8 @@ import test_tabs { BrowserTab, css, open_tab }
 import ./rules/example { example_plan }
 import ./rules/helpers { shares_of, standby_plan, with_last_resort }
 import ./rules/shares { Shares }
-import ./testing/controls { choose, open_plan, start_incident, toggle_last_resort }
-import ./testing/readings { all_within, marked, question, stored_plan }
+import ./testing/controls { choose, open_file, open_plan, start_incident, toggle_last_resort }
+import ./testing/readings { all_within, downloaded, downloaded_csv, marked, question, stored_plan }
 
 with test_tabs
 
@@ -23,12 +23,6 @@ fn mix_at(tab: BrowserTab, row: Int) -> Text { tab.name_of(css(".load:nth-of-typ
 
 fn fees(tab: BrowserTab) -> Text { copy tab.texts(css(".fees b"))[0] }
 
-fn csv(tab: BrowserTab) -> Text {
-  tab.click("Download CSV")
-  files = tab.downloads()
-  files[files.size - 1].text()
-}
-
 test "the last resort takes what would be turned away, in the diagram, the table and the CSV" {
   set_time_limit(120s)
   tab = open_plan(standby_plan())
@@ -39,7 +33,7 @@ test "the last resort takes what would be turned away, in the diagram, the table
   expect marked(tab) == ["D"] and loads(tab) == ["0", "6,000", "6,000", "3,000", "0"]
   expect mix_at(tab, 4).starts_with("1,800 card, 1,200 bank")
   expect tab.texts(css(".story li")).has("D took 3,000 as the last resort.")
-  expect csv(tab).lines().map(line => Text(line.trim()))[..3] == [
+  expect downloaded_csv(tab)[..3] == [
     "Split,Scenario,Traffic (% of forecast),Completed,Failed,Turned away,Fees (INR),Saved",
     "Only,Normal running,150,13500,1500,0,22950.00,Yes",
     "Only,A down,150,13500,1500,0,40500.00,Yes",
@@ -112,9 +106,9 @@ test "a last resort keeps its own share, and changes nothing where nobody was tu
   plan.set_draft(0, Shares { ..plan.splits[0].draft, card: shares, bank: shares })
   tab = open_plan(plan)
   tab.click("Save")
-  before = csv(tab)
+  before = downloaded_csv(tab)
   toggle_last_resort(tab, "D")
-  expect marked(tab) == ["D"] and fees(tab) == "₹25,500" and csv(tab) == before
+  expect marked(tab) == ["D"] and fees(tab) == "₹25,500" and downloaded_csv(tab) == before
   choose(tab, "Normal running")
   expect loads(tab)[3] == "1,000"
 }
@@ -131,10 +125,9 @@ test "the tick outlasts a new name, new terms, a reload and a file, and goes wit
   tab.reload()
   expect marked(tab) == ["Damodar"]
 
-  tab.click("Download this plan")
+  file = downloaded(tab, "Download this plan")
   theirs = open_tab("/", browser: "colleague")
-  theirs.add_file("plan.json", "application/json", tab.downloads()[0].body)
-  theirs.type("Open a plan", "plan.json")
+  open_file(theirs, file)
   expect marked(theirs) == ["Damodar"]
 
   tab.click("Edit Damodar")

@@ -38,3 +38,8 @@ pub fn toggle_last_resort(tab: BrowserTab, name: Str) {
 pub fn say_yes(tab: BrowserTab) { tab.click(css(".confirm-buttons button.danger")) }
 
 pub fn say_no(tab: BrowserTab) { tab.click(css(".confirm-buttons button:not(.danger)")) }
+
+pub fn open_file(tab: BrowserTab, contents: [u8], name: Str = "plan.json") {
+  tab.add_file(name, "application/json", contents)
+  tab.type("Open a plan", name)
+}

@@ -4,18 +4,26 @@ import test_tabs { BrowserTab, css }
 import ../rules/methods { Method }
 import ../rules/plan { Plan }
 
-// What one type's fields show, as in "50/35/15". It leaves out Chenab's 0% in the example.
+// What one type's fields show, from the top, as in "50/35/15/0".
 pub fn percents(tab: BrowserTab, method: Method) -> Text {
-  names = tab.texts(css(".method.tone-{method.name} .share > span"))[..3]
+  names = tab.texts(css(".method.tone-{method.name} .share > span"))
   names.map(name => tab.value("{name}’s {method.name} share in percent")).join("/")
-}
-
-pub fn card_percents(tab: BrowserTab) -> Text {
-  ["Asha", "Bela", "Chand"].map(name => tab.value("{name}’s card share in percent")).join(" ")
 }
 
 pub fn stored_plan(tab: BrowserTab) -> Plan {
   json.decode<Plan>(tab.stored(:local, "plan") else panic("no plan is stored"))
+}
+
+// Clicks a button, and gives the file that it downloads.
+pub fn downloaded(tab: BrowserTab, button: Str) -> List<u8> {
+  count = tab.downloads().size
+  tab.click(button)
+  copy tab.downloads()[count].body
+}
+
+pub fn downloaded_csv(tab: BrowserTab) -> List<Text> {
+  text = downloaded(tab, "Download CSV").utf8_lossy().replace("\u{feff}", "")
+  text.lines().map(line => Text(line.trim()))
 }
 
 // The gateways that are marked as the last resort, on which the diagram and the table must agree.

@@ -3,7 +3,7 @@ import ../rules/helpers { abc_plan, card_trouble, flaky, same_bank }
 import ../testing/controls { open_phone, open_plan, open_small }
 import ../testing/gestures { press_on }
 import ../testing/plans { diwali_plan, small_plan, with_six_incidents }
-import ../testing/readings { all_within, percents }
+import ../testing/readings { all_within, downloaded, downloaded_csv, percents }
 
 with test_tabs
 
@@ -35,8 +35,7 @@ test "a row keeps its figures when the table is sorted" {
 
 test "the table downloads with exact figures" {
   tab = open_small()
-  tab.click("Download CSV")
-  lines = tab.downloads()[0].text().lines().map(line => Text(line.trim()))
+  lines = downloaded_csv(tab)
   expect lines.size == 9
   expect lines[0].ends_with("Completed,Failed,Turned away,Fees (INR),Saved")
   expect lines[2] == "Mixed,Asha down,100,925,415,160,3727.00,Yes"
@@ -66,8 +65,7 @@ test "an unsaved row has figures of its own, at the traffic that's chosen" {
 
 test "the download gives the traffic that's chosen, and marks an unsaved row" {
   tab = open_unsaved_at_half_traffic()
-  tab.click("Download CSV")
-  lines = tab.downloads()[0].text().lines().map(line => Text(line.trim()))
+  lines = downloaded_csv(tab)
   expect lines[6] == "Safe,Asha down,50,495,255,0,1805.00,Yes"
   expect lines[9..] == [
     "Safe (unsaved),Normal running,50,637,113,0,4267.00,No",
@@ -91,10 +89,9 @@ test "a spreadsheet gets each split's name as it was typed" {
   plan.rename_split(0, "दिवाली")
   plan.rename_split(1, "10-30-60")
   tab = open_plan(plan)
-  tab.click("Download CSV")
 
   // Excel needs the mark to read UTF-8, and the quote to tell a name from a date.
-  file = tab.downloads()[0].body
+  file = downloaded(tab, "Download CSV")
   expect file.starts_with("\u{feff}Split,")
   expect file.contains("दिवाली") and file.contains("'10-30-60")
 }
@@ -104,8 +101,7 @@ test "the download tells an unsaved row from a split that's named like one" {
   plan.rename_split(1, "Mixed (unsaved)")
   tab = open_plan(plan)
   tab.type("Asha’s card share", "75")
-  tab.click("Download CSV")
-  lines = tab.downloads()[0].text().lines().map(line => Text(line.trim()))
+  lines = downloaded_csv(tab)
   expect lines[5] == "Mixed (unsaved),Normal running,100,1275,225,0,8390.00,No"
   expect lines[9] == "Mixed (unsaved),Normal running,100,1254,246,0,8564.00,Yes"
 }
@@ -230,7 +226,7 @@ test "the cell that's pressed opens, though the press ends a typed share and so 
   expect tab.texts(css(".scenario[aria-pressed=true] b")) == ["Kaveri down"]
   expect tab.texts(css(".nowhere span")) == [lost]
   tab.click(css(".tab-label", text: "Last Diwali"))
-  expect percents(tab, :card) == "70/21/9" and tab.is_enabled("Discard")
+  expect percents(tab, :card) == "70/21/9/0" and tab.is_enabled("Discard")
 }
 
 test "an unsaved row's cell opens its split, though what was typed takes that row away" {
@@ -238,7 +234,7 @@ test "an unsaved row's cell opens its split, though what was typed takes that ro
   tab.type("Kaveri’s card share", "70")
   tab.type("Kaveri’s card share in percent", "50")
   press_on(tab, css("tr:has(.draft) > :nth-child(6) .result"), by_touch: each(false, true))
-  expect tab.count(css(".draft")) == 0 and percents(tab, :card) == "50/35/15"
+  expect tab.count(css(".draft")) == 0 and percents(tab, :card) == "50/35/15/0"
   expect tab.texts(css("[role=tab][aria-selected=true]")) == ["Last Diwali"]
   expect tab.texts(css(".scenario[aria-pressed=true] b")) == ["Teesta down"]
 }

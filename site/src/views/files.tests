@@ -1,25 +1,20 @@
-import test_tabs { BrowserTab, css, open_tab }
+import test_tabs { css, open_tab }
 import ../rules/example { example_plan }
 import ../rules/faults { only_down }
 import ../rules/incidents { Incident }
-import ../testing/controls { open_plan, open_small }
+import ../testing/controls { open_file, open_plan, open_small }
 import ../testing/plans { small_plan }
-import ../testing/readings { card_percents, question }
+import ../testing/readings { downloaded, percents, question }
 
 with test_tabs
-
-fn choose_file(tab: BrowserTab, contents: [u8]) {
-  tab.add_file("plan.json", "application/json", contents)
-  tab.type("Open a plan", "plan.json")
-}
 
 test "a downloaded plan opens in another browser, where that can be undone" {
   mine = open_small()
   mine.type("Asha’s card share", "75")
-  mine.click("Download this plan")
+  file = downloaded(mine, "Download this plan")
   theirs = open_tab("/", browser: "colleague")
-  choose_file(theirs, mine.downloads()[0].body)
-  expect card_percents(theirs) == "75 15 10"
+  open_file(theirs, file)
+  expect percents(theirs, :card) == "75/15/10"
   expect theirs.texts(css(".result")) == mine.texts(css(".result"))
   theirs.click("Undo")
   expect theirs.texts(css("#compare .name"))[0] == "Last Diwali"
@@ -37,7 +32,7 @@ test "a file that breaks a plan's rules changes nothing" {
     (`"traffic"`, `traffic`),
   )
   tab = open_tab("/")
-  choose_file(tab, json.encode(small_plan()).replace(good, bad))
+  open_file(tab, json.encode(small_plan()).replace(good, bad))
   expect tab.has_text(css(".toast"), "plan.json isn’t a plan") and tab.is_disabled("Undo")
 }
 
@@ -52,7 +47,7 @@ test "the example can be brought back" {
 
 test "a file replaces someone's own plan once they agree" {
   tab = open_small()
-  choose_file(tab, json.encode(small_plan()).replace("Safe", "Theirs"))
+  open_file(tab, json.encode(small_plan()).replace("Safe", "Theirs"))
   tab.click("Replace my plan")
   expect tab.texts(css("#compare .name")) == ["Mixed", "Theirs"]
 }
@@ -61,7 +56,7 @@ test "nothing replaces a plan that someone has worked on without asking" {
   tab = open_tab("/")
   tab.type("Kaveri’s card share", "10")
   if each(true, false) {
-    choose_file(tab, json.encode(small_plan()))
+    open_file(tab, json.encode(small_plan()))
   } else {
     tab.click("Go back to the example")
   }
@@ -83,13 +78,13 @@ test "the page goes on working when the browser's storage is full" {
   tab = open_small()
   tab.set_storage_full(true)
   tab.type("Asha’s card share", "75")
-  expect card_percents(tab) == "75 15 10"
+  expect percents(tab, :card) == "75/15/10"
   tab.type("Bela’s card share", "32")
-  expect card_percents(tab) == "60 32 8"
+  expect percents(tab, :card) == "60/32/8"
   tab.set_storage_full(false)
   tab.click("Save")
   tab.reload()
-  expect card_percents(tab) == "60 32 8"
+  expect percents(tab, :card) == "60/32/8"
 }
 
 test "a browser keeps a plan that it saved before files were held to the forms' rules" {

@@ -1,8 +1,8 @@
 import test_tabs { css, open_tab }
 import ../rules/faults { no_fault }
 import ../rules/helpers { abc_plan, cards_out, flaky, impaired, same_bank, throttled }
-import ../testing/controls { choose, open_plan, start_incident }
-import ../testing/readings { stored_plan }
+import ../testing/controls { choose, open_file, open_plan, start_incident }
+import ../testing/readings { downloaded, stored_plan }
 
 with test_tabs
 
@@ -115,15 +115,12 @@ test "incidents in the example outlast a reload, and go with its file" {
 
   mine.reload()
   expect mine.texts(css("{spread} :is(small, .headroom)")) == ["20,000 turned away", "80%"]
-  mine.click("Download this plan")
-  file = mine.downloads()[0].text()
+  file = downloaded(mine, "Download this plan")
 
   theirs = open_tab("/", browser: "colleague")
-  theirs.add_file("twins.json", "application/json", file.replace("Two down", "Kaveri flaky").bytes)
-  theirs.type("Open a plan", "twins.json")
+  open_file(theirs, file.replace("Two down", "Kaveri flaky"), name: "twins.json")
   expect theirs.has_text(css(".toast"), "twins.json isn’t a plan") and theirs.is_disabled("Undo")
-  theirs.add_file("plan.json", "application/json", file.bytes)
-  theirs.type("Open a plan", "plan.json")
+  open_file(theirs, file)
   expect theirs.texts(css(".incident-name")) == ["Kaveri flaky", "Two down"]
   expect stored_plan(theirs) == stored_plan(mine)
 }

@@ -1,7 +1,7 @@
 import test_tabs { css, open_tab, role }
 import ../testing/controls { choose, open_phone, open_small }
 import ../testing/gestures { click_along, drag_by_finger }
-import ../testing/readings { card_percents, percents }
+import ../testing/readings { percents }
 
 with test_tabs
 
@@ -9,7 +9,7 @@ test "a slider moves the other shares, the drill and a new row of the table" {
   tab = open_small()
   choose(tab, "Normal running")
   tab.type("Asha’s card share", "75")
-  expect card_percents(tab) == "75 15 10"
+  expect percents(tab, :card) == "75/15/10"
   expect tab.texts(css(".load .amount")) == ["1,050 of 2,000", "350 of 850", "100 of 700"]
   expect tab.texts(css("#compare .name")) == ["Mixed", "Mixed (unsaved)", "Safe"]
   completed = tab.texts(css(".result b"))
@@ -17,14 +17,16 @@ test "a slider moves the other shares, the drill and a new row of the table" {
 }
 
 test "a gateway has no slider for a type that it doesn't support" {
-  expect open_small().texts(css(".method.tone-bank .share > span")) == ["Asha", "Bela"]
+  tab = open_small()
+  expect tab.texts(css(".method.tone-card .share > span")) == ["Asha", "Bela", "Chand"]
+  expect tab.texts(css(".method.tone-bank .share > span")) == ["Asha", "Bela"]
 }
 
 test "a slider that's dragged to the end and back leaves the others as they were" {
   tab = open_small()
   for percent in ["51", "99", "100", "3", "50"] { tab.type("Asha’s card share", percent) }
 
-  expect card_percents(tab) == "50 30 20" and tab.is_disabled("Discard")
+  expect percents(tab, :card) == "50/30/20" and tab.is_disabled("Discard")
 }
 
 test "the same slider in another split starts from that split's shares" {
@@ -32,7 +34,7 @@ test "the same slider in another split starts from that split's shares" {
   tab.type("Asha’s card share", "75")
   tab.click(role(:tab, "Safe"))
   tab.type("Asha’s card share", "50")
-  expect card_percents(tab) == "50 20 30"
+  expect percents(tab, :card) == "50/20/30"
 }
 
 test "a lock holds its share, and limits the others" {
@@ -40,7 +42,7 @@ test "a lock holds its share, and limits the others" {
   tab.click("Lock Bela’s card share")
   tab.type("Asha’s card share", "90")
   tab.type("Asha’s card share", "95")
-  expect card_percents(tab) == "70 30 0" and tab.value("Asha’s card share") == "70"
+  expect percents(tab, :card) == "70/30/0" and tab.value("Asha’s card share") == "70"
   expect tab.is_disabled("Bela’s card share")
   tab.click("Lock Chand’s card share")
   expect tab.is_disabled("Asha’s card share")
@@ -64,7 +66,7 @@ test "a share can be typed, but only as a whole percentage" {
 
   tab.type("Asha’s card share in percent", "0")
   tab.press("enter")
-  expect card_percents(tab) == "0 60 40"
+  expect percents(tab, :card) == "0/60/40"
 }
 
 test "a share that's just been typed is saved by one click" {
@@ -80,25 +82,25 @@ test "changes outlast a look at another split and a reload, until they're saved 
   tab = open_small()
   tab.type("Asha’s card share in percent", "75")
   tab.click(role(:tab, "Safe"))
-  expect card_percents(tab) == "80 8 12"
+  expect percents(tab, :card) == "80/8/12"
   tab.reload()
-  expect card_percents(tab) == "75 15 10"
+  expect percents(tab, :card) == "75/15/10"
   tab.click("Save")
   expect tab.texts(css("#compare .name")) == ["Mixed", "Safe"]
   tab.type("Asha’s card share", "10")
   tab.click("Discard")
-  expect card_percents(tab) == "75 15 10" and tab.texts(css(".result b"))[0] == "1,275"
+  expect percents(tab, :card) == "75/15/10" and tab.texts(css(".result b"))[0] == "1,275"
 }
 
 test "a saved row of the table opens the split as it was saved, and keeps its changes" {
   tab = open_small()
   tab.type("Asha’s card share", "75")
   tab.click(css(".result b", text: "1,220"))
-  expect card_percents(tab) == "50 30 20" and tab.is_disabled("Asha’s card share")
+  expect percents(tab, :card) == "50/30/20" and tab.is_disabled("Asha’s card share")
   expect tab.is_disabled("Lock Asha’s card share") and tab.is_disabled("Lower fees")
   expect tab.texts(css(".fates dd"))[0] == "1,220"
   tab.click("Back to my changes")
-  expect card_percents(tab) == "75 15 10"
+  expect percents(tab, :card) == "75/15/10"
   expect tab.texts(css(".result[aria-current=true] b")) == ["1,275"]
 }
 
@@ -108,11 +110,11 @@ test "Undo takes back a whole drag, in the split where it was made" {
 
   tab.click(role(:tab, "Safe"))
   tab.click("Undo")
-  expect card_percents(tab) == "50 30 20" and tab.is_disabled("Undo")
+  expect percents(tab, :card) == "50/30/20" and tab.is_disabled("Undo")
   tab.press("ctrl+shift+z")
-  expect card_percents(tab) == "75 15 10"
+  expect percents(tab, :card) == "75/15/10"
   tab.press("ctrl+z")
-  expect card_percents(tab) == "50 30 20"
+  expect percents(tab, :card) == "50/30/20"
 }
 
 test "two browser tabs keep each other's changes, even in the middle of a drag" {
@@ -122,7 +124,7 @@ test "two browser tabs keep each other's changes, even in the middle of a drag" 
   second.type("Chand’s card share", "0")
   expect first.is_disabled("Undo")
   first.type("Asha’s card share", "90")
-  expect card_percents(first) == "90 10 0" and card_percents(second) == "90 10 0"
+  expect percents(first, :card) == "90/10/0" and percents(second, :card) == "90/10/0"
 }
 
 test "each slider in turn moves its own share, and is its own step to undo" {
@@ -130,11 +132,11 @@ test "each slider in turn moves its own share, and is its own step to undo" {
   tab.type("Asha’s card share", "75")
   tab.type("Bela’s card share", "32")
   tab.type("Bela’s bank share", "20")
-  expect card_percents(tab) == "60 32 8" and tab.value("Asha’s bank share") == "80"
+  expect percents(tab, :card) == "60/32/8" and tab.value("Asha’s bank share") == "80"
   tab.click("Undo")
-  expect card_percents(tab) == "60 32 8" and tab.value("Asha’s bank share") == "50"
+  expect percents(tab, :card) == "60/32/8" and tab.value("Asha’s bank share") == "50"
   tab.click("Undo")
-  expect card_percents(tab) == "75 15 10"
+  expect percents(tab, :card) == "75/15/10"
 }
 
 test "a drag that begins against a lock is still a step to undo" {
@@ -143,9 +145,9 @@ test "a drag that begins against a lock is still a step to undo" {
   tab.type("Chand’s card share", "0")
   for percent in ["90", "40"] { tab.type("Asha’s card share", percent) }
 
-  expect card_percents(tab) == "40 30 30"
+  expect percents(tab, :card) == "40/30/30"
   tab.click("Undo")
-  expect card_percents(tab) == "70 30 0"
+  expect percents(tab, :card) == "70/30/0"
 }
 
 test "a drag changes only the split that's open" {
@@ -153,7 +155,7 @@ test "a drag changes only the split that's open" {
   tab.click(role(:tab, "Safe"))
   for percent in ["60", "50"] { tab.type("Asha’s card share", percent) }
 
-  expect card_percents(tab) == "50 20 30"
+  expect percents(tab, :card) == "50/20/30"
   expect tab.texts(css("#compare .name")) == ["Mixed", "Safe", "Safe (unsaved)"]
 }
 
@@ -170,9 +172,9 @@ test "a lock is for one type in one split, and comes off again" {
 test "a standby keeps its 1% when another share is nudged" {
   tab = open_small()
   tab.type("Asha’s card share", "1")
-  expect card_percents(tab) == "1 59 40"
+  expect percents(tab, :card) == "1/59/40"
   tab.type("Bela’s card share", "60")
-  expect card_percents(tab) == "1 60 39"
+  expect percents(tab, :card) == "1/60/39"
   choose(tab, "Bela down")
   expect tab.texts(css(".nowhere span")) == ["0"]
 }
@@ -182,26 +184,26 @@ test "a slider that's dragged by a finger comes after a share that's still being
   tab = open_phone()
   tab.type("Kaveri’s card share in percent", "70")
   drag_by_finger(tab, "Narmada’s card share", 35, 50)
-  expect percents(tab, :card) == "44/50/6"
+  expect percents(tab, :card) == "44/50/6/0"
   tab.tap("Save")
-  expect percents(tab, :card) == "44/50/6" and tab.is_disabled("Discard")
+  expect percents(tab, :card) == "44/50/6/0" and tab.is_disabled("Discard")
   tab.reload()
-  expect percents(tab, :card) == "44/50/6"
+  expect percents(tab, :card) == "44/50/6/0"
 }
 
 test "so does one that's clicked, and each is a step of Undo" {
   tab = open_tab("/")
   tab.type("Kaveri’s card share in percent", "70")
   click_along(tab, "Narmada’s card share", 50)
-  expect percents(tab, :card) == "44/50/6"
+  expect percents(tab, :card) == "44/50/6/0"
   tab.click("Undo")
-  expect percents(tab, :card) == "70/21/9"
+  expect percents(tab, :card) == "70/21/9/0"
   tab.click("Undo")
-  expect percents(tab, :card) == "50/35/15"
+  expect percents(tab, :card) == "50/35/15/0"
 }
 
 test "a share's own slider overrides what was typed, even where its handle already was" {
-  (percent, shares) = each((84, "84/11/5"), (50, "50/35/15"))
+  (percent, shares) = each((84, "84/11/5/0"), (50, "50/35/15/0"))
   tab = open_tab("/")
   tab.type("Kaveri’s card share in percent", "20")
   click_along(tab, "Kaveri’s card share", percent)

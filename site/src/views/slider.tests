@@ -19,7 +19,7 @@ test "a swipe that begins on a slider scrolls the page, and changes nothing" {
   set_time_limit(120s)
   tab = open_phone()
   swipe(tab, each("Kaveri’s bank share", "Traffic"), 80)
-  expect percents(tab, :bank) == "45/25/30" and tab.value("Kaveri’s bank share") == "45"
+  expect percents(tab, :bank) == "45/25/30/0" and tab.value("Kaveri’s bank share") == "45"
   expect tab.value("Traffic") == "100" and tab.has_text(css(".surge"), "100% of forecast")
   expect tab.count(css(".draft, .unsaved")) == 0 and tab.is_disabled("Undo")
 }
@@ -28,9 +28,9 @@ test "a handle that's dragged sideways follows the finger, as one step of Undo" 
   set_time_limit(120s)
   tab = open_phone()
   drag_by_finger(tab, "Kaveri’s bank share", 45, 78)
-  expect percents(tab, :bank) == "78/10/12" and tab.count(css(".draft, .unsaved")) == 2
+  expect percents(tab, :bank) == "78/10/12/0" and tab.count(css(".draft, .unsaved")) == 2
   tab.tap("Undo")
-  expect percents(tab, :bank) == "45/25/30" and tab.is_disabled("Undo")
+  expect percents(tab, :bank) == "45/25/30/0" and tab.is_disabled("Undo")
 }
 
 fn state_of(tab: BrowserTab) -> (Text, Text?) { (tab.screen(), tab.stored(:local, "plan")) }

@@ -1,6 +1,6 @@
 import test_tabs { BrowserTab, css, open_tab, role }
 import ../testing/controls { open_small, say_yes }
-import ../testing/readings { card_percents }
+import ../testing/readings { percents }
 
 with test_tabs
 
@@ -15,9 +15,9 @@ test "saving as a new split leaves the first as it was saved" {
   tab.type("Asha’s card share", "75")
   save_new(tab, " Mostly Asha ")
   expect tab.texts(css("#compare .name")) == ["Mixed", "Safe", "Mostly Asha"]
-  expect card_percents(tab) == "75 15 10" and tab.is_disabled("Discard")
+  expect percents(tab, :card) == "75/15/10" and tab.is_disabled("Discard")
   tab.click(role(:tab, "Mixed"))
-  expect card_percents(tab) == "50 30 20"
+  expect percents(tab, :card) == "50/30/20"
 }
 
 test "a blank or used name is refused, and canceling keeps the changes" {
@@ -39,9 +39,9 @@ test "a split stays open when it's renamed, and when that's undone" {
   tab.click("Rename…")
   tab.type("Name", "SAFE")
   tab.click("Rename")
-  expect tab.texts(role(:tab)) == ["Mixed", "SAFE"] and card_percents(tab) == "80 8 12"
+  expect tab.texts(role(:tab)) == ["Mixed", "SAFE"] and percents(tab, :card) == "80/8/12"
   tab.click("Undo")
-  expect tab.texts(role(:tab)) == ["Mixed", "Safe"] and card_percents(tab) == "80 8 12"
+  expect tab.texts(role(:tab)) == ["Mixed", "Safe"] and percents(tab, :card) == "80/8/12"
 }
 
 test "a deleted split can be brought back, and the last one can't be deleted" {
@@ -54,7 +54,7 @@ test "a deleted split can be brought back, and the last one can't be deleted" {
   expect tab.is_disabled("Delete")
   tab.press("escape")
   tab.click("Undo")
-  expect tab.texts(role(:tab)) == ["Mixed", "Safe"] and card_percents(tab) == "50 30 20"
+  expect tab.texts(role(:tab)) == ["Mixed", "Safe"] and percents(tab, :card) == "50/30/20"
 }
 
 test "a full plan takes no more splits" {
@@ -75,17 +75,17 @@ fn open_changed_safe() -> BrowserTab {
 }
 
 test "Save and Discard apply to the split that's open, and leave another's changes" {
-  (button, percents) = each(("Save", "50 20 30"), ("Discard", "80 8 12"))
+  (button, shares) = each(("Save", "50/20/30"), ("Discard", "80/8/12"))
   tab = open_changed_safe()
   tab.click(button)
-  expect card_percents(tab) == percents
+  expect percents(tab, :card) == shares
   expect tab.texts(css("#compare .name")) == ["Mixed", "Mixed (unsaved)", "Safe"]
 }
 
 test "a new split is made from the one that's open" {
   tab = open_changed_safe()
   save_new(tab, "Half")
-  expect card_percents(tab) == "50 20 30"
+  expect percents(tab, :card) == "50/20/30"
   expect tab.texts(css("#compare .name")) == ["Mixed", "Mixed (unsaved)", "Safe", "Half"]
 }
 

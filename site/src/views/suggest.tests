@@ -10,7 +10,7 @@ import ../rules/plan { Plan }
 import ../rules/shares { Shares }
 import ../rules/traffic { Demand }
 import ../testing/controls { open_plan, open_small }
-import ../testing/readings { card_percents, stored_plan }
+import ../testing/readings { percents, stored_plan }
 
 with test_tabs
 
@@ -27,7 +27,7 @@ test "a suggestion mends a split, keeps its locks and is left unsaved" {
   wait(1s)
   expect tab.is_visible("No better shares were found.")
   tab.click("Discard")
-  expect card_percents(tab) == "50 30 20"
+  expect percents(tab, :card) == "50/30/20"
 }
 
 test "each goal pulls its own way" {
@@ -40,7 +40,7 @@ test "each goal pulls its own way" {
   expect tab.value("Chand’s card share") == "0"
   tab.click("Lower fees")
   wait(1s)
-  expect card_percents(tab) == "0 1 99"
+  expect percents(tab, :card) == "0/1/99"
 }
 
 test "a lower price isn't won by swamping the cheapest gateway in normal running" {
@@ -68,9 +68,9 @@ test "a search doesn't overwrite what was done while it ran" {
     tab.type("Asha’s card share", "75")
   }
 
-  shares = card_percents(tab)
+  shares = percents(tab, :card)
   wait(1s)
-  expect card_percents(tab) == shares
+  expect percents(tab, :card) == shares
   expect tab.is_visible("Something changed during the search, so its result wasn’t used.")
 }
 
@@ -97,7 +97,7 @@ test "a suggestion isn't used if the traffic changed during its search" {
   tab.click("Lower fees")
   tab.type("Traffic", "200")
   wait(1s)
-  expect card_percents(tab) == "50 30 20"
+  expect percents(tab, :card) == "50/30/20"
   expect tab.is_visible("Something changed during the search, so its result wasn’t used.")
 }
 

@@ -5,7 +5,7 @@ import ../rules/helpers { card_shares }
 import ../rules/plan { Plan }
 import ../testing/controls { open_phone }
 import ../testing/gestures { along, click_along, drag_by_finger, press_on }
-import ../testing/readings { percents }
+import ../testing/readings { downloaded, downloaded_csv, percents }
 
 with test_tabs
 
@@ -105,11 +105,13 @@ test "a lock that's clicked after typing holds the new share, and each is a step
   (tab, lock) = (open_tab("/"), "Lock Teesta’s card share")
   tab.type("Kaveri’s card share in percent", "70")
   tab.click(lock)
-  expect percents(tab, :card) == "70/21/9" and tab.attribute(lock, "aria-pressed") == "true"
+  expect percents(tab, :card) == "70/21/9/0" and tab.attribute(lock, "aria-pressed") == "true"
   tab.type("Narmada’s card share in percent", "100")
   tab.press("enter")
-  expect percents(tab, :card) == "0/91/9"
-  for (shares, is_locked) in [("70/21/9", "true"), ("70/21/9", "false"), ("50/35/15", "false")] {
+  expect percents(tab, :card) == "0/91/9/0"
+  for (shares, is_locked) in [
+    ("70/21/9/0", "true"), ("70/21/9/0", "false"), ("50/35/15/0", "false"),
+  ] {
     tab.click("Undo")
     expect percents(tab, :card) == shares and tab.attribute(lock, "aria-pressed") == is_locked
   }
@@ -118,16 +120,14 @@ test "a lock that's clicked after typing holds the new share, and each is a step
 test "the CSV has a share that was still being typed" {
   tab = open_tab("/")
   tab.type("Kaveri’s card share in percent", "70")
-  tab.click("Download CSV")
-  lines = tab.downloads()[0].text().lines().map(line => Text(line.trim()))
+  lines = downloaded_csv(tab)
   expect lines.has("Last Diwali (unsaved),Normal running,100,112340,7660,0,1839387.05,No")
 }
 
 test "a plan's file has a share that was still being typed, as an unsaved one" {
   tab = open_tab("/")
   tab.type("Kaveri’s card share in percent", "70")
-  tab.click("Download this plan")
-  split = copy json.decode<Plan>(tab.downloads()[0].text()).splits[0]
+  split = copy json.decode<Plan>(downloaded(tab, "Download this plan").utf8_lossy()).splits[0]
   expect split.saved.card == card_shares([50, 35, 0, 15, 0]).card
   expect split.draft.card == card_shares([70, 21, 0, 9, 0]).card
 }
