@@ -146,13 +146,6 @@ test "a large file from before incidents opens with none, and takes six but not 
     and tab.is_visible(why)
 }
 
-test "a click below the table lands, though it ends a typed share and so adds a row" {
-  tab = open_small()
-  tab.type("Asha’s card share in percent", "7")
-  tab.click(each("Edit Asha", "Add incident"))
-  expect tab.is_visible("Cancel") and tab.count(css("#compare .name")) == 3
-}
-
 test "whatever has a tooltip can be reached by Tab" {
   tab = open_small()
   expect tab.count(css("[data-tip]")) > 0

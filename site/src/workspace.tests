@@ -8,9 +8,11 @@ import ./rules/helpers {
 }
 import ./rules/incidents { Incident }
 import ./rules/lineup { GatewayChange }
-import ./testing/controls { open_plan, open_small, say_yes, start_incident, toggle_last_resort }
+import ./testing/controls {
+  open_plan, open_small, save_unheard, say_yes, start_incident, toggle_last_resort,
+}
 import ./testing/plans { small_plan }
-import ./testing/readings { marked, question, stored_plan }
+import ./testing/readings { expect_caught_up, marked, question, stored_plan }
 
 with test_tabs
 
@@ -87,11 +89,6 @@ test "a form that was open during another tab's change does what a fresh one wou
   }
 }
 
-// A tab that's frozen, or kept for the Back button, doesn't hear what the others save.
-fn save_unheard(tab: BrowserTab, theirs: Plan) {
-  tab.store(:local, "plan", json.encode(theirs), is_heard: false)
-}
-
 test "a tab that missed a save catches up, and can then change the plan" {
   tab = open_small()
   save_unheard(tab, Theirs.split_name.plan(1))
@@ -149,14 +146,6 @@ test "no field writes over a save that its tab missed, even in the middle of a d
   tab.type(field, "7")
   tab.press("enter")
   expect_caught_up(tab, theirs)
-}
-
-fn expect_caught_up(tab: BrowserTab, theirs: Plan) {
-  expect stored_plan(tab) == theirs
-  expect tab.texts(css(".gateway-name")) == theirs.gateway_names()
-  expect tab.is_disabled("Undo") and tab.is_disabled("Redo")
-  expect tab.count(css(".toast")) == 1
-  expect tab.has_text(css(".toast"), "Another browser tab had changed the plan")
 }
 
 // Each of these leaves a question open.
@@ -361,22 +350,6 @@ test "a yes deletes no incident if another tab changed the plan while the questi
   theirs = abc_plan(incidents: [same_bank(), flaky()])
   tab.store(:local, "plan", json.encode(theirs))
   say_yes(tab)
-  expect_caught_up(tab, theirs)
-}
-
-test "a press that ends typing in a tab that missed a save does nothing to a gateway that has gone" {
-  tab = open_small()
-  tab.type("Asha’s card share in percent", "7")
-  theirs = Theirs.no_gateway.plan(2)
-  save_unheard(tab, theirs)
-  tab.click(
-    each(
-      Text("Lock Chand’s card share"),
-      css(".scenario b", text: "Chand down"),
-      css(".result b", text: "1,293"),
-      Text("Chand’s card share"),
-    )
-  )
   expect_caught_up(tab, theirs)
 }
 

@@ -43,3 +43,8 @@ pub fn open_file(tab: BrowserTab, contents: [u8], name: Str = "plan.json") {
   tab.add_file(name, "application/json", contents)
   tab.type("Open a plan", name)
 }
+
+// A tab that's frozen, or kept for the Back button, doesn't hear what the others save.
+pub fn save_unheard(tab: BrowserTab, theirs: Plan) {
+  tab.store(:local, "plan", json.encode(theirs), is_heard: false)
+}

@@ -43,3 +43,12 @@ pub fn all_within(tab: BrowserTab, target: Str, frame: Str) -> Bool {
   tab.bounding_boxes(target)
     .all(box => box.x > outer.x - 1.0 and box.x + box.width < outer.x + outer.width + 1.0)
 }
+
+// The tab has taken up another's plan, in place of making its own change, and has said so.
+pub fn expect_caught_up(tab: BrowserTab, theirs: Plan) {
+  expect stored_plan(tab) == theirs
+  expect tab.texts(css(".gateway-name")) == theirs.gateway_names()
+  expect tab.is_disabled("Undo") and tab.is_disabled("Redo")
+  expect tab.count(css(".toast")) == 1
+  expect tab.has_text(css(".toast"), "Another browser tab had changed the plan")
+}

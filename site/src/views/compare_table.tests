@@ -1,9 +1,8 @@
 import test_tabs { BrowserTab, css, open_tab, role }
 import ../rules/helpers { abc_plan, card_trouble, flaky, same_bank }
-import ../testing/controls { open_phone, open_plan, open_small }
-import ../testing/gestures { press_on }
+import ../testing/controls { open_plan, open_small }
 import ../testing/plans { diwali_plan, small_plan, with_six_incidents }
-import ../testing/readings { all_within, downloaded, downloaded_csv, percents }
+import ../testing/readings { all_within, downloaded, downloaded_csv }
 
 with test_tabs
 
@@ -213,28 +212,4 @@ test "an incident that needn't be survived keeps its figures, and is marked as n
   expect tab.texts(css(".worst, .headroom")).join(" ") == summary
   expect tab.has_text(css(".verdict"), "Same bank") == must_survive
   expect tab.has_text(css("#compare .footnote"), "aren’t counted") == not must_survive
-}
-
-test "the cell that's pressed opens, though the press ends a typed share and so adds a row" {
-  set_time_limit(120s)
-  (cell, split, lost) = each(("1,12,683", "Spread wide", "0"), ("79,570", "Low fees", "34,000"))
-  by_touch = each(false, true)
-  tab = if by_touch { open_phone() } else { open_tab("/") }
-  tab.type("Kaveri’s card share in percent", "70")
-  press_on(tab, css(".result b", text: cell), by_touch)
-  expect tab.texts(css("[role=tab][aria-selected=true]")) == [split]
-  expect tab.texts(css(".scenario[aria-pressed=true] b")) == ["Kaveri down"]
-  expect tab.texts(css(".nowhere span")) == [lost]
-  tab.click(css(".tab-label", text: "Last Diwali"))
-  expect percents(tab, :card) == "70/21/9/0" and tab.is_enabled("Discard")
-}
-
-test "an unsaved row's cell opens its split, though what was typed takes that row away" {
-  tab = open_tab("/")
-  tab.type("Kaveri’s card share", "70")
-  tab.type("Kaveri’s card share in percent", "50")
-  press_on(tab, css("tr:has(.draft) > :nth-child(6) .result"), by_touch: each(false, true))
-  expect tab.count(css(".draft")) == 0 and percents(tab, :card) == "50/35/15/0"
-  expect tab.texts(css("[role=tab][aria-selected=true]")) == ["Last Diwali"]
-  expect tab.texts(css(".scenario[aria-pressed=true] b")) == ["Teesta down"]
 }

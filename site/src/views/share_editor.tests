@@ -1,6 +1,5 @@
 import test_tabs { css, open_tab, role }
-import ../testing/controls { choose, open_phone, open_small }
-import ../testing/gestures { click_along, drag_by_finger }
+import ../testing/controls { choose, open_small }
 import ../testing/readings { percents }
 
 with test_tabs
@@ -67,15 +66,6 @@ test "a share can be typed, but only as a whole percentage" {
   tab.type("Asha’s card share in percent", "0")
   tab.press("enter")
   expect percents(tab, :card) == "0/60/40"
-}
-
-test "a share that's just been typed is saved by one click" {
-  tab = open_small()
-  tab.type("Asha’s card share in percent", "75")
-  tab.point_at("Save", 10.0, 10.0)
-  tab.pointer_down()
-  tab.pointer_up()
-  expect tab.texts(css(".result b"))[0] == "1,275"
 }
 
 test "changes outlast a look at another split and a reload, until they're saved or discarded" {
@@ -177,37 +167,6 @@ test "a standby keeps its 1% when another share is nudged" {
   expect percents(tab, :card) == "1/60/39"
   choose(tab, "Bela down")
   expect tab.texts(css(".nowhere span")) == ["0"]
-}
-
-test "a slider that's dragged by a finger comes after a share that's still being typed" {
-  set_time_limit(120s)
-  tab = open_phone()
-  tab.type("Kaveri’s card share in percent", "70")
-  drag_by_finger(tab, "Narmada’s card share", 35, 50)
-  expect percents(tab, :card) == "44/50/6/0"
-  tab.tap("Save")
-  expect percents(tab, :card) == "44/50/6/0" and tab.is_disabled("Discard")
-  tab.reload()
-  expect percents(tab, :card) == "44/50/6/0"
-}
-
-test "so does one that's clicked, and each is a step of Undo" {
-  tab = open_tab("/")
-  tab.type("Kaveri’s card share in percent", "70")
-  click_along(tab, "Narmada’s card share", 50)
-  expect percents(tab, :card) == "44/50/6/0"
-  tab.click("Undo")
-  expect percents(tab, :card) == "70/21/9/0"
-  tab.click("Undo")
-  expect percents(tab, :card) == "50/35/15/0"
-}
-
-test "a share's own slider overrides what was typed, even where its handle already was" {
-  (percent, shares) = each((84, "84/11/5/0"), (50, "50/35/15/0"))
-  tab = open_tab("/")
-  tab.type("Kaveri’s card share in percent", "20")
-  click_along(tab, "Kaveri’s card share", percent)
-  expect percents(tab, :card) == shares and tab.value("Kaveri’s card share") == "{percent}"
 }
 
 test "Undo takes back the last 200 changes, and no more" {

@@ -3,9 +3,10 @@ import json
 import test_tabs { BrowserTab, css, open_tab, wait }
 import ../rules/helpers { card_shares }
 import ../rules/plan { Plan }
-import ../testing/controls { open_phone }
+import ../testing/controls { open_phone, open_small, save_unheard }
 import ../testing/gestures { along, click_along, drag_by_finger, press_on }
-import ../testing/readings { downloaded, downloaded_csv, percents }
+import ../testing/plans { small_plan }
+import ../testing/readings { downloaded, downloaded_csv, expect_caught_up, percents }
 
 with test_tabs
 
@@ -100,6 +101,46 @@ test "any press, by mouse or by touch, does after typing what it does after Ente
   expect courses[0] == courses[1]
 }
 
+test "a slider that's dragged by a finger comes after a share that's still being typed" {
+  set_time_limit(120s)
+  tab = open_phone()
+  tab.type("Kaveri’s card share in percent", "70")
+  drag_by_finger(tab, "Narmada’s card share", 35, 50)
+  expect percents(tab, :card) == "44/50/6/0"
+  tab.tap("Save")
+  expect percents(tab, :card) == "44/50/6/0" and tab.is_disabled("Discard")
+  tab.reload()
+  expect percents(tab, :card) == "44/50/6/0"
+}
+
+test "so does one that's clicked, and each is a step of Undo" {
+  tab = open_tab("/")
+  tab.type("Kaveri’s card share in percent", "70")
+  click_along(tab, "Narmada’s card share", 50)
+  expect percents(tab, :card) == "44/50/6/0"
+  tab.click("Undo")
+  expect percents(tab, :card) == "70/21/9/0"
+  tab.click("Undo")
+  expect percents(tab, :card) == "50/35/15/0"
+}
+
+test "a share's own slider overrides what was typed, even where its handle already was" {
+  (percent, shares) = each((84, "84/11/5/0"), (50, "50/35/15/0"))
+  tab = open_tab("/")
+  tab.type("Kaveri’s card share in percent", "20")
+  click_along(tab, "Kaveri’s card share", percent)
+  expect percents(tab, :card) == shares and tab.value("Kaveri’s card share") == "{percent}"
+}
+
+test "a share that's just been typed is saved by one click" {
+  tab = open_small()
+  tab.type("Asha’s card share in percent", "75")
+  tab.point_at("Save", 10.0, 10.0)
+  tab.pointer_down()
+  tab.pointer_up()
+  expect tab.texts(css(".result b"))[0] == "1,275"
+}
+
 test "a lock that's clicked after typing holds the new share, and each is a step of Undo" {
   set_time_limit(120s)
   (tab, lock) = (open_tab("/"), "Lock Teesta’s card share")
@@ -130,4 +171,52 @@ test "a plan's file has a share that was still being typed, as an unsaved one" {
   split = copy json.decode<Plan>(downloaded(tab, "Download this plan").utf8_lossy()).splits[0]
   expect split.saved.card == card_shares([50, 35, 0, 15, 0]).card
   expect split.draft.card == card_shares([70, 21, 0, 9, 0]).card
+}
+
+test "the cell that's pressed opens, though the press ends a typed share and so adds a row" {
+  set_time_limit(120s)
+  (cell, split, lost) = each(("1,12,683", "Spread wide", "0"), ("79,570", "Low fees", "34,000"))
+  by_touch = each(false, true)
+  tab = if by_touch { open_phone() } else { open_tab("/") }
+  tab.type("Kaveri’s card share in percent", "70")
+  press_on(tab, css(".result b", text: cell), by_touch)
+  expect tab.texts(css("[role=tab][aria-selected=true]")) == [split]
+  expect tab.texts(css(".scenario[aria-pressed=true] b")) == ["Kaveri down"]
+  expect tab.texts(css(".nowhere span")) == [lost]
+  tab.click(css(".tab-label", text: "Last Diwali"))
+  expect percents(tab, :card) == "70/21/9/0" and tab.is_enabled("Discard")
+}
+
+test "an unsaved row's cell opens its split, though what was typed takes that row away" {
+  tab = open_tab("/")
+  tab.type("Kaveri’s card share", "70")
+  tab.type("Kaveri’s card share in percent", "50")
+  press_on(tab, css("tr:has(.draft) > :nth-child(6) .result"), by_touch: each(false, true))
+  expect tab.count(css(".draft")) == 0 and percents(tab, :card) == "50/35/15/0"
+  expect tab.texts(css("[role=tab][aria-selected=true]")) == ["Last Diwali"]
+  expect tab.texts(css(".scenario[aria-pressed=true] b")) == ["Teesta down"]
+}
+
+test "a click below the table lands, though it ends a typed share and so adds a row" {
+  tab = open_small()
+  tab.type("Asha’s card share in percent", "7")
+  tab.click(each("Edit Asha", "Add incident"))
+  expect tab.is_visible("Cancel") and tab.count(css("#compare .name")) == 3
+}
+
+test "a press that ends typing in a tab that missed a save does nothing to a gateway that has gone" {
+  tab = open_small()
+  tab.type("Asha’s card share in percent", "7")
+  var theirs = small_plan()
+  theirs.change_gateways(:remove(2))
+  save_unheard(tab, theirs)
+  tab.click(
+    each(
+      Text("Lock Chand’s card share"),
+      css(".scenario b", text: "Chand down"),
+      css(".result b", text: "1,293"),
+      Text("Chand’s card share"),
+    )
+  )
+  expect_caught_up(tab, theirs)
 }
