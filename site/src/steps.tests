@@ -4,11 +4,10 @@ import ./rules/helpers {
   abc_gateways, abc_shares, abc_traffic, card_shares, card_traffic, card_trouble, cards_out, flaky,
   gateway, impaired, same_bank, standby_plan, throttled, with_capacities, with_last_resort,
 }
-import ./rules/incidents { Incident }
 import ./rules/methods { by_method, no_payments, plus }
 import ./rules/outcome { all_types }
-import ./rules/play { play }
-import ./rules/shares { Share, Shares, all_fit, refit }
+import ./rules/setups { Draw, Setup, left_to_d }
+import ./rules/shares { Shares }
 
 test "an idle gateway that goes down loses nothing" {
   gateways = with_capacities([800, 800, 800])
@@ -27,8 +26,7 @@ test "the steps say why overflow passed a gateway by" {
 }
 
 fn abc_outcome(faults: [Fault], shares: Shares = abc_shares()) -> Outcome {
-  incident = Incident { name: "Any", faults }
-  copy run_drill(abc_traffic(), 100, abc_gateways(), [incident], shares).incidents[0].outcome
+  Setup { traffic: abc_traffic(), gateways: abc_gateways(), shares, faults }.played()
 }
 
 fn abc_steps(faults: [Fault]) -> List<Text> { steps(abc_gateways(), abc_outcome(faults)) }
@@ -117,18 +115,9 @@ test "the advice blames a share of 0% just where a share would have drawn overfl
   expect said.contains("0%") == is_idle and said.contains("room at C,") == is_idle
 }
 
-// At 150% with A down, 1,800 card and 1,200 bank payments are left for D, the last resort.
-fn left_to_d(at_d: Fault, types: List<Method> = [:card, :bank]) -> (List<Gateway>, Outcome) {
-  var plan = standby_plan()
-  plan.change_gateways(:update(3, Gateway { ..gateway("D", 10_000, types), is_last_resort: true }))
-  incident = Incident { name: "Any", faults: [:down, no_fault, no_fault, at_d, no_fault] }
-  drill = run_drill(plan.traffic, 150, plan.gateways, [incident], plan.splits[0].saved)
-  (copy plan.gateways, copy drill.incidents[0].outcome)
-}
-
 fn step_of_d(at_d: Fault, types: List<Method> = [:card, :bank]) -> Text {
-  (gateways, outcome) = left_to_d(at_d, types: types)
-  told = steps(gateways, outcome)
+  setup = left_to_d(at_d, types: types)
+  told = steps(setup.gateways, setup.played())
   expect told[1..6] == [
     "An overflow of 7,500 spills to B and C. That swamps B, leaving 3,000.",
     "C filled up exactly, and so had no room for the overflow that was left.",
@@ -153,8 +142,8 @@ test "a step of its own says how many the last resort took, and why not the rest
 }
 
 test "the advice offers no room that the last resort has used up" {
-  (gateways, outcome) = left_to_d(impaired(keeps: 10))
-  expect advice(gateways, outcome, :card)
+  setup = left_to_d(impaired(keeps: 10))
+  expect advice(setup.gateways, setup.played(), :card)
     == "There’s room at E, but a card share of 0% draws no overflow."
 }
 
@@ -166,55 +155,6 @@ test "no step speaks of a last resort that nothing was left for, even if it's do
 }
 
 // The tests from here on read the steps as a colleague would, from their words alone.
-
-// Round figures, so that a gateway is often exactly full.
-type Thousands = Int where 0 <= it <= 6
-type Fifths = Int where 0 <= it <= 5
-type Position = Int where 0 <= it <= 3
-type Trouble = fine | down | halved | out(Method) | halved_and_out(Method)
-
-data Drawn { capacity: Thousands, lacks: List<Method>, trouble: Trouble }
-
-data Draw {
-  gateways: [Drawn; 4],
-  traffic: [Thousands; 3],
-  cuts: [[Fifths; 3]; 3],
-  last_resort: Position?,
-}
-
-fn Draw.lineup(self) -> List<Gateway> {
-  List.filled_by(4, i => {
-    types = Method.all.filter(method => not @gateways[i].lacks.has(method))
-    Gateway {
-      ..gateway(["A", "B", "C", "D"][i], @gateways[i].capacity * 1000, types),
-      is_last_resort: @last_resort == i,
-    }
-  })
-}
-
-fn Draw.shares(self) -> Shares {
-  by_method(method => {
-    cuts = [0] + @cuts[Int(method)].map(cut => cut * 20).sorted() + [100]
-    refit(List.filled_by(4, i => Share { percent: cuts[i + 1] - cuts[i] }), @lineup(), method)
-  })
-}
-
-fn Draw.played(self) -> Outcome {
-  var traffic = card_traffic(0)
-  for method in Method.all { traffic.at(method).per_minute = @traffic[Int(method)] * 1000 }
-
-  (gateways, shares) = (@lineup(), @shares())
-  faults = List.filled_by(4, i => match @gateways[i].trouble {
-    :fine => no_fault
-    :down => Fault.down
-    :halved => impaired(keeps: 50)
-    :out(method) => impaired(out: [method]).limited_to(gateways[i])
-    :halved_and_out(method) => impaired(keeps: 50, out: [method]).limited_to(gateways[i])
-  })
-
-  if not all_fit(shares, gateways) { panic("the test's shares don't fit") }
-  play(traffic, 100, gateways, shares, faults)
-}
 
 fn numbers_in(sentence: Str) -> List<Int> {
   sentence.words().list().filter_map(word => {
@@ -278,8 +218,9 @@ fn sentences_of(told: [Text]) -> List<Text> {
 }
 
 test "in any scenario, the steps account once for each payment that has to move" (draw: Draw) {
-  outcome = draw.played()
-  told = steps(draw.lineup(), outcome)
+  setup = draw.setup()
+  outcome = setup.played()
+  told = steps(setup.gateways, outcome)
   var books = Books {}
   for sentence in sentences_of(told) { books.enter(sentence) }
 
@@ -294,7 +235,8 @@ test "in any scenario, the steps account once for each payment that has to move"
 }
 
 test "the reason that the steps give for a type that can't spill is true" (draw: Draw) {
-  (gateways, shares, outcome) = (draw.lineup(), draw.shares(), draw.played())
+  setup = draw.setup()
+  (gateways, shares, outcome) = (setup.gateways, setup.shares, setup.played())
   for sentence in sentences_of(steps(gateways, outcome)) {
     if not sentence.contains("can’t") { continue }
     method = Method.all.first_where(it => typed_count(sentence).at(it) > 0) else panic("no type")

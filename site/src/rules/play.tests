@@ -1,12 +1,8 @@
-import ./drill { Scenario, run_drill }
-import ./faults { Impairment, no_fault, only_down }
+import ./faults { no_fault, only_down }
 import ./gateways { Terms }
-import ./helpers {
-  abc_gateways, abc_shares, abc_traffic, card_traffic, gateway, impaired, shares_of,
-}
-import ./methods { ByMethod }
+import ./helpers { abc_gateways, abc_shares, abc_traffic, gateway, impaired, shares_of }
 import ./outcome { Totals }
-import ./shares { Share }
+import ./setups { Draw, Setup }
 import ./traffic { Demand }
 
 // A takes cards and bank, B takes cards, and C takes bank. Nobody takes wallets.
@@ -28,8 +24,7 @@ fn played(down: Size?, surge: Surge = 100) -> Outcome {
     wallet: Demand { per_minute: 30, average_rupees: 50 },
   }
 
-  if not all_fit(shares, gateways) { panic("the test's shares don't fit") }
-  play(traffic, surge, gateways, shares, only_down(down, gateways))
+  Setup { traffic, surge, gateways, shares, faults: only_down(down, gateways) }.played()
 }
 
 test "in normal running, only a type that nobody supports is turned away" {
@@ -60,8 +55,7 @@ test "a gateway that's exactly full isn't swamped, if none of its types overflow
 fn played_with(faults: [Fault; 3], gateways: List<Gateway> = abc_gateways()) -> Outcome {
   var shares = abc_shares()
   shares.card[0].is_locked = true
-  if not all_fit(shares, gateways) or gateways.size != 3 { panic("the test's shares don't fit") }
-  play(abc_traffic(), 100, gateways, shares, faults)
+  Setup { traffic: abc_traffic(), gateways, shares, faults }.played()
 }
 
 // Each gateway's card and bank payments.
@@ -120,60 +114,34 @@ test "a type is turned away though the gateways that have it out have room" {
   expect outcome.turned_away.card == 3800 and outcome.totals().completed == 5580
 }
 
-// Round figures, so that a gateway is often exactly full.
-type Lakhs = Int where 0 <= it <= 10
-
-fn in_tens(cuts: [Lakhs; 2]) -> List<Share> {
-  (low, high) = (min(cuts[0], cuts[1]) * 10, max(cuts[0], cuts[1]) * 10)
-  shares_of([low, high - low, 100 - high])
-}
-
-test "a gateway is swamped just if it would have taken more, given the capacity" (
-  capacities: [Lakhs; 3],
-  card: [Lakhs; 2],
-  bank: [Lakhs; 2],
-  has_bank: Bool,
-) {
-  gateways = List.filled_by(3, i => gateway("G{i}", capacities[i] * 100_000, [:card, :bank]))
-  shares = Shares { card: in_tens(card), bank: in_tens(bank), wallet: shares_of([0, 0, 0]) }
-  var traffic = card_traffic(1_000_000)
-  if has_bank { traffic.bank = traffic.card }
-
-  drill = run_drill(traffic, 100, gateways, [], shares)
-  for at in 0..3 {
-    var roomy = copy gateways
-    roomy[at].capacity = 10_000_000
-    roomy_drill = run_drill(traffic, 100, roomy, [], shares)
-    for scenario in [Scenario.normal, :outage(0), :outage(1), :outage(2)] {
-      would_take = all_types(roomy_drill.scenario(scenario).work[at]).received()
-      expect drill.scenario(scenario).is_swamped(at) == (would_take > gateways[at].capacity)
+// Each gateway in turn is given more room than it could use, to see what it would then take.
+fn expect_swamped_just_if_short(setup: Setup) {
+  outcome = setup.played()
+  for at, it in setup.gateways {
+    var roomy = copy setup, percent_kept = 100
+    roomy.gateways[at].capacity = 10_000_000
+    if edit roomy.faults[at] is :up(impairment) {
+      percent_kept = impairment.capacity_percent.take() else 100
     }
+
+    would_take = all_types(roomy.played().work[at]).received()
+    expect outcome.is_swamped(at) == (would_take * 100 > it.capacity * percent_kept)
   }
 }
 
-test "in an incident too, a gateway is swamped just if it would have taken more" (
-  tenths_kept: [Lakhs; 3],
-  is_out: [(Bool, Bool); 3],
-  card: [Lakhs; 2],
-  bank: [Lakhs; 2],
-) {
-  gateways = List.filled_by(3, i => gateway("G{i}", 1_000_000, [:card, :bank]))
-  shares = Shares { card: in_tens(card), bank: in_tens(bank), wallet: shares_of([0, 0, 0]) }
-  var traffic = card_traffic(500_000)
-  traffic.bank = traffic.card
-  impairments = List.filled_by(3, i => Impairment {
-    capacity_percent: if tenths_kept[i] is 1..=9 { tenths_kept[i] * 10 } else { none },
-    types_out: ByMethod { card: is_out[i].0, bank: is_out[i].1, wallet: false },
-  })
+test "a gateway is swamped just if it would have taken more, given the capacity" (draw: Draw) {
+  setup = Draw { ..draw, last_resort: none }.setup()
+  for down in [none, some(0), some(1), some(2), some(3)] {
+    expect_swamped_just_if_short(Setup { ..setup, faults: only_down(down, setup.gateways) })
+  }
+}
 
-  if not all_fit(shares, gateways) { panic("the test's shares don't fit") }
-  outcome = play(traffic, 100, gateways, shares, impairments.map(it => Fault.up(it)))
-  for at in 0..3 {
-    var roomy = copy impairments
-    roomy[at].capacity_percent = none
-    with_room = play(traffic, 100, gateways, shares, roomy.map(it => Fault.up(it)))
-    would_take = all_types(with_room.work[at]).received()
-    expect outcome.is_swamped(at)
-      == (would_take > (impairments[at].capacity_percent else 100) * 10_000)
+test "in an incident too, a gateway is swamped just if it would have taken more" (draw: Draw) {
+  expect_swamped_just_if_short(Draw { ..draw, last_resort: none }.setup())
+}
+
+test "with a last resort too, a gateway is swamped just if it would have taken more" (draw: Draw) {
+  for at in 0..4 {
+    expect_swamped_just_if_short(Draw { ..draw, last_resort: at }.setup())
   }
 }
