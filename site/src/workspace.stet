@@ -76,6 +76,18 @@ pub fn change(make_change: fn(edit Plan)) -> ignorable Bool {
   true
 }
 
+// Makes a change that may rename the gateway or the incident whose scenario is open, and keeps that
+// scenario open. The change mustn't remove a gateway.
+pub fn change_keeping_scenario(make_change: fn(edit Plan)) -> Bool {
+  (was_open, incident_count) = (@scenario, @plan.incidents.size)
+  if not change(make_change) { return false }
+
+  // If incidents were deleted, the others have moved, and have kept their names.
+  has_moved = was_open is :incident(_) and @plan.incidents.size < incident_count
+  if not has_moved { show_scenario(was_open) }
+  true
+}
+
 // Asks before part of the plan is lost. A yes only counts for the plan that the question was about.
 pub fn confirm_loss(title: Str, detail: Str, accept: Str) -> Bool {
   if had_to_catch_up() { return false }

@@ -8,6 +8,7 @@ import ../rules/lineup { GatewayChange }
 import ../rules/methods { Method, by_method }
 import ../rules/names { max_gateway_name, name_problem }
 import ../workspace
+import ./forms { watch_saved }
 
 // One payment type's terms, as far as they've been typed.
 data TermsForm {
@@ -43,7 +44,7 @@ fn other_last_resort(at: Size?) -> Text? {
 pub view GatewayDialog(at: Size?, on.close) {
   live current = at.map(i => copy workspace.plan.gateways[i])
   live old_name = @current.map(gateway => Text(gateway.name))
-  var last_seen = @current
+  live saved = watch_saved(@current, "gateway")
   var name: Text = @old_name else ""
   var capacity: PerMinute? = @current?.capacity
   var forms = Method.all.map(method => form_for(at, method))
@@ -53,10 +54,7 @@ pub view GatewayDialog(at: Size?, on.close) {
   var problem: Text? = none
 
   fn find_problem() -> Text? {
-    if @current != @last_seen {
-      return "Another browser tab has changed this gateway. Cancel to keep that change, or save again to replace it."
-    }
-
+    if @saved.take_warning() is some(warning) { return warning }
     if @losing_tick is some(holder) and @last_resort_seen != holder {
       return "Another browser tab has changed the last resort, which is now {holder}. Cancel to keep that, or save again to take the tick from it."
     }
@@ -73,7 +71,6 @@ pub view GatewayDialog(at: Size?, on.close) {
 
   fn submit() {
     @problem = find_problem()
-    @last_seen = @current
     if @is_last_resort { @last_resort_seen = @losing_tick }
     if @problem is none and @capacity is some(capacity) {
       terms = by_method(method => @forms[Int(method)].terms())
@@ -84,7 +81,8 @@ pub view GatewayDialog(at: Size?, on.close) {
         is_last_resort: @is_last_resort,
       }
 
-      if await save(at, gateway) { await on.close() }
+      change: GatewayChange = if at is some(i) { :update(i, gateway) } else { :add(gateway) }
+      if await apply(change, "Save anyway") { await on.close() }
     }
   }
 
@@ -167,15 +165,6 @@ view TermsFields(method: Method, edit form: TermsForm) {
   />
 }
 
-fn save(at: Size?, gateway: Gateway) -> Bool {
-  // The outage that's open is kept by name, so it's chosen again in case the name changes.
-  shown = workspace.scenario
-  is_saved =
-    await apply(if at is some(i) { :update(i, gateway) } else { :add(gateway) }, "Save anyway")
-  if is_saved and shown is not :incident(_) { workspace.show_scenario(shown) }
-  is_saved
-}
-
 fn remove(at: Size) -> Bool {
   name = copy workspace.plan.gateways[at].name
   is_removed = await apply(:remove(at), "Remove gateway")
@@ -197,5 +186,6 @@ fn apply(change: GatewayChange, accept: Str) -> Bool {
   }
 
   plan.change_gateways(change)
-  workspace.change(it => it = copy plan)
+  if change is :remove(_) { return workspace.change(it => it = copy plan) }
+  workspace.change_keeping_scenario(it => it = copy plan)
 }

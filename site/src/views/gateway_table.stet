@@ -7,12 +7,11 @@ import ../rules/gateways { Terms }
 import ../rules/methods { Method }
 import ../rules/plan { max_gateways }
 import ../workspace
+import ./forms { Editing, OpenForm }
 import ./gateway_dialog { GatewayDialog }
 
 data Row { at: Size, name: Text, capacity: Int }
 Row is fields.Fields
-
-type Editing = new | existing(name: Text)
 
 live gateways = workspace.plan.gateways
 
@@ -74,11 +73,9 @@ pub view GatewayTable() {
       <p class="footnote">"A plan holds {max_gateways} gateways."</p>
     }
   </section>
-  if @editing is some(:new) and not is_full {
-    <GatewayDialog at={none} on.close={@editing = none}/>
-  } else if @editing is some(:existing(name)) and workspace.plan.find_gateway(name) is some(at) {
-    <GatewayDialog at={at} on.close={@editing = none}/>
-  }
+  <OpenForm editing={@editing} names={workspace.plan.gateway_names()} is_full={is_full}>
+    view form(at) { <GatewayDialog at={at} on.close={@editing = none}/> }
+  </OpenForm>
 }
 
 view TermsCell(terms: Terms?) {

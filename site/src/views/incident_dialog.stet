@@ -7,6 +7,7 @@ import ../rules/incidents { Incident }
 import ../rules/methods { Method }
 import ../rules/names { max_split_name, name_problem }
 import ../workspace
+import ./forms { watch_saved }
 
 // One gateway's line of the form. What's been typed is kept while Down is ticked, but isn't saved.
 data FaultForm { gateway: Gateway, is_down: Bool = false, impairment: Impairment = Impairment {} }
@@ -47,18 +48,15 @@ fn filled_in(forms: [FaultForm]) -> List<(Text, Fault)> {
 pub view IncidentDialog(at: Size?, on.close) {
   live current = at.map(i => copy workspace.plan.incidents[i])
   live old_name = @current.map(incident => Text(incident.name))
-  live saved = @current.map(it => (it.must_survive, it.affected(workspace.plan.gateways)))
-  var last_seen = @saved
+  live effect = @current.map(it => (it.must_survive, it.affected(workspace.plan.gateways)))
+  live saved = watch_saved(@effect, "incident")
   var name: Text = @old_name else ""
   var must_survive = @current?.must_survive else true
   var forms = forms_for(at)
   var problem: Text? = none
 
   fn find_problem(typed: [(Text, Fault)]) -> Text? {
-    if @saved != @last_seen {
-      return "Another browser tab has changed this incident. Cancel to keep that change, or save again to replace it."
-    }
-
+    if @saved.take_warning() is some(warning) { return warning }
     if filled_in(@forms) != typed {
       return "Another browser tab has changed a gateway in this incident. Check the form, and save again."
     }
@@ -76,7 +74,6 @@ pub view IncidentDialog(at: Size?, on.close) {
     typed = filled_in(@forms)
     @forms = following(@forms, workspace.plan.gateways)
     @problem = find_problem(typed)
-    @last_seen = @saved
     if @problem is not none { return }
 
     faults = @forms.map(form => form.fault())
@@ -164,16 +161,16 @@ view FaultFields(edit form: FaultForm) {
   </div>
 }
 
-// A new incident is opened, and one that's open stays so under a new name.
+// A new incident is opened at once.
 fn save(at: Size?, incident: Incident) -> Bool {
-  position = at else workspace.plan.incidents.size
-  shown = if at is none { :incident(position) } else { workspace.scenario }
-  is_saved = workspace.change(it => if at is none {
-    it.add_incident(incident)
-  } else {
-    it.set_incident(position, incident)
-  })
+  if at is some(i) {
+    return workspace.change_keeping_scenario(it => it.set_incident(i, incident))
+  }
 
-  if is_saved { workspace.show_scenario(shown) }
-  is_saved
+  is_added = workspace.change(it => it.add_incident(incident))
+  if is_added {
+    workspace.show_scenario(:incident(workspace.plan.incidents.size - 1))
+  }
+
+  is_added
 }

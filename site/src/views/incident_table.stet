@@ -7,12 +7,11 @@ import ../labels { fault_label }
 import ../rules/incidents { Incident }
 import ../rules/plan { max_incidents }
 import ../workspace
+import ./forms { Editing, OpenForm }
 import ./incident_dialog { IncidentDialog }
 
 data Row { at: Size, name: Text }
 Row is fields.Fields
-
-type Editing = new | existing(name: Text)
 
 live incidents = workspace.plan.incidents
 
@@ -76,11 +75,9 @@ pub view IncidentTable() {
       </data_table.Table>
     }
   </section>
-  if @editing is some(:new) and not is_full {
-    <IncidentDialog at={none} on.close={@editing = none}/>
-  } else if @editing is some(:existing(name)) and workspace.plan.find_incident(name) is some(at) {
-    <IncidentDialog at={at} on.close={@editing = none}/>
-  }
+  <OpenForm editing={@editing} names={workspace.plan.incident_names()} is_full={is_full}>
+    view form(at) { <IncidentDialog at={at} on.close={@editing = none}/> }
+  </OpenForm>
 }
 
 view Faults(incident: Incident) {
