@@ -3,9 +3,10 @@ import unicode
 
 pub type Name = Text where not it.is_empty(), "Enter a name."
 
-// The most characters that a name may have. An incident's is held to the same as a split's.
+// The most characters that a name may have.
 pub const max_gateway_name = 24
 pub const max_split_name = 40
+pub const max_incident_name = 40
 
 pub fn are_distinct<T>(items: [T], name_of: fn(T) -> Text) -> Bool {
   every later in 0..items.size {

@@ -2,7 +2,7 @@
 // browser may already have saved a plan that breaks them, and would then lose it.
 import json
 import ./methods { Method }
-import ./names { are_usable, max_gateway_name, max_split_name, names_problem }
+import ./names { are_usable, max_gateway_name, max_incident_name, max_split_name, names_problem }
 import ./plan { Plan }
 
 pub data NotAPlan { reason: Text }
@@ -21,7 +21,7 @@ pub fn read_plan(text: Str) -> Plan {
 pub spec fn could_be_entered(plan: Plan) -> Bool {
   are_usable(plan.gateway_names(), max_gateway_name)
     and are_usable(plan.split_names(), max_split_name)
-    and are_usable(plan.incident_names(), max_split_name)
+    and are_usable(plan.incident_names(), max_incident_name)
     and every gateway in plan.gateways {
       any method: Method { gateway.supports(method) }
     }
@@ -35,7 +35,7 @@ fn form_problem(plan: Plan) -> Text? {
   }
 
   if names_problem(plan.split_names(), max_split_name) is some(problem) { return "split {problem}" }
-  if names_problem(plan.incident_names(), max_split_name) is some(problem) {
+  if names_problem(plan.incident_names(), max_incident_name) is some(problem) {
     return "incident {problem}"
   }
 

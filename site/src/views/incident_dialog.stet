@@ -5,7 +5,7 @@ import ../rules/faults { Fault, Impairment, no_fault }
 import ../rules/gateways { Gateway }
 import ../rules/incidents { Incident }
 import ../rules/methods { Method }
-import ../rules/names { max_split_name, name_problem }
+import ../rules/names { max_incident_name, name_problem }
 import ../workspace
 import ./forms { watch_saved }
 
@@ -62,7 +62,7 @@ pub view IncidentDialog(at: Size?, on.close) {
     }
 
     taken = workspace.plan.incident_names().filter(other => other != @old_name)
-    if name_problem(@name, taken, max_split_name) is some(problem) { return problem }
+    if name_problem(@name, taken, max_incident_name) is some(problem) { return problem }
     if typed.is_empty() {
       return "This incident affects nothing. Say what goes wrong at one or more gateways."
     }
@@ -88,7 +88,7 @@ pub view IncidentDialog(at: Size?, on.close) {
   <dialog.AlertDialog class="incident-dialog" aria-label={title} on.close={on.close()}>
     <form on.submit={submit()}>
       <h2>{title}</h2>
-      <label>"Name" <input autofocus maxlength={max_split_name} value={edit @name}/></label>
+      <label>"Name" <input autofocus maxlength={max_incident_name} value={edit @name}/></label>
       <p class="footnote">
         "A gateway is either down, or has any mix of the other three. Leave blank whatever isn’t affected."
       </p>

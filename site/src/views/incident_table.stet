@@ -2,11 +2,11 @@
 import fields
 import icons { Icon }
 import extra/data_table { column }
-import widgets/toasts
 import ../labels { fault_label }
 import ../rules/incidents { Incident }
 import ../rules/plan { max_incidents }
 import ../workspace
+import ./deleting { delete }
 import ./forms { Editing, OpenForm }
 import ./incident_dialog { IncidentDialog }
 
@@ -65,7 +65,7 @@ pub view IncidentTable() {
               <button
                 class="ghost icon"
                 aria-label="Delete incident {row.name}"
-                on.click={await delete(row.at)}
+                on.click={await delete(:incident(row.at))}
               >
                 <Icon name={icons.trash_2}/>
               </button>
@@ -101,18 +101,4 @@ view MustSurvive(at: Size, incident: Incident) {
     />
     if not incident.must_survive { <span class="badge">"Not counted"</span> }
   </label>
-}
-
-fn delete(at: Size) {
-  var plan = copy workspace.plan
-  name = copy plan.incidents[at].name
-  detail = "Undo only lasts until you leave the page."
-  if not await workspace.confirm_loss("Delete the incident “{name}”?", detail, "Delete incident") {
-    return
-  }
-
-  plan.remove_incident(at)
-  if workspace.change(it => it = copy plan) {
-    toasts.show("Deleted “{name}”. Undo brings it back.")
-  }
 }

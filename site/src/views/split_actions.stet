@@ -3,10 +3,10 @@ import icons { Icon }
 import unicode
 import widgets/dialog
 import widgets/menus
-import widgets/toasts
 import ../rules/names { max_split_name, name_problem }
 import ../rules/plan { max_splits }
 import ../workspace
+import ./deleting { delete }
 
 live split_names = workspace.plan.split_names()
 
@@ -52,7 +52,10 @@ pub view SplitMenu() {
   <menus.Menu class="ghost icon small" aria-label="More for this split">
     view label() { <Icon name={icons.ellipsis}/> }
     <menus.MenuItem on.click={@renaming = name}>"Rename…"</menus.MenuItem>
-    <menus.MenuItem disabled={@split_names.size == 1} on.click={await delete()}>
+    <menus.MenuItem
+      disabled={@split_names.size == 1}
+      on.click={await delete(:split(workspace.split_at))}
+    >
       "Delete"
     </menus.MenuItem>
   </menus.Menu>
@@ -105,18 +108,5 @@ fn save_as(name: Str) {
 fn rename(name: Str) {
   if workspace.change(it => it.rename_split(workspace.split_at, name)) {
     workspace.show_split(name)
-  }
-}
-
-fn delete() {
-  var plan = copy workspace.plan
-  at = workspace.split_at
-  name = copy plan.splits[at].name
-  detail = "Undo only lasts until you leave the page."
-  if not await workspace.confirm_loss("Delete “{name}”?", detail, "Delete split") { return }
-
-  plan.remove_split(at)
-  if workspace.change(it => it = copy plan) {
-    toasts.show("Deleted “{name}”. Undo brings it back.")
   }
 }
