@@ -20,12 +20,14 @@ pub view Forecast() {
         <b>{method.label}</b>
         <input
           inputmode="numeric"
+          data-entry=""
           aria-label="{method.label} payments a minute"
           value={traffic.at(method).per_minute}
           on.change={workspace.change(it => it.traffic.at(method).per_minute = value)}
         />
         <input
           inputmode="numeric"
+          data-entry=""
           aria-label="Average {method.name} amount"
           value={traffic.at(method).average_rupees}
           on.change={workspace.change(it => it.traffic.at(method).average_rupees = value)}

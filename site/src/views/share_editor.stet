@@ -71,6 +71,7 @@ view ShareRow(method: Method, name: Str, share: Share, can_trade: Bool) {
     <input
       class="percent"
       inputmode="numeric"
+      data-entry=""
       aria-label="{label} in percent"
       disabled={is_fixed}
       value={share.percent}

@@ -4,21 +4,33 @@ import ./typing { finish_typing, is_typing }
 
 data Point { x: F64, y: F64 }
 
-// The browser moves the handle as soon as a finger lands. That move is held back as `wanted` until
-// the touch turns out to be a tap or a sideways drag.
-type Finger = free | undecided(start: Point, wanted: Int?) | scrolling
+// The browser moves the handle as soon as a finger lands. That move is held back until the touch
+// turns out to be a tap or a sideways drag. A finger that lands on the handle makes no move.
+type Finger = free | undecided(start: Point, held_back: Int?) | scrolling
 
 pub view Slider(position: Int, on.move: Int, ...input) {
   var finger = Finger.free
 
   // A mouse moves a slider before it takes the focus from a field, and a finger never takes it. So
-  // this ends the typing first. That may move the handle, which then goes back under the pointer.
-  fn take_hold(wanted: Int?) {
-    @finger = :free
-    if wanted is none and not is_typing() { return }
+  // the slider has to end the typing itself.
+  fn move_after_typing(to: Int) {
+    if await finish_typing() { on.move(to) }
+  }
 
-    pressed_at = wanted else position
-    if await finish_typing() { on.move(pressed_at) }
+  // What was typed may move the handle, which then goes back to where it was as the press began.
+  fn hold_handle() {
+    if is_typing() { await move_after_typing(position) }
+  }
+
+  fn press_by_mouse() {
+    @finger = :free
+    await hold_handle()
+  }
+
+  // The touch has turned out to be a tap or a sideways drag.
+  fn accept_touch(held_back: Int?) {
+    @finger = :free
+    if held_back is some(to) { await move_after_typing(to) } else { await hold_handle() }
   }
 
   fn hear_input(handle: EventHandle, moved_to: Int) {
@@ -30,19 +42,23 @@ pub view Slider(position: Int, on.move: Int, ...input) {
   }
 
   fn follow(handle: EventHandle) {
-    :undecided(start, wanted) = @finger else return
+    :undecided(start, held_back) = @finger else return
     now = only_touch(handle) else return
-    if (now.x - start.x).abs() > (now.y - start.y).abs() { await take_hold(wanted) }
+    if (now.x - start.x).abs() > (now.y - start.y).abs() { await accept_touch(held_back) }
   }
 
   fn lift() {
-    if @finger is :undecided(_, wanted) { await take_hold(wanted) } else { @finger = :free }
+    if @finger is :undecided(_, held_back) {
+      await accept_touch(held_back)
+    } else {
+      @finger = :free
+    }
   }
 
   <input
     type="range"
     value={position}
-    on.mousedown={if event.button == 0 { await take_hold(none) }}
+    on.mousedown={if event.button == 0 { await press_by_mouse() }}
     on.touchstart={
       @finger = only_touch(event.handle).map(start => Finger.undecided(start, none)) else :scrolling
     }

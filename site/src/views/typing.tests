@@ -220,3 +220,14 @@ test "a press that ends typing in a tab that missed a save does nothing to a gat
   )
   expect_caught_up(tab, theirs)
 }
+
+test "every field that's typed in is marked as an entry, unless it's in a form" {
+  tab = open_small()
+  tab.click("Edit Asha")
+
+  // There are seven shares and six figures of the forecast.
+  typed = "input:not([type=range], [type=checkbox], [type=file])"
+  expect tab.count(css("{typed}:not(dialog *)")) == 13
+  expect tab.count(css("{typed}[data-entry]")) == 13
+  expect tab.count(css("dialog {typed}")) > 0 and tab.count(css("dialog [data-entry]")) == 0
+}
